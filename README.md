@@ -1,0 +1,3 @@
+# Closed Floor Meeting Mover
+
+Rehouses the meetings from closed conference rooms. SPEC.md describes it.

@@ -1,0 +1,65 @@
+// Rooms and meetings, and the rule for which rooms a meeting can use.
+import json { Json }
+import ./times { Span }
+
+pub type RoomName = Text where not it.is_blank(), "can't be blank"
+pub type MeetingId = Text where not it.is_blank(), "can't be blank"
+pub type Headcount = Int where it >= 1, "must be at least 1"
+
+// A time when one item of a room's equipment can't be used.
+pub data Outage { equipment: Text, when: Span }
+
+pub data Room {
+  name: RoomName,
+  seats: Headcount,
+  equipment: List<Text> = [],
+  outages: List<Outage> = [],
+  closed: Bool = false,
+}
+
+pub data Meeting {
+  id: MeetingId,
+  organizer: Text,
+  room: RoomName,
+  when: Span,
+  people: Headcount,
+  needs: List<Text> = [],
+}
+
+pub Room is Json
+pub Meeting is Json
+
+spec fn Room.has_working(self, item: Text, minute: Int) -> Bool {
+  @equipment.has(item) and every outage in @outages {
+    not (outage.equipment == item and outage.when.includes(minute))
+  }
+}
+
+// The room is open, everyone has a seat, and all that they need works in each minute of the
+// meeting.
+pub spec fn is_fit_for(room: Room, meeting: Meeting) -> Bool {
+  not room.closed and room.seats >= meeting.people and every item in meeting.needs {
+    every minute: Int {
+      if meeting.when.includes(minute) { room.has_working(item, minute) }
+    }
+  }
+}
+
+// Says whether the meeting could be held here if the room were free.
+pub fn Room.suits(self, meeting: Meeting) -> Bool {
+  claim result == is_fit_for(self, meeting)
+
+  not @closed
+    and @seats >= meeting.people
+    and meeting.needs.all(item => @offers(item, meeting.when))
+}
+
+fn Room.offers(self, item: Text, when: Span) -> Bool {
+  claim result == every minute: Int {
+    if when.includes(minute) { @has_working(item, minute) }
+  }
+
+  prove when.includes(when.start.minute)
+  @equipment.has(item)
+    and not @outages.any(outage => outage.equipment == item and outage.when.overlaps(when))
+}

@@ -1,0 +1,46 @@
+// The file that describes a campus.
+import json { Json }
+import ./campus { Meeting, MeetingId, Room, RoomName }
+
+pub data Input { rooms: List<Room>, meetings: List<Meeting> }
+
+Input is Json
+
+// Something in the file that contradicts the rest of it.
+pub type Mistake =
+  | repeated_room(RoomName)
+  | repeated_meeting(MeetingId)
+  | unknown_room(MeetingId, RoomName)
+  | unknown_equipment(RoomName, Text)
+
+pub Mistake is Shown {
+  fn text(self) -> LogLine {
+    match self {
+      :repeated_room(name) => "two rooms are named {name}"
+      :repeated_meeting(id) => "two meetings have the id {id}"
+      :unknown_room(id, name) => "meeting {id} is in {name}, which isn't a room"
+      :unknown_equipment(name, item) => "room {name} has an outage of {item}, which it doesn't list"
+    }
+  }
+}
+
+// Unknown fields are refused, since a misspelled "needs" would let a meeting lose its equipment.
+pub fn parse(source: [u8]) -> Input {
+  input = json.decode_strict<Input>(source)
+  var names = Set<RoomName>(), ids = Set<MeetingId>()
+  for room in input.rooms {
+    if not names.add(room.name) { fail Mistake.repeated_room(room.name) }
+    for outage in room.outages {
+      if not room.equipment.has(outage.equipment) {
+        fail Mistake.unknown_equipment(room.name, outage.equipment)
+      }
+    }
+  }
+
+  for meeting in input.meetings {
+    if not ids.add(meeting.id) { fail Mistake.repeated_meeting(meeting.id) }
+    if not names.has(meeting.room) { fail Mistake.unknown_room(meeting.id, meeting.room) }
+  }
+
+  input
+}
