@@ -63,3 +63,25 @@ fn Room.offers(self, item: Text, when: Span) -> Bool {
   @equipment.has(item)
     and not @outages.any(outage => outage.equipment == item and outage.when.overlaps(when))
 }
+
+// A room at a certain time.
+pub data Slot { room: RoomName, when: Span }
+
+pub fn Slot.clashes_with(self, other: Slot) -> Bool {
+  @room == other.room and @when.overlaps(other.when)
+}
+
+pub fn Meeting.slot(self) -> Slot { Slot { room: @room, when: @when } }
+
+// Every room's calendar at one moment.
+pub data Calendar {
+  rooms: List<Room>,
+  meetings: List<Meeting>,
+  blocked: List<Slot> = [],  // holds, and bookings that we can't move
+}
+
+// The meetings that are in closed rooms.
+pub fn Calendar.stranded(self) -> List<Meeting> {
+  closed = Set.of(@rooms.filter(room => room.closed).map(room => room.name))
+  @meetings.filter(meeting => closed.has(meeting.room))
+}

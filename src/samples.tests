@@ -1,5 +1,6 @@
 // Short ways to write rooms and meetings in tests.
-import ./campus { Meeting, Room }
+import random
+import ./campus { Calendar, Meeting, Outage, Room }
 import ./times { LocalTime, Span }
 
 pub fn hours(start: Int, end: Int) -> Span {
@@ -14,4 +15,67 @@ pub fn flooded(name: Str = "flooded") -> Room { Room { name, seats: 100, closed:
 // The organizer has the same name as the meeting.
 pub fn meeting(id: Str, place: Str, people: Int, start: Int = 9, end: Int = 10) -> Meeting {
   Meeting { id, organizer: id, room: place, when: hours(start, end), people }
+}
+
+// The flooded meeting a only fits in b's room, b only in c's, and c in the one that's free.
+pub fn staircase() -> Calendar {
+  Calendar {
+    rooms: [flooded(), room("large", 12), room("medium", 8), room("small", 4)],
+    meetings: [meeting("a", "flooded", 12), meeting("b", "large", 8), meeting("c", "medium", 4)],
+  }
+}
+
+// A small campus whose meetings of different lengths mostly overlap. Larger rooms are busier, and
+// often with meetings that would fit elsewhere, so that many chains are long.
+pub fn crowded_campus(seed: Int) -> Calendar {
+  var rng = random.new(seed), rooms: List<Room> = [flooded()], meetings = List<Meeting>()
+  for seats in 1..=5 {
+    var open = room("room{seats}", seats)
+    if rng.chance(0.7) { open.equipment.push("video") }
+    if open.equipment.has("video") and rng.chance(0.3) {
+      hour = rng.below(4)
+      open.outages.push(Outage { equipment: "video", when: hours(hour, hour + 1) })
+    }
+
+    rooms.push(open)
+  }
+
+  for place in rooms {
+    var start = 0
+    while start < 4 {
+      end = start + 1 + rng.below(2)
+      if rng.chance(if place.seats == 1 { 0.2 } else { 0.85 }) {
+        people = if place.closed {
+          2 + rng.below(4)
+        } else {
+          max(place.seats - 1 - rng.below(2), 1)
+        }
+
+        var booked = meeting("m{meetings.size}", place.name, people, start, end)
+        if rng.chance(0.15) { booked.needs.push("video") }
+        meetings.push(booked)
+      }
+
+      start = end
+    }
+  }
+
+  Calendar { rooms, meetings }
+}
+
+// The rule for a replacement room, minute by minute, with none of the program's own code.
+pub fn is_good_enough(place: Room, guest: Meeting) -> Bool {
+  if place.closed or place.seats < guest.people { return false }
+  for item in guest.needs {
+    if not place.equipment.has(item) { return false }
+    for outage in place.outages {
+      if outage.equipment == item and share_a_minute(outage.when, guest.when) { return false }
+    }
+  }
+
+  true
+}
+
+pub fn share_a_minute(a: Span, b: Span) -> Bool {
+  max(a.start.minute, b.start.minute) < min(a.end.minute, b.end.minute)
 }

@@ -1,0 +1,23 @@
+// A move of one meeting, which can only be made to a room that suits it.
+import ./campus { Meeting, Room, Slot, is_fit_for }
+
+pub type Move { pub readonly meeting: Meeting, pub readonly from: Room, pub readonly to: Room }
+  claim is_fit_for(@to, @meeting)
+  claim @from.name == @meeting.room and @to.name != @meeting.room
+
+pub fn Move.of(meeting: Meeting, from: Room, to: Room) -> Move? {
+  claim (result is not none)
+    == (is_fit_for(to, meeting) and from.name == meeting.room and to.name != meeting.room)
+
+  if to.suits(meeting) and from.name == meeting.room and to.name != meeting.room {
+    Move { meeting, from, to }
+  } else {
+    none
+  }
+}
+
+pub fn Move.new_slot(self) -> Slot { Slot { room: @to.name, when: @meeting.when } }
+
+// Moves in the order to make them in. The first goes to a free room, each may need a room that
+// earlier ones leave, and the last takes a meeting out of a closed room.
+pub type Chain = List<Move> where it.size > 0

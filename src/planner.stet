@@ -1,0 +1,174 @@
+// Searches one calendar for the shortest chain that rehouses a meeting.
+//
+// The search works backward from that meeting. It picks a room, evicts the meetings that are in the
+// way, and places each of those in the same manner until nobody is left over.
+import ./campus { Calendar, Meeting, MeetingId, RoomName }
+import ./moves { Chain, Move }
+import ./times { Span }
+
+// How many other meetings a chain moves. The search grows exponentially with this.
+pub type Swaps = Int where 0 <= it <= 3
+
+// What the calendar doesn't show, but no chain may use.
+pub data OffLimits {
+  meetings: Set<MeetingId> = Set(),           // these stay where they are
+  moves: Set<(MeetingId, RoomName)> = Set(),  // these meetings don't go to these rooms
+}
+
+// From here on, rooms and meetings are known by their positions in the calendar's lists.
+
+// A booking in one room. It has no meeting if it can't be moved.
+data Entry { when: Span, meeting: Int? }
+
+// A room that a meeting could have, once the meetings that are in the way have left it.
+data Candidate { room: Int, in_the_way: List<Int> }
+
+data Step { meeting: Int, room: Int }
+
+pub type Planner {
+  calendar: read Calendar,
+  off_limits: read OffLimits,
+  room_by_name: Map<RoomName, Int>,
+  meeting_by_id: Map<MeetingId, Int>,
+  modest_rooms_first: List<Int>,
+  entries_by_room: List<List<Entry>>,
+
+  // These two remember answers until the entries change.
+  known_candidates: Map<Int, Frozen<List<Candidate>>> = Map(),
+  known_hopes: Map<(Int, Int), Bool> = Map(),
+}
+
+fn positions<T>(items: [T]) -> List<Int> { List.filled_by(items.size, at => at) }
+
+pub fn Planner.new(calendar: Calendar, off_limits: OffLimits) -> Planner {
+  rooms = calendar.rooms
+  var planner = Planner {
+    calendar,
+    off_limits,
+    room_by_name: Map.of(positions(rooms), at => (rooms[at].name, at)),
+    meeting_by_id: Map.of(positions(calendar.meetings), at => (calendar.meetings[at].id, at)),
+    // Large and well-equipped rooms are left for the meetings that need them.
+    modest_rooms_first: positions(rooms)
+      .sorted_by(at => (rooms[at].seats, rooms[at].equipment.size)),
+    entries_by_room: List.filled(rooms.size, List<Entry>()),
+  }
+
+  for at, meeting in calendar.meetings {
+    movable: Int? = if off_limits.meetings.has(meeting.id) { none } else { at }
+    planner.enter(meeting.room, Entry { when: meeting.when, meeting: movable })
+  }
+
+  for slot in calendar.blocked {
+    planner.enter(slot.room, Entry { when: slot.when, meeting: none })
+  }
+
+  planner
+}
+
+fn Planner.room_named(self, name: RoomName) -> Int {
+  @room_by_name.get(name) else panic("a calendar lists every room that it mentions")
+}
+
+fn Planner.enter(edit self, name: RoomName, entry: Entry) {
+  at = @room_named(name)
+  @entries_by_room[at].push(entry)
+}
+
+// Keeps later chains away from this one's rooms and meetings, however far it has got.
+pub fn Planner.pencil_in(edit self, chain: Chain) {
+  for move in chain {
+    entry = Entry { when: move.meeting.when, meeting: none }
+    @enter(move.from.name, entry)
+    @enter(move.to.name, entry)
+  }
+
+  @known_candidates.clear()
+  @known_hopes.clear()
+}
+
+// Returns a chain that moves as few other meetings as possible.
+pub fn Planner.find_chain(edit self, id: MeetingId, max_swaps: Swaps) -> Chain? {
+  meeting = @meeting_by_id.get(id) else panic("only the calendar's meetings are rehoused")
+  for swaps in 0..=max_swaps {
+    if @place_all([], [meeting], swaps) is some(steps) {
+      return steps.reversed().map(step => @move_for(step))
+    }
+  }
+
+  none
+}
+
+fn Planner.move_for(self, step: Step) -> Move {
+  meeting = @calendar.meetings[step.meeting]
+  from = @calendar.rooms[@room_named(meeting.room)]
+  Move.of(meeting, from, @calendar.rooms[step.room]) else panic("a candidate suits its meeting")
+}
+
+// Adds steps that place all of `evicted`, and evict at most `spare` more meetings.
+fn Planner.place_all(edit self, steps: [Step], evicted: [Int], spare: Int) -> List<Step>? {
+  if evicted.is_empty() { return copy steps }
+  for meeting in evicted {
+    if not @has_hope(meeting, spare + evicted.size - 1) { return none }
+  }
+
+  // Each is tried as the next, since one may need the room that another leaves.
+  for meeting in evicted {
+    others = evicted.filter(other => other != meeting)
+    candidates = @candidates(meeting)
+    for candidate in candidates {
+      newly_evicted = candidate.in_the_way.filter(other => not others.has(other))
+      if newly_evicted.size > spare or not @can_precede(steps, meeting, candidate) { continue }
+      step = Step { meeting, room: candidate.room }
+      still_spare = spare - newly_evicted.size
+      found = @place_all(steps + [step], newly_evicted + copy others, still_spare)
+      if found is not none { return found }
+    }
+  }
+
+  none
+}
+
+// The steps so far are carried out after this one. So it can't wait for one of their meetings to
+// leave, and it can't take a place that one of them needs.
+fn Planner.can_precede(self, steps: [Step], meeting: Int, candidate: Candidate) -> Bool {
+  when = @calendar.meetings[meeting].when
+  not steps.any(step => {
+    candidate.in_the_way.has(step.meeting)
+      or (step.room == candidate.room and @calendar.meetings[step.meeting].when.overlaps(when))
+  })
+}
+
+// False means that the meeting can't move unless more than `swaps` others do. This ignores how
+// moves get in each other's way, so it's cheap to remember, and it cuts a full campus's search
+// short.
+fn Planner.has_hope(edit self, meeting: Int, swaps: Int) -> Bool {
+  if @known_hopes.get((meeting, swaps)) is some(known) { return known }
+  candidates = @candidates(meeting)
+  has_hope = candidates.any(candidate => {
+    candidate.in_the_way.size <= swaps
+      and candidate.in_the_way.all(other => @has_hope(other, swaps - 1))
+  })
+
+  @known_hopes[(meeting, swaps)] = has_hope
+  has_hope
+}
+
+fn Planner.candidates(edit self, meeting: Int) -> Frozen<List<Candidate>> {
+  if @known_candidates.get(meeting) is some(known) { return known }
+  found =
+    Frozen.of(@modest_rooms_first.filter_map(room => @candidate(@calendar.meetings[meeting], room)))
+  @known_candidates[meeting] = found
+  found
+}
+
+fn Planner.candidate(self, meeting: Meeting, at: Int) -> Candidate? {
+  room = @calendar.rooms[at]
+  if room.name == meeting.room or not room.suits(meeting) { return none }
+  if @off_limits.moves.has((meeting.id, room.name)) { return none }
+  var in_the_way = List<Int>()
+  for entry in @entries_by_room[at] {
+    if entry.when.overlaps(meeting.when) { in_the_way.push(try entry.meeting) }
+  }
+
+  Candidate { room: at, in_the_way }
+}

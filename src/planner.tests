@@ -1,0 +1,136 @@
+import ./campus { Room, Slot }
+import ./samples {
+  crowded_campus, flooded, hours, is_good_enough, meeting, room, share_a_minute, staircase,
+}
+
+fn describe(chain: Chain?) -> Text {
+  (chain else return "none").map(move => "{move.meeting.id} to {move.to.name}").join(", ")
+}
+
+fn plan(calendar: Calendar, max_swaps: Swaps = 3, off_limits: OffLimits = OffLimits {}) -> Text {
+  var planner = Planner(calendar, off_limits)
+  describe(planner.find_chain("a", max_swaps))
+}
+
+test "the most modest free room is chosen, and nobody else moves" {
+  studio = Room { ..room("studio", 6), equipment: ["video"] }
+  calendar = Calendar {
+    rooms: [flooded(), room("hall", 50), studio, room("oak", 6), room("busy", 5), room("nook", 4)],
+    meetings: [meeting("a", "flooded", 5), meeting("b", "busy", 2)],
+  }
+
+  expect plan(calendar) == "a to oak"
+}
+
+test "a chain starts at the free room, and keeps to its limit" {
+  expect plan(staircase(), 2) == "c to small, b to medium, a to large"
+  expect plan(staircase(), 1) == "none"
+}
+
+test "a long meeting can take the place of two short ones" {
+  calendar = Calendar {
+    rooms: [flooded(), room("large", 12), room("small", 4)],
+    meetings: [
+      meeting("a", "flooded", 12, 9, 11),
+      meeting("b", "large", 4, 9, 10),
+      meeting("c", "large", 4, 10, 11),
+    ],
+  }
+
+  expect plan(calendar) == "c to small, b to small, a to large"
+  expect plan(calendar, 1) == "none"
+}
+
+test "two meetings don't trade rooms, since one would have to give up its room first" {
+  calendar = Calendar {
+    rooms: [flooded(), room("large", 12), room("small", 4)],
+    meetings: [
+      meeting("a", "flooded", 12, 9, 10),
+      meeting("b", "large", 4, 9, 11),
+      meeting("c", "small", 4, 10, 11),
+    ],
+  }
+
+  expect plan(calendar) == "none"
+}
+
+test "a chain avoids what's off limits, blocked or penciled in" {
+  expect plan(staircase(), 3, OffLimits { meetings: Set.of(["c"]) }) == "none"
+  expect plan(staircase(), 3, OffLimits { moves: Set.of([("b", "medium")]) }) == "none"
+  expect plan(Calendar { ..staircase(), blocked: [Slot { room: "small", when: hours(8, 10) }] })
+    == "none"
+
+  var calendar = staircase()
+  calendar.meetings.push(meeting("z", "flooded", 1))
+  off_limits = OffLimits {}
+  var planner = Planner(calendar, off_limits)
+  expect describe(planner.find_chain("z", 3)) == "z to small"
+  planner.pencil_in(planner.find_chain("a", 3) else panic("there's a chain"))
+  expect planner.find_chain("z", 3) is none
+}
+
+fn can_go_now(meetings: [Meeting], guest: Meeting, place: Room) -> Bool {
+  is_good_enough(place, guest)
+    and meetings.all(
+      other => other.room != place.name or not share_a_minute(other.when, guest.when)
+    )
+}
+
+// The model tries every series of moves into rooms that are free at that point.
+fn model_can_rehouse(
+  rooms: [Room],
+  edit meetings: List<Meeting>,
+  guest: Meeting,
+  moved: [Int],
+  swaps: Int,
+) -> Bool {
+  if rooms.any(place => can_go_now(meetings, guest, place)) { return true }
+  if swaps == 0 { return false }
+  for at in 0..meetings.size {
+    if moved.has(at) { continue }
+    home = copy meetings[at].room
+    for place in rooms {
+      if not can_go_now(meetings, meetings[at], place) { continue }
+      meetings[at].room = place.name
+      can_rehouse = model_can_rehouse(rooms, edit meetings, guest, moved + [at], swaps - 1)
+      meetings[at].room = home
+      if can_rehouse { return true }
+    }
+  }
+
+  false
+}
+
+// Compares each stranded meeting's chain with the model, and returns the chains' lengths.
+fn check_against_model(calendar: Calendar) -> List<Int> {
+  off_limits = OffLimits {}
+  var planner = Planner(calendar, off_limits), lengths = List<Int>()
+  for guest in calendar.stranded() {
+    var meetings = copy calendar.meetings
+    fewest_swaps = [0, 1, 2, 3].find_where(
+      swaps => model_can_rehouse(calendar.rooms, edit meetings, guest, [], swaps)
+    )
+    found = planner.find_chain(guest.id, 3)
+    expect found.map(chain => chain.size - 1) == fewest_swaps
+
+    chain = found else continue
+    expect chain[chain.size - 1].meeting == guest
+    for move in chain {
+      expect can_go_now(meetings, move.meeting, move.to)
+      meetings[meetings.find(move.meeting) else panic("it moves twice")].room = move.to.name
+    }
+
+    lengths.push(chain.size)
+  }
+
+  lengths
+}
+
+test "every chain works move by move, and no shorter one exists" (seed: Int) {
+  _ = check_against_model(crowded_campus(seed))
+}
+
+test "the comparison with the model meets chains of every length" {
+  lengths = List.filled_by(100, crowded_campus).flat_map(check_against_model)
+  expect [1, 2, 3, 4].all(length => lengths.count(found => found == length) >= 5)
+}
