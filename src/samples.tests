@@ -1,6 +1,8 @@
 // Short ways to write rooms and meetings in tests.
 import random
 import ./campus { Calendar, Meeting, Outage, Room }
+import ./moves { Chain }
+import ./planner { OffLimits, Planner }
 import ./times { LocalTime, Span }
 
 pub fn hours(start: Int, end: Int) -> Span {
@@ -23,6 +25,14 @@ pub fn staircase() -> Calendar {
     rooms: [flooded(), room("large", 12), room("medium", 8), room("small", 4)],
     meetings: [meeting("a", "flooded", 12), meeting("b", "large", 8), meeting("c", "medium", 4)],
   }
+}
+
+// Moves c to small, b to medium and a to large.
+pub fn staircase_chain() -> Chain {
+  calendar = staircase()
+  off_limits = OffLimits {}
+  var planner = Planner(calendar, off_limits)
+  planner.find_chain("a", 3) else panic("the staircase has a chain")
 }
 
 // A small campus whose meetings of different lengths mostly overlap. Larger rooms are busier, and

@@ -1,0 +1,143 @@
+// The stand-in booking service's records. src/booking.stet says what each operation does.
+import ../booking { Booking, HoldId }
+import ../campus { Calendar, Meeting, MeetingId, Room, Slot }
+import ../moves { Chain, Move }
+
+// It has no meeting if someone else made it during the run.
+pub data Reservation { slot: Slot, meeting: MeetingId? }
+
+data Hold { chain: Chain, expires: MonotonicTime }
+
+pub type Ledger {
+  rooms: List<Room>,
+  hold_time: Duration,
+  meetings: Map<MeetingId, Meeting> = Map(),  // each has the room that was confirmed last
+  pub readonly reservations: List<Reservation> = [],
+  holds: Map<HoldId, Hold> = Map(),
+  released: Set<HoldId> = Set(),
+}
+  // No room is booked twice for the same time.
+  claim every i in 0..@reservations.size {
+    every j in 0..i {
+      not @reservations[j].slot.clashes_with(@reservations[i].slot)
+    }
+  }
+
+pub data DoubleBooked { meeting: Meeting }
+
+pub DoubleBooked is Shown {
+  fn text(self) -> LogLine {
+    "meeting {@meeting.id} overlaps another in room {@meeting.room}"
+  }
+}
+
+pub fn Ledger.new(rooms: [Room], meetings: [Meeting], hold_time: Duration) -> Ledger {
+  var ledger = Ledger { rooms: copy rooms, hold_time }
+  for meeting in meetings {
+    if not ledger.reserve(meeting.slot(), meeting.id) { fail DoubleBooked { meeting } }
+    ledger.meetings[meeting.id] = meeting
+  }
+
+  ledger
+}
+
+fn Ledger.reserve(edit self, slot: Slot, meeting: MeetingId?) -> Bool {
+  if @reservations.any(other => other.slot.clashes_with(slot)) { return false }
+  @reservations.push(Reservation { slot, meeting })
+  true
+}
+
+fn Ledger.is_live(self, id: HoldId, now: MonotonicTime) -> Bool {
+  @holds.get(id) is some(hold) and now < hold.expires
+}
+
+fn Ledger.is_any_held(self, now: MonotonicTime, test: fn(Move) -> Bool) -> Bool {
+  @holds.any((id, hold) => @is_live(id, now) and hold.chain.any(test))
+}
+
+pub fn Ledger.calendar(self, now: MonotonicTime) -> Calendar {
+  var blocked = List<Slot>()
+  for reservation in @reservations {
+    is_listed = reservation.meeting is some(id) and @meetings[id].room == reservation.slot.room
+    if not is_listed { blocked.push(reservation.slot) }
+  }
+
+  for id, hold in @holds {
+    if @is_live(id, now) { blocked.append(hold.chain.map(move => move.new_slot())) }
+  }
+
+  Calendar { rooms: @rooms, meetings: @meetings.values(), blocked }
+}
+
+pub fn Ledger.hold(edit self, id: HoldId, chain: Chain, now: MonotonicTime) -> Booking.hold {
+  if @released.has(id) { return :expired }
+  if not @is_live(id, now) {
+    for at, move in chain {
+      if not @can_hold(move, chain[..at], now) { return :taken(move) }
+    }
+  }
+
+  @holds[id] = Hold { chain, expires: now + @hold_time }
+  :held(@hold_time)
+}
+
+fn Ledger.can_hold(self, move: Move, earlier: [Move], now: MonotonicTime) -> Bool {
+  is_up_to_date = @meetings.get(move.meeting.id) is some(meeting) and meeting == move.meeting
+  wanted = move.new_slot()
+  is_up_to_date
+    and not earlier.any(other => compete(move, other))
+    and not @is_any_held(now, other => compete(move, other))
+    and @reservations.all(reservation => {
+      not reservation.slot.clashes_with(wanted)
+        or earlier.any(other => old_reservation(other) == reservation)
+    })
+}
+
+fn compete(a: Move, b: Move) -> Bool {
+  a.meeting.id == b.meeting.id or a.new_slot().clashes_with(b.new_slot())
+}
+
+fn old_reservation(move: Move) -> Reservation {
+  Reservation { slot: move.meeting.slot(), meeting: move.meeting.id }
+}
+
+fn new_reservation(move: Move) -> Reservation {
+  Reservation { slot: move.new_slot(), meeting: move.meeting.id }
+}
+
+pub fn Ledger.renew(edit self, id: HoldId, now: MonotonicTime) -> Booking.renew {
+  if not @is_live(id, now) { return :expired }
+  @holds[id].expires = now + @hold_time
+  :renewed
+}
+
+pub fn Ledger.confirm(edit self, id: HoldId, move: Move, now: MonotonicTime) -> Booking.confirm {
+  claim if result is :confirmed { @reservations.has(new_reservation(move)) }
+  claim every reservation in old @reservations { @reservations.has(reservation) }
+
+  wanted = new_reservation(move)
+  if @reservations.has(wanted) { return :confirmed }
+  if not (@is_live(id, now) and @holds[id].chain.has(move)) { return :not_held }
+  if not @reserve(wanted.slot, wanted.meeting) { return :not_held }
+  @meetings[move.meeting.id].room = move.to.name
+  :confirmed
+}
+
+// Like a real service, this doesn't ask whether the meeting has another room. That's up to the
+// worker.
+pub fn Ledger.vacate(edit self, id: HoldId, move: Move) -> Booking.vacate {
+  if @released.has(id) { return :expired }
+  leaving = old_reservation(move)
+  @reservations.retain(reservation => reservation != leaving)
+  :vacated
+}
+
+pub fn Ledger.release(edit self, id: HoldId) {
+  _ = @holds.swap_remove(id)
+  _ = @released.add(id)
+}
+
+// Books a room for someone else, if it's neither booked nor held.
+pub fn Ledger.book_for_other(edit self, slot: Slot, now: MonotonicTime) -> Bool {
+  not @is_any_held(now, move => move.new_slot().clashes_with(slot)) and @reserve(slot, none)
+}

@@ -1,0 +1,71 @@
+import ../samples { hours, meeting, room, staircase, staircase_chain }
+
+const ours = HoldId(1)
+const theirs = HoldId(2)
+
+fn staircase_ledger() -> Ledger {
+  Ledger(staircase().rooms, staircase().meetings, 10s) catch _ { panic("nothing overlaps") }
+}
+
+fn small_at(start: Int, end: Int) -> Slot { Slot { room: "small", when: hours(start, end) } }
+
+test "a campus that's double-booked already is refused" {
+  late = meeting("b", "oak", 1, 10, 12)
+  expect Ledger([room("oak", 4)], [meeting("a", "oak", 1, 9, 10), late], 1s) succeeds
+  expect Ledger([room("oak", 4)], [meeting("a", "oak", 1, 9, 11), late], 1s) fails DoubleBooked {
+    ..,
+  }
+}
+
+test "a hold keeps others out until it expires" {
+  var ledger = staircase_ledger()
+  chain = staircase_chain()
+  start = Clock.monotonic()
+  expect ledger.hold(ours, chain, start) == :held(10s)
+  expect ledger.hold(ours, chain, start) == :held(10s)
+  expect ledger.hold(theirs, chain, start) == :taken(chain[0])
+  expect ledger.calendar(start).blocked.size == 3
+  expect ledger.book_for_other(small_at(10, 11), start)
+
+  expect ledger.renew(ours, start + 9s) == :renewed
+  expect not ledger.book_for_other(small_at(8, 10), start + 18s)
+
+  expect ledger.renew(ours, start + 19s) == :expired
+  expect ledger.confirm(ours, chain[0], start + 19s) == :not_held
+  expect ledger.book_for_other(small_at(8, 10), start + 19s)
+  expect ledger.hold(theirs, chain, start + 19s) == :taken(chain[0])
+  expect ledger.calendar(start + 19s).blocked == [small_at(10, 11), small_at(8, 10)]
+}
+
+test "an occupied room is held only behind the move that empties it" {
+  var ledger = staircase_ledger()
+  chain = staircase_chain()
+  now = Clock.monotonic()
+  expect ledger.hold(ours, copy chain[1..], now) == :taken(chain[1])
+  expect ledger.calendar(now).blocked.is_empty()
+
+  expect ledger.hold(ours, chain, now) is :held(_)
+  expect ledger.confirm(ours, chain[0], now) == :confirmed
+  expect ledger.confirm(ours, chain[1], now) == :not_held
+  expect ledger.vacate(ours, chain[0]) == :vacated
+  expect not ledger.book_for_other(chain[1].new_slot(), now)
+  expect ledger.confirm(ours, chain[1], now) == :confirmed
+  expect ledger.confirm(ours, chain[1], now + 1h) == :confirmed  // The first reply was lost.
+
+  // The meeting b has two rooms for now.
+  ledger.release(ours)
+  expect ledger.calendar(now).meetings.map(it => it.room) == ["flooded", "medium", "small"]
+  expect ledger.calendar(now).blocked == [chain[1].meeting.slot()]
+}
+
+test "calls that arrive after a release change nothing" {
+  var ledger = staircase_ledger()
+  chain = staircase_chain()
+  now = Clock.monotonic()
+  expect ledger.hold(ours, chain, now) is :held(_)
+  ledger.release(ours)
+  expect ledger.hold(ours, chain, now) == :expired and ledger.renew(ours, now) == :expired
+  expect ledger.confirm(ours, chain[0], now) == :not_held
+  expect ledger.vacate(ours, chain[0]) == :expired
+  expect ledger.calendar(now) == staircase() and ledger.reservations.size == 3
+}
