@@ -1,4 +1,5 @@
 // The booking service, as the worker sees it.
+import backoff
 import ./campus { Calendar }
 import ./moves { Chain, Move }
 
@@ -23,4 +24,16 @@ pub port Booking {
 
   // Ends the hold. Calls with this id that arrive later change nothing.
   release(id: HoldId) within 5s -> released
+}
+
+pub const max_calls = 5
+
+// Repeats a call until it returns an answer. Gives up after a few tries, or if the task is
+// canceled.
+pub fn until_answered<T>(call: fn() -> T?) -> T? {
+  var pause = backoff.Backoff.new(max_attempts: max_calls)
+  loop {
+    if call() is some(answer) { return answer }
+    if not pause.wait() { return none }
+  }
 }

@@ -72,6 +72,8 @@ pub fn Ledger.calendar(self, now: MonotonicTime) -> Calendar {
 pub fn Ledger.hold(edit self, id: HoldId, chain: Chain, now: MonotonicTime) -> Booking.hold {
   if @released.has(id) { return :expired }
   if not @is_live(id, now) {
+    // A late repeat mustn't revive a hold that the worker has been told is over.
+    if @holds.has(id) { return :expired }
     for at, move in chain {
       if not @can_hold(move, chain[..at], now) { return :taken(move) }
     }
@@ -132,9 +134,10 @@ pub fn Ledger.vacate(edit self, id: HoldId, move: Move) -> Booking.vacate {
   :vacated
 }
 
-pub fn Ledger.release(edit self, id: HoldId) {
+pub fn Ledger.release(edit self, id: HoldId) -> Booking.release {
   _ = @holds.swap_remove(id)
   _ = @released.add(id)
+  :released
 }
 
 // Books a room for someone else, if it's neither booked nor held.

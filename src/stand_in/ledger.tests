@@ -31,6 +31,7 @@ test "a hold keeps others out until it expires" {
   expect not ledger.book_for_other(small_at(8, 10), start + 18s)
 
   expect ledger.renew(ours, start + 19s) == :expired
+  expect ledger.hold(ours, chain, start + 19s) == :expired
   expect ledger.confirm(ours, chain[0], start + 19s) == :not_held
   expect ledger.book_for_other(small_at(8, 10), start + 19s)
   expect ledger.hold(theirs, chain, start + 19s) == :taken(chain[0])
@@ -53,7 +54,7 @@ test "an occupied room is held only behind the move that empties it" {
   expect ledger.confirm(ours, chain[1], now + 1h) == :confirmed  // The first reply was lost.
 
   // The meeting b has two rooms for now.
-  ledger.release(ours)
+  expect ledger.release(ours) == :released
   expect ledger.calendar(now).meetings.map(it => it.room) == ["flooded", "medium", "small"]
   expect ledger.calendar(now).blocked == [chain[1].meeting.slot()]
 }
@@ -63,7 +64,7 @@ test "calls that arrive after a release change nothing" {
   chain = staircase_chain()
   now = Clock.monotonic()
   expect ledger.hold(ours, chain, now) is :held(_)
-  ledger.release(ours)
+  expect ledger.release(ours) == :released
   expect ledger.hold(ours, chain, now) == :expired and ledger.renew(ours, now) == :expired
   expect ledger.confirm(ours, chain[0], now) == :not_held
   expect ledger.vacate(ours, chain[0]) == :expired

@@ -1,0 +1,90 @@
+import sim
+import ./booking { max_calls }
+import ./consent { Organizers }
+import ./samples { staircase, staircase_chain }
+import ./stand_in/ledger { Ledger }
+import ./stand_in/organizers { Answer, Script, ScriptedOrganizers }
+import ./stand_in/service { Books, Service }
+
+fn staircase_ledger() -> Ledger {
+  Ledger(staircase().rooms, staircase().meetings, 10s) catch _ { panic("nothing overlaps") }
+}
+
+with Books = staircase_ledger(), Booking = Service { delay: 20ms }
+
+// The organizer of c agrees at once, and b's takes longer than a hold lasts.
+fn attempt(answer: Answer = :agree) -> Outcome {
+  scripts: Map<Text, Script> =
+    Map.of_pairs([("b", Script { answer, after_ms: 45s }), ("c", Script { answer: :agree })])
+  with Organizers = (ScriptedOrganizers { scripts }) { carry_out(HoldId(1), staircase_chain(), 1m) }
+}
+
+fn ended(ending: Ending, moves: Int = 0) -> Outcome {
+  Outcome { moved: copy staircase_chain()[..moves], ending, is_released: true }
+}
+
+fn rooms_now() -> List<Text> {
+  Books.calendar(Clock.monotonic()).meetings.map(it => it.room)
+}
+
+fn is_untouched() -> Bool { Books.calendar(Clock.monotonic()) == staircase() }
+
+test "a chain stays on hold while its organizers think, and then everyone moves" {
+  (outcome, was_booked) = tasks.all(
+    () => attempt(),
+    () => {
+      _ = tasks.sleep(40s)
+      staircase_chain().any(move => Books.book_for_other(move.new_slot(), Clock.monotonic()))
+    },
+  )
+
+  expect outcome == ended(:completed, 3) and not was_booked
+  expect rooms_now() == ["large", "medium", "small"]
+  expect Books.calendar(Clock.monotonic()).blocked.is_empty()
+}
+
+test "a no or silence moves nobody, and releases the holds" {
+  move = staircase_chain()[1]
+  is_silent = each(true, false)
+  expect attempt(if is_silent { :silence } else { :decline })
+    == ended(:refused([Refusal { move, kind: if is_silent { :silent } else { :declined } }]))
+  expect is_untouched()
+}
+
+test "nobody is asked if a room has been taken" {
+  move = staircase_chain()[0]
+  expect Books.book_for_other(move.new_slot(), Clock.monotonic())
+  start = Clock.monotonic()
+  expect attempt() == ended(:taken(move)) and Clock.monotonic() - start < 1s
+}
+
+test "a hold that expires withdraws the question" {
+  Booking.renew.answer_next(:expired)
+  expect attempt() == ended(:expired) and is_untouched()
+}
+
+test "a meeting keeps its room if the new one isn't confirmed" {
+  Booking.confirm.answer_next(:not_held)
+  expect attempt() == ended(:expired) and is_untouched()
+}
+
+test "a service that stops answering leaves the move in doubt" {
+  move = staircase_chain()[0]
+  if each(true, false) {
+    for _ in 0..max_calls { Booking.confirm.answer_next(:timed_out) }
+    expect attempt() == ended(:unconfirmed(move)) and is_untouched()
+  } else {
+    for _ in 0..max_calls { Booking.vacate.answer_next(:timed_out) }
+    expect attempt() == ended(:unvacated(move), 1)
+    expect rooms_now() == ["flooded", "large", "small"]
+  }
+}
+
+test "a cancel releases the holds, but moves that have begun are finished" {
+  sim.set_max_delay(0ms)
+  (deadline, outcome) =
+    each((15ms, ended(:interrupted)), (30s, ended(:interrupted)), (45_070ms, ended(:completed, 3)))
+  expect tasks.limit_waits(deadline, () => attempt()) == outcome
+  expect is_untouched() == outcome.moved.is_empty()
+  expect Books.calendar(Clock.monotonic()).blocked.is_empty()
+}
