@@ -21,3 +21,6 @@ pub fn Move.new_slot(self) -> Slot { Slot { room: @to.name, when: @meeting.when 
 // Moves in the order to make them in. The first goes to a free room, each may need a room that
 // earlier ones leave, and the last takes a meeting out of a closed room.
 pub type Chain = List<Move> where it.size > 0
+
+// The meeting that the chain is for.
+pub fn Chain.rehoused(self) -> read Meeting { self[@size - 1].meeting }

@@ -1,0 +1,76 @@
+// What the worker has tried so far, and so what it should try next.
+import ./attempt { Outcome }
+import ./booking { HoldId }
+import ./campus { Calendar, MeetingId }
+import ./moves { Chain }
+import ./planner { OffLimits, Planner, Swaps }
+
+// A meeting is given up after this many of its holds have expired, or a slow service would have
+// its organizers asked forever.
+pub const max_expiries = 3
+
+pub data Attempt { id: HoldId, chain: Chain, outcome: Outcome }
+
+pub type Progress {
+  running: Map<HoldId, Chain> = Map(),
+  pub readonly attempts: List<Attempt> = [],  // in the order that they ended
+  pub readonly is_service_down: Bool = false,
+  off_limits: OffLimits = OffLimits {},
+  expiries: Map<MeetingId, Int> = Map(),
+}
+
+pub fn Progress.new() -> Progress { Progress {} }
+
+pub fn Progress.is_idle(self) -> Bool { @running.is_empty() }
+
+pub fn Progress.has_given_up(self, id: MeetingId) -> Bool {
+  (@expiries.get(id) else 0) >= max_expiries
+}
+
+// Returns chains that don't compete with each other, or with those that are running.
+pub fn Progress.plan(self, calendar: Calendar, max_swaps: Swaps) -> List<Chain> {
+  var planner = Planner(calendar, @off_limits), under_way = Set<MeetingId>()
+  for _, chain in @running {
+    planner.pencil_in(chain)
+    _ = under_way.add(chain.rehoused().id)
+  }
+
+  // Those with the fewest rooms to choose from go first.
+  var waiting = calendar.stranded().filter(meeting => not @has_given_up(meeting.id))
+  waiting.sort_by_int(meeting => calendar.rooms.count(room => room.suits(meeting)))
+
+  // Free rooms are handed out before any swap can use them up.
+  var chains = List<Chain>()
+  for limit in [0, max_swaps] {
+    for meeting in waiting {
+      if under_way.has(meeting.id) { continue }
+      chain = planner.find_chain(meeting.id, limit) else continue
+      planner.pencil_in(chain)
+      _ = under_way.add(meeting.id)
+      chains.push(chain)
+    }
+  }
+
+  chains
+}
+
+pub fn Progress.start(edit self, chain: Chain) -> HoldId {
+  id = HoldId(@attempts.size + @running.size)
+  @running[id] = chain
+  id
+}
+
+// A chain that falls through always rules something out, which is why a run ends.
+pub fn Progress.finish(edit self, take attempt: Attempt) {
+  _ = @running.swap_remove(attempt.id)
+  match attempt.outcome.ending {
+    :completed | :interrupted => {}
+    :taken(move) => _ = @off_limits.moves.add((move.meeting.id, move.to.name))
+    :refused(refusals) => @off_limits.meetings.extend(refusals.map(it => it.move.meeting.id))
+    :expired => @expiries.increment(attempt.chain.rehoused().id)
+    :unanswered | :unconfirmed(_) | :unvacated(_) => @is_service_down = true
+  }
+
+  if not attempt.outcome.is_released { @is_service_down = true }
+  @attempts.push(attempt)
+}
