@@ -1,0 +1,93 @@
+// Rehouses all of the stranded meetings at once.
+//
+// One task plans, and hands each chain to a task of its own. Whenever a chain ends, it reads the
+// calendar and plans again, so an organizer who's slow to answer holds up only that chain.
+import cores
+import queue
+import tasks
+import ./attempt { carry_out }
+import ./booking { Booking, HoldId, until_answered }
+import ./campus { Calendar }
+import ./moves { Chain }
+import ./planner { Swaps }
+import ./progress { Attempt, Progress }
+
+pub data Policy { max_swaps: Swaps, patience: Duration }
+
+pub type Stop = finished | interrupted | service_down
+
+pub data Run { before: Calendar, progress: Progress, stop: Stop }
+
+// The calendar couldn't be read even once, so nothing was done.
+pub data NeverStarted {}
+
+data Job { id: HoldId, chain: Chain }
+
+shared port Jobs = queue.Queue<Job> { handle }
+shared port Ended = queue.Queue<Attempt> { handle }
+
+fn jobs(take request: queue.Request<Job>) -> queue.Response<Job> { Jobs.handle(request) }
+
+fn ended(take request: queue.Request<Attempt>) -> queue.Response<Attempt> { Ended.handle(request) }
+
+pub fn rehouse_all(policy: Policy) -> Run {
+  // The claims on carry_out cover every change that the worker makes.
+  claim never uses Booking except [Booking.calendar, carry_out]
+
+  before = read_calendar() else fail NeverStarted {}
+  with Jobs = queue.Queue<Job>.new(tasks.unlimited),
+      Ended = queue.Queue<Attempt>.new(tasks.unlimited) {
+    var progress = Progress()
+    (stop, _) = tasks.all(
+      () => {
+        reason = dispatch(edit progress, before, policy.max_swaps)
+        queue.close(jobs)
+        reason
+      },
+      () => tasks.each_index(before.stranded().size, _ => work(policy.patience)),
+    )
+
+    // These were still running when planning stopped.
+    for attempt in queue.drain(ended) { progress.finish(attempt) }
+    Run { before, progress, stop }
+  }
+}
+
+fn read_calendar() -> Calendar? {
+  until_answered(() => if Booking.calendar() is :ok(calendar) { calendar } else { none })
+}
+
+fn dispatch(edit progress: Progress, first: Calendar, max_swaps: Swaps) -> Stop {
+  var calendar = copy first
+  loop {
+    // A long search on this core would let holds expire, and make prompt answers look late.
+    chains = cores.compute(() => progress.plan(calendar, max_swaps)) else return :interrupted
+    for chain in chains {
+      if not queue.put(jobs, Job { id: progress.start(chain), chain }) { return :interrupted }
+    }
+
+    // Every chain ended before this calendar was read, so none of our holds hides a free room.
+    if progress.is_idle() { return :finished }
+
+    :ok(attempts) = queue.pop_many(ended, tasks.unlimited) else return :interrupted
+    for attempt in take attempts { progress.finish(attempt) }
+    if progress.is_service_down { return :service_down }
+    calendar = read_calendar() else {
+      return if tasks.is_canceled() { :interrupted } else { :service_down }
+    }
+  }
+}
+
+fn work(patience: Duration) {
+  while queue.pop(jobs) is :ok(job) {
+    attempt = Attempt {
+      id: job.id,
+      chain: job.chain,
+      outcome: carry_out(job.id, job.chain, patience),
+    }
+
+    if not tasks.uncanceled(forever, () => queue.put(ended, attempt)) {
+      panic("this queue is never full or closed")
+    }
+  }
+}

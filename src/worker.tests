@@ -1,0 +1,245 @@
+import random
+import sim
+import ./booking { max_calls }
+import ./campus { Slot }
+import ./consent { Organizers }
+import ./moves { Move }
+import ./samples {
+  crowded_campus, flooded, hours, is_good_enough, meeting, room, share_a_minute, staircase,
+}
+import ./stand_in/ledger { Ledger, Reservation }
+import ./stand_in/organizers { Answer, Script, ScriptedOrganizers }
+import ./stand_in/service { Books, Service }
+
+const policy = Policy { max_swaps: 3, patience: 1m }
+
+// The stand-in's ledger, with the rules checked whenever a meeting's reservations change.
+shared type Audited { ledger: Ledger, before: Calendar, scripts: Map<Text, Script> }
+
+fn Audited.audit(self) {
+  all = @ledger.reservations
+  for guest in @before.meetings { expect all.any(it => it.meeting == guest.id) }
+  for at, one in all {
+    expect all[..at].all(other => {
+      other.slot.room != one.slot.room or not share_a_minute(other.slot.when, one.slot.when)
+    })
+
+    id = one.meeting else continue
+    guest = @before.meetings.first_where(it => it.id == id) else panic("unknown meeting")
+    expect one.slot.when == guest.when
+    if one.slot.room == guest.room { continue }
+    expect @before.rooms.any(it => it.name == one.slot.room and is_good_enough(it, guest))
+    expect guest.room == "flooded" or would_agree(@scripts[guest.organizer])
+  }
+}
+
+fn would_agree(script: Script) -> Bool { script.answer is :agree and script.after_ms < 1m }
+
+Audited is Books {
+  fn calendar(self, now: MonotonicTime) -> Calendar { @ledger.calendar(now) }
+
+  fn hold(edit self, id: HoldId, chain: Chain, now: MonotonicTime) -> Booking.hold {
+    @ledger.hold(id, chain, now)
+  }
+
+  fn renew(edit self, id: HoldId, now: MonotonicTime) -> Booking.renew { @ledger.renew(id, now) }
+
+  fn confirm(edit self, id: HoldId, move: Move, now: MonotonicTime) -> Booking.confirm {
+    answer = @ledger.confirm(id, move, now)
+    @audit()
+    answer
+  }
+
+  fn vacate(edit self, id: HoldId, move: Move) -> Booking.vacate {
+    answer = @ledger.vacate(id, move)
+    @audit()
+    answer
+  }
+
+  fn release(edit self, id: HoldId) -> Booking.release { @ledger.release(id) }
+
+  fn book_for_other(edit self, slot: Slot, now: MonotonicTime) -> Bool {
+    @ledger.book_for_other(slot, now)
+  }
+}
+
+// Runs the worker, while someone else tries to book each of `rivals`, 15 ms apart. It's canceled at
+// `deadline`. Returns the run and the calendar that it leaves, after checking that they agree.
+fn run_on(
+  before: Calendar,
+  scripts: Map<Text, Script>,
+  rivals: [Slot] = [],
+  hold_time: Duration = 20s,
+  deadline: Duration = forever,
+  has_faults: Bool = false,
+) -> (Run, Calendar) {
+  ledger = Ledger(before.rooms, before.meetings, hold_time)
+  with Books = (Audited { ledger, before, scripts }) {
+    with Booking = (Service { delay: 20ms }), Organizers = (ScriptedOrganizers { scripts }) {
+      run = if has_faults {
+        simulate(() => run_beside(rivals, deadline))
+      } else {
+        run_beside(rivals, deadline)
+      }
+
+      after = Books.calendar(Clock.monotonic())
+      check_ending(run, after, Books.ledger.reservations)
+      (run, after)
+    }
+  }
+}
+
+fn run_beside(rivals: [Slot], deadline: Duration) -> Run {
+  tasks.all(
+    () => tasks.limit_waits(deadline, () => rehouse_all(policy)),
+    () => {
+      for slot in rivals {
+        _ = tasks.sleep(15ms)
+        _ = Books.book_for_other(slot, Clock.monotonic())
+      }
+    },
+  ).0
+}
+
+fn check_ending(run: Run, after: Calendar, reservations: [Reservation]) {
+  attempts = run.progress.attempts
+  for guest in run.before.meetings {
+    last_move =
+      attempts.flat_map(it => it.outcome.moved).filter(it => it.meeting.id == guest.id).last()
+    reported = last_move?.to.name else guest.room
+    rooms = reservations.filter(it => it.meeting == guest.id).map(it => it.slot.room)
+    is_in_doubt = attempts.any(it => {
+      it.outcome.ending is :unconfirmed(move) | :unvacated(move) and move.meeting.id == guest.id
+    })
+
+    expect rooms.has(reported) and (rooms.size == 1 or is_in_doubt)
+  }
+
+  // Nothing is left on hold, unless the service stopped answering.
+  if run.progress.is_service_down {
+    expect run.stop is not :finished
+  } else {
+    expect after.blocked == reservations.filter(it => it.meeting is none).map(it => it.slot)
+  }
+}
+
+fn everyone(calendar: Calendar, answer: Answer = :agree) -> Map<Text, Script> {
+  Map.of(calendar.meetings, guest => (guest.organizer, Script { answer, after_ms: 30s }))
+}
+
+fn rooms_of(calendar: Calendar) -> List<Text> { calendar.meetings.map(guest => guest.room) }
+
+test "after a refusal, another chain is tried" {
+  var before = staircase()
+  before.rooms.push(room("hall", 50))
+  before.meetings.push(meeting("d", "hall", 2))
+  var scripts = everyone(before)
+  scripts["d"].answer = each(:decline, :silence)
+  (run, after) = run_on(before, scripts)
+  expect run.stop is :finished and run.progress.attempts.size == 2
+  expect rooms_of(after) == ["large", "medium", "small", "hall"]
+}
+
+test "a room that someone else takes first is replaced by another" {
+  before = Calendar {
+    rooms: [flooded(), room("oak", 4), room("elm", 6)],
+    meetings: [meeting("a", "flooded", 2)],
+  }
+
+  sim.set_max_delay(0ms)
+  (run, after) = run_on(before, Map(), [Slot { room: "oak", when: hours(9, 10) }])
+  expect run.progress.attempts[0].outcome.ending is :taken(_) and rooms_of(after) == ["elm"]
+}
+
+test "a room that a failed chain held goes to another meeting" {
+  before = Calendar {
+    rooms: [flooded(), flooded("damp"), room("large", 12), room("medium", 8), room("small", 4)],
+    meetings: [
+      meeting("a", "flooded", 12),
+      meeting("b", "large", 4),
+      meeting("y", "medium", 4),
+      meeting("z", "damp", 8),
+    ],
+  }
+
+  var scripts = everyone(before)
+  scripts["b"].answer = :silence
+  expect rooms_of(run_on(before, scripts).1) == ["flooded", "large", "small", "medium"]
+}
+
+test "eighty chains wait for their organizers at the same time" {
+  var before = Calendar { rooms: [flooded(), room("large", 12), room("small", 4)], meetings: [] }
+  for hour in 0..80 {
+    before.meetings.push(meeting("a{hour}", "flooded", 12, hour, hour + 1))
+    before.meetings.push(meeting("b{hour}", "large", 4, hour, hour + 1))
+  }
+
+  start = Clock.monotonic()
+  ledger = Ledger(before.rooms, before.meetings, 20s)
+  with Books = take ledger, Organizers = (ScriptedOrganizers { scripts: everyone(before) }) {
+    with Booking = (Service { delay: 20ms }) { expect rehouse_all(policy).stop is :finished }
+    expect Books.calendar(Clock.monotonic()).stranded().is_empty()
+  }
+
+  expect Clock.monotonic() - start < 35s
+}
+
+test "holds that never last long enough don't keep the run going" {
+  (run, after) = run_on(staircase(), everyone(staircase()), hold_time: 5ms)
+  expect run.stop is :finished and run.progress.attempts.size == 3 and after == staircase()
+}
+
+test "a hold that's over before its reply arrives is asked for again" {
+  ledger = Ledger(staircase().rooms, staircase().meetings, 20s)
+  with Books = take ledger, Organizers = (ScriptedOrganizers { scripts: everyone(staircase()) }) {
+    with Booking = (Service { delay: 20ms }) {
+      Booking.hold.answer_next(:expired)
+      expect rehouse_all(policy).progress.attempts.map(it => it.outcome.ending)
+        == [:expired, :completed]
+    }
+  }
+}
+
+test "no new chain is started once the service stops answering" {
+  ledger = Ledger(staircase().rooms, staircase().meetings, 20s)
+  with Books = take ledger, Organizers = (ScriptedOrganizers { scripts: everyone(staircase()) }) {
+    with Booking = (Service { delay: 20ms }) {
+      answer: Booking.vacate = each(:timed_out, :expired)
+      for _ in 0..max_calls { Booking.vacate.answer_next(answer) }
+      run = rehouse_all(policy)
+      expect run.stop is :service_down and run.progress.attempts.size == 1
+    }
+  }
+}
+
+fn run_crowded(seed: Int, deadline: Duration = forever, has_faults: Bool = false) -> Run {
+  before = crowded_campus(seed)
+  var rng = random.stream(seed, 1), scripts = Map<Text, Script>()
+  for guest in before.meetings {
+    answer = [Answer.agree, :agree, :agree, :decline, :silence][rng.below(5)]
+    scripts[guest.organizer] = Script { answer, after_ms: [0s, 1s, 30s, 2m][rng.below(4)] }
+  }
+
+  rivals = List.filled_by(4, _ => {
+    hour = rng.below(4)
+    Slot { room: "room{1 + rng.below(5)}", when: hours(hour, hour + 1) }
+  })
+
+  run_on(before, scripts, rivals, deadline: deadline, has_faults: has_faults).0
+}
+
+test "the rules hold on a crowded campus where others keep booking" (seed: Int) {
+  expect run_crowded(seed).stop is :finished
+}
+
+test "the rules hold wherever a run is canceled" (seed: Int, ms: u8) {
+  _ = run_crowded(seed, 40ms + 1ms * Int(ms))
+}
+
+test "the rules hold when calls are lost, late or out of order" {
+  _ = run_crowded(each(0..4), has_faults: true) catch NeverStarted(_) { return }
+}
+
+test "a whole chain survives lost and late calls" {
+  _ = run_on(staircase(), everyone(staircase()), has_faults: true) catch NeverStarted(_) { return }
+}
