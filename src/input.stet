@@ -1,8 +1,9 @@
 // The file that describes a campus.
 import json { Json }
 import ./campus { Meeting, MeetingId, Room, RoomName }
+import ./stand_in/world { Setup }
 
-pub data Input { rooms: List<Room>, meetings: List<Meeting> }
+pub data Input { rooms: List<Room>, meetings: List<Meeting>, stand_in: Setup = Setup {} }
 
 Input is Json
 
@@ -12,6 +13,7 @@ pub type Mistake =
   | repeated_meeting(MeetingId)
   | unknown_room(MeetingId, RoomName)
   | unknown_equipment(RoomName, Text)
+  | unknown_organizer(Text)
 
 pub Mistake is Shown {
   fn text(self) -> LogLine {
@@ -20,6 +22,7 @@ pub Mistake is Shown {
       :repeated_meeting(id) => "two meetings have the id {id}"
       :unknown_room(id, name) => "meeting {id} is in {name}, which isn't a room"
       :unknown_equipment(name, item) => "room {name} has an outage of {item}, which it doesn't list"
+      :unknown_organizer(name) => "there is an answer for {name}, who organizes no meeting"
     }
   }
 }
@@ -40,6 +43,11 @@ pub fn parse(source: [u8]) -> Input {
   for meeting in input.meetings {
     if not ids.add(meeting.id) { fail Mistake.repeated_meeting(meeting.id) }
     if not names.has(meeting.room) { fail Mistake.unknown_room(meeting.id, meeting.room) }
+  }
+
+  organizers = Set.of(input.meetings.map(meeting => meeting.organizer))
+  for name, _ in input.stand_in.organizers {
+    if not organizers.has(name) { fail Mistake.unknown_organizer(name) }
   }
 
   input

@@ -1,23 +1,53 @@
-// mover FILE
+// mover FILE [--wait TIME] [--max-swaps N]
 //
-// Reads a campus, and lists the meetings that are in closed rooms.
+// Reads a campus, rehouses the meetings in its closed rooms, and prints a report.
 import cli
 import io
 import ./input
+import ./planner { Swaps }
+import ./report
+import ./stand_in/world
+import ./worker { NeverStarted, Policy }
 
-// Lists the meetings that are in closed rooms.
-data Options { file: cli.File }
+// Rehouses the meetings that are in closed rooms.
+data Options {
+  file: cli.File,        // the rooms and meetings, as JSON
+  wait: Duration = 30s,  // how long an organizer has to answer
+  max_swaps: Swaps = 3,  // how many other meetings may move to make room for one
+} where wait > 0s, "--wait must be more than zero"
 
-Options is cli.Cli { file as "FILE" }
+Options is cli.Cli {
+  file as "FILE", wait as "--wait TIME", max_swaps as "--max-swaps N"
+}
+
+table Exit      | code: u8 {
+  all_rehoused  | 0
+  some_homeless | 1
+  bad_input     | 2
+  incomplete    | 3
+}
+
+fn run(options: Options) -> u8 {
+  campus = input.parse(io.read(options.file.path())) catch e {
+    return io.report(Exit.bad_input.code, "mover: {e}")
+  }
+
+  policy = Policy { max_swaps: options.max_swaps, patience: options.wait }
+  finished = world.run(campus.rooms, campus.meetings, campus.stand_in, policy) catch e {
+    exit: Exit = if e is NeverStarted(_) { :incomplete } else { :bad_input }
+    return io.report(exit.code, "mover: {e}")
+  }
+
+  summary = report.of(finished)
+  io.write_stdout(summary.text) catch e {
+    return io.report(Exit.incomplete.code, "mover: the report was lost: {e}")
+  }
+
+  if finished.stop is not :finished { return Exit.incomplete.code }
+  if summary.homeless > 0 { Exit.some_homeless.code } else { Exit.all_rehoused.code }
+}
 
 fn main() -> u8 {
   options = cli.read<Options>("mover") catch e { return cli.report(e) }
-  campus = input.parse(io.read(options.file.path())) catch e { return io.report(2, "mover: {e}") }
-  for meeting in campus.meetings {
-    if campus.rooms.any(room => room.name == meeting.room and room.closed) {
-      Console.print("{meeting.id} {meeting.when}")
-    }
-  }
-
-  0
+  run(options)
 }

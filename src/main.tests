@@ -1,16 +1,89 @@
 // These tests run the real main on a simulated machine.
-import server/scenarios { CommandResult, run_command }
+import server/scenarios { CommandResult, run_command, write_file }
 
-const tiny = """
-  \{"rooms": [\{"name": "oak", "seats": 4, "closed": true}],
-   "meetings": [\{"id": "a", "organizer": "ann", "room": "oak", "people": 2,
-                 "when": \{"start": "2027-01-11 09:00", "end": "2027-01-11 10:00"}}]}
-  """
+const example: [u8] = embed "../examples/small.json"
 
-test "the meetings in closed rooms are listed" with scenarios {
-  scenarios.run(main, autostart: false, files: [("in", tiny)], () => {
-    expect run_command("in") == CommandResult { stdout: "a 2027-01-11 09:00-10:00\n" }
-    expect run_command("x")
-      == CommandResult { exit_code: 2, stderr: "mover: \"x\": no such file or folder\n" }
+fn with_example(scene: fn()) {
+  scenarios.run(main, autostart: false, files: [("in", example.utf8_lossy())], scene)
+}
+
+// Runs the example with one piece of it replaced.
+fn run_changed(before: Str, after: Str) -> CommandResult {
+  expect example.contains(before)
+  write_file("changed", example.replace(before, after))
+  run_command("changed")
+}
+
+test "the example has a free room, a chain, a no, a silence and a meeting that fits nowhere"
+    with scenarios {
+  with_example(() => {
+    expect run_command("in --wait 2s") == CommandResult {
+      exit_code: 1,
+      stdout: """
+        New rooms (2)
+          board    2027-01-11 09:00-10:00  ann  Atlantis -> Oak
+          standup  2027-01-11 14:00-15:00  cy   Lagoon -> Nook
+
+        Moved by agreement (2)
+          design   2027-01-11 09:00-10:00  bo  Oak -> Elm
+          pairing  2027-01-11 09:00-10:00  cy  Elm -> Nook
+
+        Declined swaps (2)
+          hiring  2027-01-11 11:00-12:00  eli  Oak -> Nook  for sales-call  said no
+          budget  2027-01-11 13:00-14:00  fay  Oak -> Nook  for retro       didn't answer
+
+        Still without a place (3)
+          sales-call  2027-01-11 11:00-12:00  dee  Atlantis  the swaps that would free a room were refused
+          retro       2027-01-11 13:00-14:00  ann  Lagoon    the swaps that would free a room were refused
+          all-hands   2027-01-11 15:00-16:00  dee  Lagoon    no open room has the seats and equipment
+
+        Rehoused 2 of 5 meetings.
+
+        """,
+    }
+  })
+}
+
+test "a shorter wait or chain leaves the board without a room" with scenarios {
+  with_example(() => {
+    for arguments in ["in --wait 1s", "in --max-swaps 1", "in --max-swaps 0"] {
+      expect run_command(arguments).stdout.ends_with("Rehoused 1 of 5 meetings.\n")
+    }
+  })
+}
+
+test "it exits with 0 when no meeting is left in a closed room" with scenarios {
+  with_example(() => {
+    expect run_changed(`"closed": true`, `"closed": false`)
+      == CommandResult { stdout: "Rehoused 0 of 0 meetings.\n" }
+
+    hall = `"rooms": [{"name": "Hall", "seats": 99, "equipment": ["video"]},`
+    roomy = run_changed(`"rooms": [`, hall)
+    expect roomy.exit_code == 0 and roomy.stdout.ends_with("Rehoused 5 of 5 meetings.\n")
+  })
+}
+
+fn refusal(exit_code: u8, message: Str) -> CommandResult {
+  CommandResult { exit_code, stderr: "mover: {message}\n" }
+}
+
+test "bad input exits with 2" with scenarios {
+  with_example(() => {
+    expect run_command("x") == refusal(2, "\"x\": no such file or folder")
+    expect run_changed(`"room": "Elm"`, `"room": "Oak"`)
+      == refusal(2, "meeting pairing overlaps another in room Oak")
+    expect run_changed(`"fay": `, `"faye": `)
+      == refusal(2, "there is an answer for faye, who organizes no meeting")
+    expect run_changed(`"hold_ms": 1000`, `"hold_ms": -1`).exit_code == 2
+    expect run_changed(`"after_ms": 200`, `"after_ms": -1`).exit_code == 2
+    expect run_command("in --wait 0s").exit_code == 2
+    expect run_command("in --max-swaps 4").exit_code == 2
+  })
+}
+
+test "a service that never answers in time exits with 3" with scenarios {
+  with_example(() => {
+    expect run_changed(`"delay_ms": 20`, `"delay_ms": 6000`)
+      == refusal(3, "the calendars couldn't be read, so nothing was moved")
   })
 }

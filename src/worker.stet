@@ -21,6 +21,10 @@ pub data Run { before: Calendar, progress: Progress, stop: Stop }
 // The calendar couldn't be read even once, so nothing was done.
 pub data NeverStarted {}
 
+pub NeverStarted is Shown {
+  fn text(self) -> LogLine { "the calendars couldn't be read, so nothing was moved" }
+}
+
 data Job { id: HoldId, chain: Chain }
 
 shared port Jobs = queue.Queue<Job> { handle }

@@ -6,7 +6,9 @@ import ../consent { Organizers }
 import ../moves { Move }
 
 pub type Answer = agree | decline | silence
+
 pub data Script { answer: Answer, after_ms: time.Milliseconds = 0s }
+  where after_ms >= 0s, "can't have a negative after_ms"
 
 pub Script is Json
 

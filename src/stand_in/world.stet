@@ -1,0 +1,28 @@
+// Runs the worker with stand-ins for everything around it.
+import json { Json }
+import time
+import ../booking { Booking }
+import ../campus { Meeting, Room }
+import ../consent { Organizers }
+import ../worker { Policy, Run }
+import ./ledger { Ledger }
+import ./organizers { Script, ScriptedOrganizers }
+import ./service { Books, Service }
+
+pub data Setup {
+  delay_ms: time.Milliseconds = 20ms,
+  hold_ms: time.Milliseconds = 30s,
+  organizers: Map<Text, Script> = Map(),
+} where delay_ms >= 0s, "can't have a negative delay_ms", hold_ms > 0s, "needs a hold_ms above zero"
+
+pub Setup is Json
+
+pub fn run(rooms: [Room], meetings: [Meeting], setup: Setup, policy: Policy) -> Run {
+  with Books = Ledger(rooms, meetings, setup.hold_ms) {
+    with Booking = (Service { delay: setup.delay_ms }) {
+      with Organizers = (ScriptedOrganizers { scripts: setup.organizers }) {
+        worker.rehouse_all(policy)
+      }
+    }
+  }
+}
