@@ -3,6 +3,7 @@
 // Reads a campus, rehouses the meetings in its closed rooms, and prints a report.
 import cli
 import io
+import sockets
 import ./input
 import ./planner { Swaps }
 import ./report
@@ -39,7 +40,7 @@ fn run(options: Options) -> u8 {
   }
 
   summary = report.of(finished)
-  io.write_stdout(summary.text) catch e {
+  as_cleanup(() => io.write_stdout(summary.text)) catch e {
     return io.report(Exit.incomplete.code, "mover: the report was lost: {e}")
   }
 
@@ -49,5 +50,10 @@ fn run(options: Options) -> u8 {
 
 fn main() -> u8 {
   options = cli.read<Options>("mover") catch e { return cli.report(e) }
-  run(options)
+
+  // After a signal, the run still finishes the moves that it began, releases its holds and reports.
+  // Each of those calls has a time limit of its own.
+  (exit_code, received) = sockets.until_signal([:int, :term, :hup], forever, () => run(options))
+  if received is some(signal) { Signals.exit_with_signal(signal) }
+  exit_code
 }

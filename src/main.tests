@@ -1,5 +1,5 @@
 // These tests run the real main on a simulated machine.
-import server/scenarios { CommandResult, run_command, write_file }
+import server/scenarios { CommandResult, run_command, start_command, wait, write_file }
 
 const example: [u8] = embed "../examples/small.json"
 
@@ -85,5 +85,16 @@ test "a service that never answers in time exits with 3" with scenarios {
   with_example(() => {
     expect run_changed(`"delay_ms": 20`, `"delay_ms": 6000`)
       == refusal(3, "the calendars couldn't be read, so nothing was moved")
+  })
+}
+
+test "Ctrl-C stops the waiting, and what was done is still reported" with scenarios {
+  with_example(() => {
+    process = start_command("in --wait 1h")
+    wait(10s)
+    process.signal(:int)
+    expect process.wait_for_exit(1s) == 130
+    expect process.stdout().ends_with("The run was interrupted. Rehoused 2 of 5 meetings.\n")
+    expect not process.stdout().contains("didn't answer")
   })
 }
