@@ -50,7 +50,8 @@ pub fn of(run: Run) -> Report {
     section("Still without a place", homeless),
     section("To check by hand", attempts.flat_map(doubt_rows)),
   ]
-  summary = "Rehoused {rehoused.size} of {stranded.size.with_noun("meeting", "meetings")}."
+  summary =
+    "Rehoused {rehoused.size.with_commas()} of {stranded.size.with_noun("meeting", "meetings")}."
   Report { text: "{sections.join("")}{preface(run.stop)}{summary}\n", homeless: homeless.size }
 }
 

@@ -19,3 +19,11 @@ grep -q 'no such file or folder' err
 
 expect_exit 0 "$PROGRAM" --help
 grep -q usage out
+
+example="$(dirname "$0")/../examples/small.json"
+expect_exit 1 "$PROGRAM" "$example" --wait 3s
+grep -q '^Rehoused 2 of 5 meetings' out
+
+# One organizer never answers, so the run is still waiting when the signal comes.
+expect_exit 143 timeout --preserve-status 3 "$PROGRAM" "$example" --wait 1h
+grep -q '^The run was interrupted' out
