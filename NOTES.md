@@ -14,3 +14,23 @@
 4. No room is ever booked twice for the same time.
 5. A chain that falls through leaves no room on hold.
 6. The report tells the truth about where every meeting is.
+
+## Other rules
+- A meeting keeps its time. It may take the place of several shorter ones, and each counts as a swap.
+- Two meetings never simply trade rooms, since one would have to give up its room first.
+- Meetings with the fewest suitable rooms go first. Free rooms are handed out before swaps are
+  planned, smallest and least equipped first. This doesn't always rehouse the most meetings possible.
+- The organizer of a meeting in a closed room isn't asked. Once it's rehoused, it's like any other.
+- One no ends a chain at once. Organizers who hadn't answered yet aren't listed as refusing. They, and
+  those who had agreed, may be asked again for another chain.
+- What other people book during the run is never moved.
+- A meeting isn't offered a room again once it has lost the race for it.
+- A meeting is given up when three of its holds have expired.
+- If a hold expires partway through a chain, the moves that were made stay made, and are reported.
+- A call to the service is tried five times, for 5 s each. If it's still unanswered, no new chain is
+  started, and whatever is in doubt is listed under "To check by hand".
+- Times are the campus's wall-clock times, to the minute. Meetings may be back to back. Today's date
+  plays no part, so the file should list only meetings that are still to come.
+- Names and equipment are compared exactly, including their case.
+- A file is refused if it has an unknown field, a repeated room or meeting, two meetings that overlap
+  in one room, or a mention of a room, an outage's equipment or an organizer that it doesn't have.
