@@ -63,6 +63,14 @@ test "it exits with 0 when no meeting is left in a closed room" with scenarios {
   })
 }
 
+test "an organizer who isn't listed stays silent" with scenarios {
+  with_example(() => {
+    printed = run_changed(`"cy": {"answer": "agree", "after_ms": 200},`, "").stdout
+    expect printed.lines().any(line => line.contains("pairing") and line.ends_with("didn't answer"))
+    expect not printed.contains("Moved by agreement")
+  })
+}
+
 fn refusal(exit_code: u8, message: Str) -> CommandResult {
   CommandResult { exit_code, stderr: "mover: {message}\n" }
 }
@@ -74,6 +82,9 @@ test "bad input exits with 2" with scenarios {
       == refusal(2, "meeting pairing overlaps another in room Oak")
     expect run_changed(`"fay": `, `"faye": `)
       == refusal(2, "there is an answer for faye, who organizes no meeting")
+    expect run_changed(`"room": "Elm"`, `"room": "Ash"`)
+      == refusal(2, "meeting pairing is in Ash, which isn't a room")
+    expect run_changed(`"delay_ms": 20`, `"delay_ms": -1`).exit_code == 2
     expect run_changed(`"hold_ms": 1000`, `"hold_ms": -1`).exit_code == 2
     expect run_changed(`"after_ms": 200`, `"after_ms": -1`).exit_code == 2
     expect run_command("in --wait 0s").exit_code == 2
