@@ -1,10 +1,14 @@
 // The stand-in booking service's records. src/booking.stet says what each operation does.
 import ../booking { Booking, HoldId }
-import ../campus { Calendar, Meeting, MeetingId, Room, Slot }
+import ../campus { Calendar, Meeting, MeetingId, Room, RoomName, Slot }
 import ../moves { Chain, Move }
 
 // It has no meeting if someone else made it during the run.
 pub data Reservation { slot: Slot, meeting: MeetingId? }
+
+spec fn Reservation.is_for(self, meeting: Meeting, room: RoomName) -> Bool {
+  @meeting == meeting.id and @slot.room == room and @slot.when == meeting.when
+}
 
 data Hold { chain: Chain, expires: MonotonicTime }
 
@@ -23,6 +27,15 @@ pub type Ledger {
     }
   }
 
+  // Only `vacate` gives up a booking.
+  claim every method except [vacate] {
+    every reservation in old @reservations { @reservations.has(reservation) }
+  }
+
+spec fn Ledger.has_booked(self, meeting: Meeting, room: RoomName) -> Bool {
+  any reservation in @reservations { reservation.is_for(meeting, room) }
+}
+
 pub data DoubleBooked { meeting: Meeting }
 
 pub DoubleBooked is Shown {
@@ -32,6 +45,10 @@ pub DoubleBooked is Shown {
 }
 
 pub fn Ledger.new(rooms: [Room], meetings: [Meeting], hold_time: Duration) -> Ledger {
+  claim if succeeds {
+    every meeting in meetings { result.has_booked(meeting, meeting.room) }
+  }
+
   var ledger = Ledger { rooms: copy rooms, hold_time }
   for meeting in meetings {
     if not ledger.reserve(meeting.slot(), meeting.id) { fail DoubleBooked { meeting } }
@@ -70,6 +87,8 @@ pub fn Ledger.calendar(self, now: MonotonicTime) -> Calendar {
 }
 
 pub fn Ledger.hold(edit self, id: HoldId, chain: Chain, now: MonotonicTime) -> Booking.hold {
+  claim @reservations == old @reservations
+
   if @released.has(id) { return :expired }
   if not @is_live(id, now) {
     // A late repeat mustn't revive a hold that the worker has been told is over.
@@ -91,7 +110,7 @@ fn Ledger.can_hold(self, move: Move, earlier: [Move], now: MonotonicTime) -> Boo
     and not @is_any_held(now, other => compete(move, other))
     and @reservations.all(reservation => {
       not reservation.slot.clashes_with(wanted)
-        or earlier.any(other => old_reservation(other) == reservation)
+        or earlier.any(other => reservation_of(other.meeting) == reservation)
     })
 }
 
@@ -99,8 +118,8 @@ fn compete(a: Move, b: Move) -> Bool {
   a.meeting.id == b.meeting.id or a.new_slot().clashes_with(b.new_slot())
 }
 
-fn old_reservation(move: Move) -> Reservation {
-  Reservation { slot: move.meeting.slot(), meeting: move.meeting.id }
+fn reservation_of(meeting: Meeting) -> Reservation {
+  Reservation { slot: meeting.slot(), meeting: meeting.id }
 }
 
 fn new_reservation(move: Move) -> Reservation {
@@ -108,6 +127,8 @@ fn new_reservation(move: Move) -> Reservation {
 }
 
 pub fn Ledger.renew(edit self, id: HoldId, now: MonotonicTime) -> Booking.renew {
+  claim @reservations == old @reservations
+
   if not @is_live(id, now) { return :expired }
   @holds[id].expires = now + @hold_time
   :renewed
@@ -115,7 +136,14 @@ pub fn Ledger.renew(edit self, id: HoldId, now: MonotonicTime) -> Booking.renew 
 
 pub fn Ledger.confirm(edit self, id: HoldId, move: Move, now: MonotonicTime) -> Booking.confirm {
   claim if result is :confirmed { @reservations.has(new_reservation(move)) }
+  claim if result is :confirmed { @has_booked(move.meeting, move.to.name) }
   claim every reservation in old @reservations { @reservations.has(reservation) }
+
+  // Nothing else is booked.
+  claim if result is not :confirmed { identical(self, old self) }
+  claim every reservation in @reservations {
+    (old @reservations).has(reservation) or reservation.is_for(move.meeting, move.to.name)
+  }
 
   wanted = new_reservation(move)
   if @reservations.has(wanted) { return :confirmed }
@@ -128,13 +156,32 @@ pub fn Ledger.confirm(edit self, id: HoldId, move: Move, now: MonotonicTime) -> 
 // Like a real service, this doesn't ask whether the meeting has another room. That's up to the
 // worker.
 pub fn Ledger.vacate(edit self, id: HoldId, move: Move) -> Booking.vacate {
+  claim result == if (old @released).has(id) { :expired } else { :vacated }
+  claim if result is :expired { identical(self, old self) }
+
+  // The meeting's booking of its old room goes, and nothing else changes.
+  claim if result is :vacated { not @has_booked(move.meeting, move.from.name) }
+  claim every reservation in old @reservations {
+    @reservations.has(reservation) or reservation.is_for(move.meeting, move.from.name)
+  }
+
+  claim every reservation in @reservations { (old @reservations).has(reservation) }
+  claim identical(self, Ledger { ..old self, reservations: @reservations })
+
+  // A meeting whose new room was confirmed isn't left without one.
+  claim if (old self).has_booked(move.meeting, move.to.name) {
+    @has_booked(move.meeting, move.to.name)
+  }
+
   if @released.has(id) { return :expired }
-  leaving = old_reservation(move)
+  leaving = reservation_of(move.meeting)
   @reservations.retain(reservation => reservation != leaving)
   :vacated
 }
 
 pub fn Ledger.release(edit self, id: HoldId) -> Booking.release {
+  claim @reservations == old @reservations
+
   _ = @holds.swap_remove(id)
   _ = @released.add(id)
   :released
@@ -142,5 +189,12 @@ pub fn Ledger.release(edit self, id: HoldId) -> Booking.release {
 
 // Books a room for someone else, if it's neither booked nor held.
 pub fn Ledger.book_for_other(edit self, slot: Slot, now: MonotonicTime) -> Bool {
+  claim @reservations
+    == if result {
+      old @reservations + [Reservation { slot, meeting: none }]
+    } else {
+      old @reservations
+    }
+
   not @is_any_held(now, move => move.new_slot().clashes_with(slot)) and @reserve(slot, none)
 }

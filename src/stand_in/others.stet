@@ -14,6 +14,8 @@ pub Others is Json
 // Asks for a random open room at the time of a random meeting, again and again until it's canceled.
 // What they book can't be moved.
 pub fn Others.keep_booking(self, rooms: [Room], meetings: [Meeting]) {
+  claim never uses Books except [Books.book_for_other]
+
   var rng = random.new(@seed)
   open_rooms = rooms.filter(room => not room.closed).map(room => room.name)
   times = meetings.map(meeting => meeting.when)
