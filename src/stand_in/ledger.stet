@@ -90,9 +90,10 @@ pub fn Ledger.hold(edit self, id: HoldId, chain: Chain, now: MonotonicTime) -> B
   claim @reservations == old @reservations
 
   if @released.has(id) { return :expired }
-  if not @is_live(id, now) {
-    // A late repeat mustn't revive a hold that the worker has been told is over.
-    if @holds.has(id) { return :expired }
+  if @holds.get(id) is some(existing) {
+    // A repeat mustn't revive a hold that the worker has been told is over, or take other rooms.
+    if not (@is_live(id, now) and existing.chain == chain) { return :expired }
+  } else {
     for at, move in chain {
       if not @can_hold(move, chain[..at], now) { return :taken(move) }
     }

@@ -70,3 +70,12 @@ test "calls that arrive after a release change nothing" {
   expect ledger.vacate(ours, chain[0]) == :expired
   expect ledger.calendar(now) == staircase() and ledger.reservations.size == 3
 }
+
+test "a live hold's id can't be used to take another chain's rooms" {
+  var ledger = staircase_ledger()
+  chain = staircase_chain()
+  now = Clock.monotonic()
+  expect ledger.hold(ours, copy chain[..1], now) is :held(_)
+  expect ledger.hold(ours, copy chain[2..], now) == :expired
+  expect ledger.calendar(now).blocked == [chain[0].new_slot()]
+}
