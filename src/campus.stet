@@ -68,6 +68,10 @@ fn Room.offers(self, item: Text, when: Span) -> Bool {
 pub data Slot { room: RoomName, when: Span }
 
 pub fn Slot.clashes_with(self, other: Slot) -> Bool {
+  claim result
+    == (@room == other.room
+      and any minute: Int { @when.includes(minute) and other.when.includes(minute) })
+
   @room == other.room and @when.overlaps(other.when)
 }
 

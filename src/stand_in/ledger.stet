@@ -12,6 +12,10 @@ spec fn Reservation.is_for(self, meeting: Meeting, room: RoomName) -> Bool {
 
 data Hold { chain: Chain, expires: MonotonicTime }
 
+spec fn Hold.covers(self, slot: Slot, now: MonotonicTime) -> Bool {
+  now < @expires and any move in @chain { move.new_slot().clashes_with(slot) }
+}
+
 pub type Ledger {
   rooms: List<Room>,
   hold_time: Duration,
@@ -27,13 +31,64 @@ pub type Ledger {
     }
   }
 
+  // A release is final.
+  claim every id, _ in @holds { not @released.has(id) }
+  claim every method {
+    every id in old @released { @released.has(id) }
+  }
+
   // Only `vacate` gives up a booking.
   claim every method except [vacate] {
     every reservation in old @reservations { @reservations.has(reservation) }
   }
 
+  // Holds stay exclusive. The methods that book or hold a room claim this for the time of the call.
+  claim every pub method except [hold, renew, confirm, book_for_other] {
+    every now: MonotonicTime {
+      if (old self).are_holds_exclusive(now) { @are_holds_exclusive(now) }
+    }
+  }
+
 spec fn Ledger.has_booked(self, meeting: Meeting, room: RoomName) -> Bool {
   any reservation in @reservations { reservation.is_for(meeting, room) }
+}
+
+spec fn Ledger.is_booked(self, slot: Slot) -> Bool {
+  any reservation in @reservations { reservation.slot.clashes_with(slot) }
+}
+
+// Some of the slot is under a hold that has neither expired nor been released.
+spec fn Ledger.is_held(self, slot: Slot, now: MonotonicTime) -> Bool {
+  any _, hold in @holds { hold.covers(slot, now) }
+}
+
+spec fn Ledger.is_held_by_another(self, id: HoldId, slot: Slot, now: MonotonicTime) -> Bool {
+  any other, hold in @holds { other != id and hold.covers(slot, now) }
+}
+
+spec fn Ledger.is_over(self, id: HoldId, now: MonotonicTime) -> Bool {
+  @released.has(id) or (@holds.get(id) is some(hold) and hold.expires <= now)
+}
+
+// A room that's held is in no other hold, and is booked by nobody outside its chain.
+spec fn Ledger.are_holds_exclusive(self, now: MonotonicTime) -> Bool {
+  every id, hold in @holds {
+    is_shared = now < hold.expires
+      and any move in hold.chain { @is_held_by_another(id, move.new_slot(), now) }
+
+    not is_shared and every reservation in @reservations {
+      if hold.covers(reservation.slot, now) {
+        any move in hold.chain { reservation.meeting == move.meeting.id }
+      }
+    }
+  }
+}
+
+// This carries the rule from one call to the next, since the clock never goes back.
+pub proof fn holds_stay_exclusive(ledger: Ledger, now: MonotonicTime, later: MonotonicTime) {
+  require now <= later, ledger.are_holds_exclusive(now)
+
+  claim ledger.are_holds_exclusive(later)
 }
 
 pub data DoubleBooked { meeting: Meeting }
@@ -48,6 +103,8 @@ pub fn Ledger.new(rooms: [Room], meetings: [Meeting], hold_time: Duration) -> Le
   claim if succeeds {
     every meeting in meetings { result.has_booked(meeting, meeting.room) }
   }
+
+  claim if succeeds { result.holds.is_empty() and result.hold_time == hold_time }
 
   var ledger = Ledger { rooms: copy rooms, hold_time }
   for meeting in meetings {
@@ -73,6 +130,17 @@ fn Ledger.is_any_held(self, now: MonotonicTime, test: fn(Move) -> Bool) -> Bool 
 }
 
 pub fn Ledger.calendar(self, now: MonotonicTime) -> Calendar {
+  // It shows every live hold, and none that has expired or been released.
+  claim every _, hold in @holds {
+    now >= hold.expires or every move in hold.chain { result.blocked.has(move.new_slot()) }
+  }
+
+  claim every slot in result.blocked {
+    @reservations.any(it => it.slot == slot) or any _, hold in @holds {
+      now < hold.expires and any move in hold.chain { move.new_slot() == slot }
+    }
+  }
+
   var blocked = List<Slot>()
   for reservation in @reservations {
     is_listed = reservation.meeting is some(id) and @meetings[id].room == reservation.slot.room
@@ -87,7 +155,26 @@ pub fn Ledger.calendar(self, now: MonotonicTime) -> Calendar {
 }
 
 pub fn Ledger.hold(edit self, id: HoldId, chain: Chain, now: MonotonicTime) -> Booking.hold {
-  claim @reservations == old @reservations
+  claim if (old self).are_holds_exclusive(now) { @are_holds_exclusive(now) }
+
+  // It holds the whole chain for the time that it says, or else changes nothing.
+  claim if result is :held(time) {
+    time == @hold_time and @holds.get(id) == Hold { chain, expires: now + time }
+  } else {
+    identical(self, old self)
+  }
+
+  claim every other: HoldId { other == id or @holds.get(other) == (old @holds).get(other) }
+  claim identical(self, Ledger { ..old self, holds: @holds })
+
+  // A hold that was released or has expired never comes back.
+  claim if (old self).is_over(id, now) { result is :expired }
+
+  // A new hold is granted exactly when nothing stands in its way.
+  claim if not ((old @holds).has(id) or @released.has(id)) {
+    (result is :held(_))
+      == every at in 0..chain.size { (old self).is_open_to(chain[at], chain[..at], now) }
+  }
 
   if @released.has(id) { return :expired }
   if @holds.get(id) is some(existing) {
@@ -103,7 +190,32 @@ pub fn Ledger.hold(edit self, id: HoldId, chain: Chain, now: MonotonicTime) -> B
   :held(@hold_time)
 }
 
+// The move is up to date, no other move has its meeting or its new room, and whoever is in that
+// room leaves it earlier in the chain.
+spec fn Ledger.is_open_to(self, move: Move, earlier: [Move], now: MonotonicTime) -> Bool {
+  wanted = move.new_slot()
+  is_moving = any _, hold in @holds {
+    now < hold.expires and any other in hold.chain { other.meeting.id == move.meeting.id }
+  }
+
+  is_repeated = any other in earlier {
+    other.meeting.id == move.meeting.id or other.new_slot().clashes_with(wanted)
+  }
+
+  will_be_empty = every reservation in @reservations {
+    if reservation.slot.clashes_with(wanted) {
+      any other in earlier { reservation.is_for(other.meeting, other.from.name) }
+    }
+  }
+
+  @meetings.get(move.meeting.id) == move.meeting
+    and will_be_empty
+    and not (is_moving or is_repeated or @is_held(wanted, now))
+}
+
 fn Ledger.can_hold(self, move: Move, earlier: [Move], now: MonotonicTime) -> Bool {
+  claim result == @is_open_to(move, earlier, now)
+
   is_up_to_date = @meetings.get(move.meeting.id) is some(meeting) and meeting == move.meeting
   wanted = move.new_slot()
   is_up_to_date
@@ -128,7 +240,15 @@ fn new_reservation(move: Move) -> Reservation {
 }
 
 pub fn Ledger.renew(edit self, id: HoldId, now: MonotonicTime) -> Booking.renew {
-  claim @reservations == old @reservations
+  claim if (old self).are_holds_exclusive(now) { @are_holds_exclusive(now) }
+  claim if (old @holds).get(id) is some(hold) and now < hold.expires {
+    result is :renewed and @holds.get(id) == Hold { ..hold, expires: now + @hold_time }
+  } else {
+    result is :expired and identical(self, old self)
+  }
+
+  claim every other: HoldId { other == id or @holds.get(other) == (old @holds).get(other) }
+  claim identical(self, Ledger { ..old self, holds: @holds })
 
   if not @is_live(id, now) { return :expired }
   @holds[id].expires = now + @hold_time
@@ -145,6 +265,9 @@ pub fn Ledger.confirm(edit self, id: HoldId, move: Move, now: MonotonicTime) -> 
   claim every reservation in @reservations {
     (old @reservations).has(reservation) or reservation.is_for(move.meeting, move.to.name)
   }
+
+  claim identical(@holds, old @holds)
+  claim if (old self).are_holds_exclusive(now) { @are_holds_exclusive(now) }
 
   wanted = new_reservation(move)
   if @reservations.has(wanted) { return :confirmed }
@@ -181,7 +304,13 @@ pub fn Ledger.vacate(edit self, id: HoldId, move: Move) -> Booking.vacate {
 }
 
 pub fn Ledger.release(edit self, id: HoldId) -> Booking.release {
-  claim @reservations == old @reservations
+  claim @released.has(id) and @reservations == old @reservations
+  claim every other: HoldId { other == id or @holds.get(other) == (old @holds).get(other) }
+
+  // A room stays on hold only if another chain has it.
+  claim every slot: Slot, now: MonotonicTime {
+    @is_held(slot, now) == (old self).is_held_by_another(id, slot, now)
+  }
 
   _ = @holds.swap_remove(id)
   _ = @released.add(id)
@@ -190,6 +319,10 @@ pub fn Ledger.release(edit self, id: HoldId) -> Booking.release {
 
 // Books a room for someone else, if it's neither booked nor held.
 pub fn Ledger.book_for_other(edit self, slot: Slot, now: MonotonicTime) -> Bool {
+  claim result == not ((old self).is_held(slot, now) or (old self).is_booked(slot))
+  claim if (old self).are_holds_exclusive(now) { @are_holds_exclusive(now) }
+  claim identical(self, Ledger { ..old self, reservations: @reservations })
+
   claim @reservations
     == if result {
       old @reservations + [Reservation { slot, meeting: none }]

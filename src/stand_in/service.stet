@@ -25,6 +25,8 @@ pub Service is Booking {
 
   fn hold(self, id: HoldId, chain: Chain) -> Booking.hold {
     claim never uses Books except [Books.hold]
+    claim before Books.hold(sent_id, sent_chain, _) { sent_id == id and sent_chain == chain }
+    claim if result is :held(_) { Books.hold(id, chain, _) returned :held(_) }
 
     @round_trip(now => Books.hold(id, chain, now)) else :timed_out
   }
@@ -53,6 +55,8 @@ pub Service is Booking {
 
   fn release(self, id: HoldId) -> Booking.release {
     claim never uses Books except [Books.release]
+    claim before Books.release(sent_id) { sent_id == id }
+    claim if result is :released { Books.release(id) returned :released }
 
     @round_trip(_ => Books.release(id)) else :timed_out
   }
