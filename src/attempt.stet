@@ -31,6 +31,9 @@ pub fn carry_out(id: HoldId, chain: Chain, patience: Duration) -> Outcome {
     chain.has(move) and every other in chain { is_permitted(other) }
   }
 
+  // The service has checked the chain's rooms and meetings against its own by then.
+  claim before Booking.confirm(_, _) { Booking.hold(id, chain) returned :held(_) }
+
   // However the chain ends, its hold is released.
   claim before Booking.hold(held, _) { held == id and Booking.release never called }
   claim Booking.release(id) called

@@ -27,11 +27,31 @@ pub Mistake is Shown {
   }
 }
 
+spec fn have_own_names(rooms: [Room]) -> Bool {
+  every i in 0..rooms.size {
+    every j in 0..i { rooms[j].name != rooms[i].name }
+  }
+}
+
+spec fn have_own_ids(meetings: [Meeting]) -> Bool {
+  every i in 0..meetings.size {
+    every j in 0..i { meetings[j].id != meetings[i].id }
+  }
+}
+
 // Unknown fields are refused, since a misspelled "needs" would let a meeting lose its equipment.
 pub fn parse(source: [u8]) -> Input {
+  // A name stands for one room, and an id for one meeting.
+  claim if succeeds {
+    have_own_names(result.rooms) and have_own_ids(result.meetings)
+  }
+
   input = json.decode_strict<Input>(source)
   var names = Set<RoomName>(), ids = Set<MeetingId>()
-  for room in input.rooms {
+  for at, room in input.rooms {
+    invariant have_own_names(input.rooms[..at])
+    invariant every i in 0..at { names.has(input.rooms[i].name) }
+
     if not names.add(room.name) { fail Mistake.repeated_room(room.name) }
     for outage in room.outages {
       if not room.equipment.has(outage.equipment) {
@@ -40,7 +60,10 @@ pub fn parse(source: [u8]) -> Input {
     }
   }
 
-  for meeting in input.meetings {
+  for at, meeting in input.meetings {
+    invariant have_own_ids(input.meetings[..at])
+    invariant every i in 0..at { ids.has(input.meetings[i].id) }
+
     if not ids.add(meeting.id) { fail Mistake.repeated_meeting(meeting.id) }
     if not names.has(meeting.room) { fail Mistake.unknown_room(meeting.id, meeting.room) }
   }

@@ -37,6 +37,7 @@ pub type Planner {
   known_candidates: Map<Int, Frozen<List<Candidate>>> = Map(),
   known_hopes: Map<(Int, Int), Bool> = Map(),
 }
+  claim every method { identical(@calendar, old @calendar) }
 
 fn positions<T>(items: [T]) -> List<Int> { List.filled_by(items.size, at => at) }
 
@@ -88,6 +89,10 @@ pub fn Planner.pencil_in(edit self, chain: Chain) {
 
 // Returns a chain that moves as few other meetings as possible.
 pub fn Planner.find_chain(edit self, id: MeetingId, max_swaps: Swaps) -> Chain? {
+  claim if result is some(chain) {
+    every move in chain { move.is_true_to(@calendar) }
+  }
+
   meeting = @meeting_by_id.get(id) else panic("only the calendar's meetings are rehoused")
   for swaps in 0..=max_swaps {
     if @place_all([], [meeting], swaps) is some(steps) {

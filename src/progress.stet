@@ -29,6 +29,10 @@ pub fn Progress.has_given_up(self, id: MeetingId) -> Bool {
 
 // Returns chains that don't compete with each other, or with those that are running.
 pub fn Progress.plan(self, calendar: Calendar, max_swaps: Swaps) -> List<Chain> {
+  claim every chain in result {
+    every move in chain { move.is_true_to(calendar) }
+  }
+
   var planner = Planner(calendar, @off_limits), under_way = Set<MeetingId>()
   for _, chain in @running {
     planner.pencil_in(chain)

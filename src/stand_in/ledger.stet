@@ -1,6 +1,6 @@
 // The stand-in booking service's records. src/booking.stet says what each operation does.
 import ../booking { Booking, HoldId }
-import ../campus { Calendar, Meeting, MeetingId, Room, RoomName, Slot }
+import ../campus { Calendar, Meeting, MeetingId, Room, RoomName, Slot, is_fit_for }
 import ../moves { Chain, Move }
 
 // It has no meeting if someone else made it during the run.
@@ -28,6 +28,19 @@ pub type Ledger {
   claim every i in 0..@reservations.size {
     every j in 0..i {
       not @reservations[j].slot.clashes_with(@reservations[i].slot)
+    }
+  }
+
+  // The rooms never change, and only moves between them are held.
+  claim every method { @rooms == old @rooms }
+  claim every _, hold in @holds {
+    every move in hold.chain { move.is_between(@rooms) }
+  }
+
+  // Nothing about a meeting changes but its room.
+  claim every method {
+    @meetings.size == old @meetings.size and every id, before in old @meetings {
+      @meetings.get(id) is some(after) and after == Meeting { ..before, room: after.room }
     }
   }
 
@@ -105,6 +118,9 @@ pub fn Ledger.new(rooms: [Room], meetings: [Meeting], hold_time: Duration) -> Le
   }
 
   claim if succeeds { result.holds.is_empty() and result.hold_time == hold_time }
+  claim if succeeds {
+    result.rooms == rooms and every _, meeting in result.meetings { meetings.has(meeting) }
+  }
 
   var ledger = Ledger { rooms: copy rooms, hold_time }
   for meeting in meetings {
@@ -130,6 +146,8 @@ fn Ledger.is_any_held(self, now: MonotonicTime, test: fn(Move) -> Bool) -> Bool 
 }
 
 pub fn Ledger.calendar(self, now: MonotonicTime) -> Calendar {
+  claim result.rooms == @rooms and result.meetings == @meetings.values()
+
   // It shows every live hold, and none that has expired or been released.
   claim every _, hold in @holds {
     now >= hold.expires or every move in hold.chain { result.blocked.has(move.new_slot()) }
@@ -209,6 +227,7 @@ spec fn Ledger.is_open_to(self, move: Move, earlier: [Move], now: MonotonicTime)
   }
 
   @meetings.get(move.meeting.id) == move.meeting
+    and move.is_between(@rooms)
     and will_be_empty
     and not (is_moving or is_repeated or @is_held(wanted, now))
 }
@@ -219,6 +238,8 @@ fn Ledger.can_hold(self, move: Move, earlier: [Move], now: MonotonicTime) -> Boo
   is_up_to_date = @meetings.get(move.meeting.id) is some(meeting) and meeting == move.meeting
   wanted = move.new_slot()
   is_up_to_date
+    and @rooms.has(move.from)
+    and @rooms.has(move.to)
     and not earlier.any(other => compete(move, other))
     and not @is_any_held(now, other => compete(move, other))
     and @reservations.all(reservation => {
@@ -264,6 +285,20 @@ pub fn Ledger.confirm(edit self, id: HoldId, move: Move, now: MonotonicTime) -> 
   claim if result is not :confirmed { identical(self, old self) }
   claim every reservation in @reservations {
     (old @reservations).has(reservation) or reservation.is_for(move.meeting, move.to.name)
+  }
+
+  // A new booking is of a move that's on hold, and the ledger's own room suits the meeting.
+  claim if @reservations != old @reservations {
+    @holds.get(id) is some(hold) and now < hold.expires and hold.chain.has(move)
+  }
+
+  claim if @reservations != old @reservations {
+    any room in @rooms { room.name == move.to.name and is_fit_for(room, move.meeting) }
+  }
+
+  // From then on, that's the room whose closure decides whether its organizer is asked.
+  claim if @reservations != old @reservations {
+    @meetings.get(move.meeting.id) is some(meeting) and meeting.room == move.to.name
   }
 
   claim identical(@holds, old @holds)

@@ -79,3 +79,15 @@ test "a live hold's id can't be used to take another chain's rooms" {
   expect ledger.hold(ours, copy chain[2..], now) == :expired
   expect ledger.calendar(now).blocked == [chain[0].new_slot()]
 }
+
+test "a move isn't held if it's wrong about a room or about its meeting" {
+  var ledger = staircase_ledger()
+  honest = staircase_chain()[0]
+  move = each(
+    Move.of(honest.meeting, Room { ..honest.from, closed: true }, honest.to),
+    Move.of(meeting("b", "large", 8), room("large", 12), room("small", 8)),
+    Move.of(meeting("b", "large", 4), room("large", 12), honest.to),
+  ) else panic("each suits the room that it names")
+  expect ledger.hold(ours, [move], Clock.monotonic()) == :taken(move)
+  expect ledger.hold(ours, [honest], Clock.monotonic()) == :held(10s)
+}
