@@ -73,6 +73,33 @@ pub fn crowded_campus(seed: Int) -> Calendar {
   Calendar { rooms, meetings }
 }
 
+// Two closed rooms' meetings compete for three large rooms. The short meetings fill the gaps first,
+// and so are often in the long ones' way once they've been rehoused.
+pub fn contested_campus(seed: Int) -> Calendar {
+  var rng = random.new(seed), meetings = List<Meeting>()
+  small = [room("room1", 1), room("room2", 2)]
+  large = [room("room3", 4), room("room4", 4), room("room5", 4)]
+  for hour in 0..4 {
+    is_quiet = hour % 2 == 0
+    people = if is_quiet { 4 } else { 1 + rng.below(4) }
+    if is_quiet or rng.chance(0.3) {
+      meetings.push(meeting("short{hour}", "damp", people, hour, hour + 1))
+    }
+
+    if is_quiet {
+      meetings.push(meeting("long{hour}", "flooded", 4, hour, hour + 2))
+    }
+
+    for place in large {
+      if rng.chance(if is_quiet { 0.25 } else { 0.95 }) {
+        meetings.push(meeting("m{meetings.size}", place.name, 1 + rng.below(3), hour, hour + 1))
+      }
+    }
+  }
+
+  Calendar { rooms: [flooded(), flooded("damp")] + small + large, meetings }
+}
+
 // The rule for a replacement room, minute by minute, with none of the program's own code.
 pub fn is_good_enough(place: Room, guest: Meeting) -> Bool {
   if place.closed or place.seats < guest.people { return false }

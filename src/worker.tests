@@ -1,67 +1,15 @@
 import random
 import sim
+import ./audit { Audited, History, patience }
 import ./booking { max_calls }
 import ./campus { Slot }
 import ./consent { Organizers }
-import ./moves { Move }
-import ./samples {
-  crowded_campus, flooded, hours, is_good_enough, meeting, room, share_a_minute, staircase,
-}
+import ./samples { contested_campus, crowded_campus, flooded, hours, meeting, room, staircase }
 import ./stand_in/ledger { Ledger, Reservation }
 import ./stand_in/organizers { Answer, Script, ScriptedOrganizers }
 import ./stand_in/service { Books, Service }
 
-const policy = Policy { max_swaps: 3, patience: 1m }
-
-// The stand-in's ledger, with the rules checked whenever a meeting's reservations change.
-shared type Audited { ledger: Ledger, before: Calendar, scripts: Map<Text, Script> }
-
-fn Audited.audit(self) {
-  all = @ledger.reservations
-  for guest in @before.meetings { expect all.any(it => it.meeting == guest.id) }
-  for at, one in all {
-    expect all[..at].all(other => {
-      other.slot.room != one.slot.room or not share_a_minute(other.slot.when, one.slot.when)
-    })
-
-    id = one.meeting else continue
-    guest = @before.meetings.first_where(it => it.id == id) else panic("unknown meeting")
-    expect one.slot.when == guest.when
-    if one.slot.room == guest.room { continue }
-    expect @before.rooms.any(it => it.name == one.slot.room and is_good_enough(it, guest))
-    expect guest.room == "flooded" or would_agree(@scripts[guest.organizer])
-  }
-}
-
-fn would_agree(script: Script) -> Bool { script.answer is :agree and script.after_ms < 1m }
-
-Audited is Books {
-  fn calendar(self, now: MonotonicTime) -> Calendar { @ledger.calendar(now) }
-
-  fn hold(edit self, id: HoldId, chain: Chain, now: MonotonicTime) -> Booking.hold {
-    @ledger.hold(id, chain, now)
-  }
-
-  fn renew(edit self, id: HoldId, now: MonotonicTime) -> Booking.renew { @ledger.renew(id, now) }
-
-  fn confirm(edit self, id: HoldId, move: Move, now: MonotonicTime) -> Booking.confirm {
-    answer = @ledger.confirm(id, move, now)
-    @audit()
-    answer
-  }
-
-  fn vacate(edit self, id: HoldId, move: Move) -> Booking.vacate {
-    answer = @ledger.vacate(id, move)
-    @audit()
-    answer
-  }
-
-  fn release(edit self, id: HoldId) -> Booking.release { @ledger.release(id) }
-
-  fn book_for_other(edit self, slot: Slot, now: MonotonicTime) -> Bool {
-    @ledger.book_for_other(slot, now)
-  }
-}
+const policy = Policy { max_swaps: 3, patience }
 
 // Runs the worker, while someone else tries to book each of `rivals`, 15 ms apart. It's canceled at
 // `deadline`. Returns the run and the calendar that it leaves, after checking that they agree.
@@ -74,7 +22,7 @@ fn run_on(
   has_faults: Bool = false,
 ) -> (Run, Calendar) {
   ledger = Ledger(before.rooms, before.meetings, hold_time)
-  with Books = (Audited { ledger, before, scripts }) {
+  with Books = (Audited { ledger, before, scripts, history: History() }) {
     with Booking = (Service { delay: 20ms }), Organizers = (ScriptedOrganizers { scripts }) {
       run = if has_faults {
         simulate(() => run_beside(rivals, deadline))
@@ -167,6 +115,28 @@ test "a room that a failed chain held goes to another meeting" {
   expect rooms_of(run_on(before, scripts).1) == ["flooded", "large", "small", "medium"]
 }
 
+test "a meeting that has been rehoused moves again only with its organizer's yes" {
+  before = Calendar {
+    rooms: [flooded(), flooded("damp"), room("oak", 8), room("elm", 9), room("nook", 2)],
+    meetings: [
+      meeting("a", "flooded", 8, 9, 10),
+      meeting("z", "damp", 8, 9, 11),
+      meeting("b", "oak", 2, 10, 11),
+      meeting("c", "elm", 9, 10, 11),
+    ],
+  }
+
+  var scripts = everyone(before)
+  expect rooms_of(run_on(before, scripts).1) == ["elm", "oak", "nook", "elm"]
+
+  scripts["a"] = each(
+    Script { answer: :decline },
+    Script { answer: :silence },
+    Script { answer: :agree, after_ms: 2m },
+  )
+  expect rooms_of(run_on(before, scripts).1) == ["oak", "damp", "oak", "elm"]
+}
+
 test "eighty chains wait for their organizers at the same time" {
   var before = Calendar { rooms: [flooded(), room("large", 12), room("small", 4)], meetings: [] }
   for hour in 0..80 {
@@ -212,8 +182,15 @@ test "no new chain is started once the service stops answering" {
   }
 }
 
-fn run_crowded(seed: Int, deadline: Duration = forever, has_faults: Bool = false) -> Run {
-  before = crowded_campus(seed)
+type Campus = crowded | contested
+
+fn run_drawn(
+  campus: Campus,
+  seed: Int,
+  deadline: Duration = forever,
+  has_faults: Bool = false,
+) -> Run {
+  before = if campus is :crowded { crowded_campus(seed) } else { contested_campus(seed) }
   var rng = random.stream(seed, 1), scripts = Map<Text, Script>()
   for guest in before.meetings {
     answer = [Answer.agree, :agree, :agree, :decline, :silence][rng.below(5)]
@@ -229,15 +206,34 @@ fn run_crowded(seed: Int, deadline: Duration = forever, has_faults: Bool = false
 }
 
 test "the rules hold on a crowded campus where others keep booking" (seed: Int) {
-  expect run_crowded(seed).stop is :finished
+  expect run_drawn(each(Campus.all), seed).stop is :finished
 }
 
 test "the rules hold wherever a run is canceled" (seed: Int, ms: u8) {
-  _ = run_crowded(seed, 40ms + 1ms * Int(ms))
+  _ = run_drawn(each(Campus.all), seed, 40ms + 1ms * Int(ms))
 }
 
 test "the rules hold when calls are lost, late or out of order" {
-  _ = run_crowded(each(0..4), has_faults: true) catch NeverStarted(_) { return }
+  _ = run_drawn(:crowded, each(0..4), has_faults: true) catch NeverStarted(_) { return }
+}
+
+test "the rules hold when calls are lost while stranded meetings compete" {
+  _ = run_drawn(:contested, each(0..3), has_faults: true) catch NeverStarted(_) { return }
+}
+
+test "the drawn runs ask rehoused meetings to move again, and get both answers" {
+  var moved = 0, refused = 0
+  for seed in 0..100 {
+    run = run_drawn(:contested, seed)
+    stranded = run.before.stranded().map(it => it.id)
+    for attempt in run.progress.attempts {
+      moved += attempt.outcome.moved.count(it => stranded.has(it.meeting.id) and not it.from.closed)
+      :refused(refusals) = attempt.outcome.ending else continue
+      refused += refusals.count(it => stranded.has(it.move.meeting.id))
+    }
+  }
+
+  expect moved >= 5 and refused >= 5
 }
 
 test "a whole chain survives lost and late calls" {

@@ -1,0 +1,113 @@
+// Watches a whole run from the side of the service and the organizers, and checks the rules
+// whenever a meeting's reservations change. It takes nothing that the worker says on trust.
+import ./booking { Booking, HoldId }
+import ./campus { Calendar, Slot }
+import ./consent { Organizers }
+import ./moves { Chain, Move }
+import ./samples { is_good_enough, share_a_minute }
+import ./stand_in/ledger { Ledger }
+import ./stand_in/organizers { Script }
+import ./stand_in/service { Books }
+
+pub const patience = 1m
+
+// A question to an organizer, the hold that it was asked under, and any answer that came back.
+pub data Question { hold: HoldId, move: Move, answer: Organizers.ask? }
+
+pub data GrantedHold { chain: Chain, questions_before: Int }
+
+pub data History {
+  questions_before: Int,                    // A test's earlier runs asked these.
+  holds: Map<HoldId, GrantedHold> = Map(),  // oldest first
+}
+
+pub fn History.new() -> History { History { questions_before: Organizers.ask.calls.size } }
+
+pub fn History.questions(self) -> List<Question> {
+  var questions = List<Question>()
+  for at, call in Organizers.ask.calls {
+    if at < @questions_before { continue }
+    move = call.args.move
+    hold = @holds.keys()
+        .last_where(id => @holds[id].questions_before <= at and @holds[id].chain.has(move))
+      else panic("an organizer was asked about a move that was never held")
+    questions.push(Question { hold, move, answer: call.result })
+  }
+
+  questions
+}
+
+pub shared type Audited {
+  pub ledger: Ledger,
+  pub before: Calendar,
+  pub scripts: Map<Text, Script>,
+  pub history: History,
+}
+
+fn Audited.check_reservations(self) {
+  all = @ledger.reservations
+  for guest in @before.meetings { expect all.any(it => it.meeting == guest.id) }
+  for at, one in all {
+    expect all[..at].all(other => {
+      other.slot.room != one.slot.room or not share_a_minute(other.slot.when, one.slot.when)
+    })
+
+    id = one.meeting else continue
+    guest = @before.meetings.first_where(it => it.id == id) else panic("unknown meeting")
+    expect one.slot.when == guest.when
+    if one.slot.room == guest.room { continue }
+    expect @before.rooms.any(it => it.name == one.slot.room and is_good_enough(it, guest))
+  }
+}
+
+// Only the room that the meeting is leaving now can excuse it. A yes counts for one move of one
+// chain.
+fn Audited.check_consent(self, hold: HoldId, move: Move, leaving: [Text]) {
+  expect leaving == [move.from.name]
+  if @before.rooms.any(it => it.name == leaving[0] and it.closed) { return }
+  expect @history.questions().has(Question { hold, move, answer: :agreed })
+
+  guest = @before.meetings.first_where(it => it.id == move.meeting.id) else panic("unknown meeting")
+  script = @scripts[guest.organizer]
+  expect script.answer is :agree and script.after_ms < patience
+}
+
+pub fn rooms_booked_for(ledger: Ledger, id: Text) -> List<Text> {
+  ledger.reservations.filter(it => it.meeting == id).map(it => it.slot.room)
+}
+
+pub Audited is Books {
+  fn calendar(self, now: MonotonicTime) -> Calendar { @ledger.calendar(now) }
+
+  fn hold(edit self, id: HoldId, chain: Chain, now: MonotonicTime) -> Booking.hold {
+    if @history.holds.get(id) is some(earlier) { expect earlier.chain == chain }
+    answer = @ledger.hold(id, chain, now)
+    if answer is :held(_) and not @history.holds.has(id) {
+      @history.holds[id] = GrantedHold { chain, questions_before: Organizers.ask.calls.size }
+    }
+
+    answer
+  }
+
+  fn renew(edit self, id: HoldId, now: MonotonicTime) -> Booking.renew { @ledger.renew(id, now) }
+
+  fn confirm(edit self, id: HoldId, move: Move, now: MonotonicTime) -> Booking.confirm {
+    leaving = rooms_booked_for(@ledger, move.meeting.id)
+    answer = @ledger.confirm(id, move, now)
+    if rooms_booked_for(@ledger, move.meeting.id) != leaving { @check_consent(id, move, leaving) }
+    @check_reservations()
+    answer
+  }
+
+  fn vacate(edit self, id: HoldId, move: Move) -> Booking.vacate {
+    answer = @ledger.vacate(id, move)
+    @check_reservations()
+    answer
+  }
+
+  fn release(edit self, id: HoldId) -> Booking.release { @ledger.release(id) }
+
+  fn book_for_other(edit self, slot: Slot, now: MonotonicTime) -> Bool {
+    @ledger.book_for_other(slot, now)
+  }
+}
