@@ -11,17 +11,36 @@ import ./stand_in/service { Books }
 
 pub const patience = 1m
 
-// A question to an organizer, the hold that it was asked under, and any answer that came back.
-pub data Question { hold: HoldId, move: Move, answer: Organizers.ask? }
+// A test calls this shortly before it cancels a run. A question that times out later was cut off,
+// and isn't silence.
+pub port Deadline {
+  is_near()
+}
+
+pub type Reply = yes | no | silence | cut_off
+
+// A question to an organizer, and the hold that it was asked under.
+pub data Question { hold: HoldId, move: Move, reply: Reply }
 
 pub data GrantedHold { chain: Chain, questions_before: Int }
 
 pub data History {
   questions_before: Int,                    // A test's earlier runs asked these.
   holds: Map<HoldId, GrantedHold> = Map(),  // oldest first
+  expired: Set<HoldId> = Set(),             // A call came too late for these.
+  released: Set<HoldId> = Set(),
 }
 
 pub fn History.new() -> History { History { questions_before: Organizers.ask.calls.size } }
+
+// The meeting that a hold's chain was to rehouse.
+pub fn History.beneficiary(self, hold: HoldId) -> Text {
+  @holds[hold].chain.last()?.meeting.id else panic("a chain has a move")
+}
+
+fn History.note_expiry(edit self, id: HoldId) {
+  if not @released.has(id) { _ = @expired.add(id) }
+}
 
 pub fn History.questions(self) -> List<Question> {
   var questions = List<Question>()
@@ -31,7 +50,16 @@ pub fn History.questions(self) -> List<Question> {
     hold = @holds.keys()
         .last_where(id => @holds[id].questions_before <= at and @holds[id].chain.has(move))
       else panic("an organizer was asked about a move that was never held")
-    questions.push(Question { hold, move, answer: call.result })
+    was_running =
+      call.end_index is some(end) and Deadline.is_near.calls.all(it => end < it.start_index)
+    reply: Reply = match call.result {
+      some(:agreed) => :yes
+      some(:declined) => :no
+      some(:timed_out | :malformed) if was_running => :silence
+      else => :cut_off
+    }
+
+    questions.push(Question { hold, move, reply })
   }
 
   questions
@@ -65,7 +93,7 @@ fn Audited.check_reservations(self) {
 fn Audited.check_consent(self, hold: HoldId, move: Move, leaving: [Text]) {
   expect leaving == [move.from.name]
   if @before.rooms.any(it => it.name == leaving[0] and it.closed) { return }
-  expect @history.questions().has(Question { hold, move, answer: :agreed })
+  expect @history.questions().has(Question { hold, move, reply: :yes })
 
   guest = @before.meetings.first_where(it => it.id == move.meeting.id) else panic("unknown meeting")
   script = @scripts[guest.organizer]
@@ -82,6 +110,7 @@ pub Audited is Books {
   fn hold(edit self, id: HoldId, chain: Chain, now: MonotonicTime) -> Booking.hold {
     if @history.holds.get(id) is some(earlier) { expect earlier.chain == chain }
     answer = @ledger.hold(id, chain, now)
+    if answer is :expired { @history.note_expiry(id) }
     if answer is :held(_) and not @history.holds.has(id) {
       @history.holds[id] = GrantedHold { chain, questions_before: Organizers.ask.calls.size }
     }
@@ -89,11 +118,16 @@ pub Audited is Books {
     answer
   }
 
-  fn renew(edit self, id: HoldId, now: MonotonicTime) -> Booking.renew { @ledger.renew(id, now) }
+  fn renew(edit self, id: HoldId, now: MonotonicTime) -> Booking.renew {
+    answer = @ledger.renew(id, now)
+    if answer is :expired { @history.note_expiry(id) }
+    answer
+  }
 
   fn confirm(edit self, id: HoldId, move: Move, now: MonotonicTime) -> Booking.confirm {
     leaving = rooms_booked_for(@ledger, move.meeting.id)
     answer = @ledger.confirm(id, move, now)
+    if answer is :not_held { @history.note_expiry(id) }
     if rooms_booked_for(@ledger, move.meeting.id) != leaving { @check_consent(id, move, leaving) }
     @check_reservations()
     answer
@@ -105,7 +139,10 @@ pub Audited is Books {
     answer
   }
 
-  fn release(edit self, id: HoldId) -> Booking.release { @ledger.release(id) }
+  fn release(edit self, id: HoldId) -> Booking.release {
+    _ = @history.released.add(id)
+    @ledger.release(id)
+  }
 
   fn book_for_other(edit self, slot: Slot, now: MonotonicTime) -> Bool {
     @ledger.book_for_other(slot, now)

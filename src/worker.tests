@@ -1,9 +1,11 @@
 import random
 import sim
-import ./audit { Audited, History, patience }
+import ./audit { Audited, Deadline, History, patience }
 import ./booking { max_calls }
 import ./campus { Slot }
 import ./consent { Organizers }
+import ./report
+import ./report_audit { Printed }
 import ./samples { contested_campus, crowded_campus, flooded, hours, meeting, room, staircase }
 import ./stand_in/ledger { Ledger, Reservation }
 import ./stand_in/organizers { Answer, Script, ScriptedOrganizers }
@@ -32,6 +34,8 @@ fn run_on(
 
       after = Books.calendar(Clock.monotonic())
       check_ending(run, after, Books.ledger.reservations)
+      printed = check_report(run, before, Books.ledger, Books.history)
+      expect has_faults or printed.rows("To check by hand").is_empty()
       (run, after)
     }
   }
@@ -45,6 +49,9 @@ fn run_beside(rivals: [Slot], deadline: Duration) -> Run {
         _ = tasks.sleep(15ms)
         _ = Books.book_for_other(slot, Clock.monotonic())
       }
+    },
+    () => if deadline != forever and tasks.sleep(max(deadline - 1s, 0s)) is :woke {
+      Deadline.is_near()
     },
   ).0
 }
@@ -69,6 +76,18 @@ fn check_ending(run: Run, after: Calendar, reservations: [Reservation]) {
   } else {
     expect after.blocked == reservations.filter(it => it.meeting is none).map(it => it.slot)
   }
+}
+
+fn check_report(run: Run, before: Calendar, ledger: Ledger, history: History) -> Printed {
+  written = report.of(run)
+  printed = Printed.read(written.text)
+  printed.check_rooms(before, ledger)
+  printed.check_declined_swaps(history)
+  printed.check_reasons(before, history)
+  printed.check_holds(history)
+  expect printed.is_finished() == (run.stop is :finished)
+  expect written.homeless == printed.rows("Still without a place").size
+  printed
 }
 
 fn everyone(calendar: Calendar, answer: Answer = :agree) -> Map<Text, Script> {
@@ -187,6 +206,7 @@ type Campus = crowded | contested
 fn run_drawn(
   campus: Campus,
   seed: Int,
+  hold_time: Duration = 20s,
   deadline: Duration = forever,
   has_faults: Bool = false,
 ) -> Run {
@@ -202,7 +222,7 @@ fn run_drawn(
     Slot { room: "room{1 + rng.below(5)}", when: hours(hour, hour + 1) }
   })
 
-  run_on(before, scripts, rivals, deadline: deadline, has_faults: has_faults).0
+  run_on(before, scripts, rivals, hold_time, deadline, has_faults).0
 }
 
 test "the rules hold on a crowded campus where others keep booking" (seed: Int) {
@@ -210,7 +230,16 @@ test "the rules hold on a crowded campus where others keep booking" (seed: Int) 
 }
 
 test "the rules hold wherever a run is canceled" (seed: Int, ms: u8) {
-  _ = run_drawn(each(Campus.all), seed, 40ms + 1ms * Int(ms))
+  _ = run_drawn(each(Campus.all), seed, deadline: 40ms + 1ms * Int(ms))
+}
+
+test "the rules hold when a run is canceled after some organizers have answered" (seed: Int) {
+  _ = run_drawn(each(Campus.all), seed, deadline: each(15s, 45s, 75s))
+}
+
+test "the rules hold when holds barely outlast a call" (seed: Int, ms: u8) {
+  hold_time = 15ms + 1ms * Int(ms % 32)
+  expect run_drawn(each(Campus.all), seed, hold_time).stop is :finished
 }
 
 test "the rules hold when calls are lost, late or out of order" {
