@@ -1,7 +1,6 @@
 import ./campus { Room, Slot }
-import ./samples {
-  crowded_campus, flooded, hours, is_good_enough, meeting, room, share_a_minute, staircase,
-}
+import ./samples { crowded_campus, flooded, hours, meeting, room, staircase }
+import ./slow_search { can_go_now, model_can_rehouse }
 
 fn describe(chain: Chain?) -> Text {
   (chain else return "none").map(move => "{move.meeting.id} to {move.to.name}").join(", ")
@@ -67,38 +66,6 @@ test "a chain avoids what's off limits, blocked or penciled in" {
   expect describe(planner.find_chain("z", 3)) == "z to small"
   planner.pencil_in(planner.find_chain("a", 3) else panic("there's a chain"))
   expect planner.find_chain("z", 3) is none
-}
-
-fn can_go_now(meetings: [Meeting], guest: Meeting, place: Room) -> Bool {
-  is_good_enough(place, guest)
-    and meetings.all(
-      other => other.room != place.name or not share_a_minute(other.when, guest.when)
-    )
-}
-
-// The model tries every series of moves into rooms that are free at that point.
-fn model_can_rehouse(
-  rooms: [Room],
-  edit meetings: List<Meeting>,
-  guest: Meeting,
-  moved: [Int],
-  swaps: Int,
-) -> Bool {
-  if rooms.any(place => can_go_now(meetings, guest, place)) { return true }
-  if swaps == 0 { return false }
-  for at in 0..meetings.size {
-    if moved.has(at) { continue }
-    home = copy meetings[at].room
-    for place in rooms {
-      if not can_go_now(meetings, meetings[at], place) { continue }
-      meetings[at].room = place.name
-      can_rehouse = model_can_rehouse(rooms, edit meetings, guest, moved + [at], swaps - 1)
-      meetings[at].room = home
-      if can_rehouse { return true }
-    }
-  }
-
-  false
 }
 
 // Compares each stranded meeting's chain with the model, and returns the chains' lengths.

@@ -2,11 +2,12 @@ import random
 import sim
 import ./audit { Audited, Deadline, History, patience }
 import ./booking { max_calls }
-import ./campus { Slot }
+import ./campus { Meeting, Slot }
 import ./consent { Organizers }
 import ./report
 import ./report_audit { Printed }
 import ./samples { contested_campus, crowded_campus, flooded, hours, meeting, room, staircase }
+import ./slow_search { model_can_rehouse }
 import ./stand_in/ledger { Ledger, Reservation }
 import ./stand_in/organizers { Answer, Script, ScriptedOrganizers }
 import ./stand_in/service { Books, Service }
@@ -36,6 +37,9 @@ fn run_on(
       check_ending(run, after, Books.ledger.reservations)
       printed = check_report(run, before, Books.ledger, Books.history)
       expect has_faults or printed.rows("To check by hand").is_empty()
+      expect has_faults or hold_time < 1s or Books.history.expired.is_empty()
+      check_refusals_are_final(Books.history)
+      if printed.is_finished() { check_nothing_is_left(printed, after) }
       (run, after)
     }
   }
@@ -88,6 +92,34 @@ fn check_report(run: Run, before: Calendar, ledger: Ledger, history: History) ->
   expect printed.is_finished() == (run.stop is :finished)
   expect written.homeless == printed.rows("Still without a place").size
   printed
+}
+
+fn check_refusals_are_final(history: History) {
+  var refused = Set<Text>()
+  for question in history.questions() {
+    expect not refused.has(question.move.meeting.id)
+    if question.reply is :no | :silence { _ = refused.add(question.move.meeting.id) }
+  }
+}
+
+// No meeting without a place could have a free room, or a short chain that leaves alone those who
+// refused and what others booked. The report's refusals and reasons have been checked by now.
+fn check_nothing_is_left(printed: Printed, after: Calendar) {
+  var meetings = copy after.meetings, fixed = List<Int>()
+  for at, guest in meetings {
+    if printed.rows("Declined swaps").any(row => row[0] == guest.id) { fixed.push(at) }
+  }
+
+  for slot in after.blocked {
+    fixed.push(meetings.size)
+    meetings.push(Meeting { ..meeting("other", slot.room, 1), when: slot.when })
+  }
+
+  for row in printed.rows("Still without a place") {
+    if row[4] == "its holds kept expiring" { continue }
+    guest = after.meetings.first_where(it => it.id == row[0]) else panic("unknown meeting")
+    expect not model_can_rehouse(after.rooms, edit meetings, guest, fixed, policy.max_swaps)
+  }
 }
 
 fn everyone(calendar: Calendar, answer: Answer = :agree) -> Map<Text, Script> {
@@ -267,4 +299,15 @@ test "the drawn runs ask rehoused meetings to move again, and get both answers" 
 
 test "a whole chain survives lost and late calls" {
   _ = run_on(staircase(), everyone(staircase()), has_faults: true) catch NeverStarted(_) { return }
+}
+
+test "two meetings and someone else race for two rooms" {
+  before = Calendar {
+    rooms: [flooded(), flooded("damp"), room("oak", 4), room("elm", 6)],
+    meetings: [meeting("a", "flooded", 2), meeting("z", "damp", 2)],
+  }
+
+  // The second booking arrives at the same time as the holds.
+  rivals = [Slot { room: "oak", when: hours(8, 9) }, Slot { room: "oak", when: hours(9, 10) }]
+  _ = run_on(before, Map(), rivals, has_faults: true) catch NeverStarted(_) { return }
 }
