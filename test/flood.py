@@ -10,7 +10,10 @@ from pathlib import Path
 
 sys.dont_write_bytecode = True
 sys.path.insert(0, str(Path(__file__).resolve().parent.parent / "examples"))
-from flood import make_campus
+from flood import make_campus, span
+
+WAIT_MS = 1000
+REFUSALS = {"decline": "said no", "silence": "didn't answer"}
 
 
 def read_sections(report):
@@ -25,39 +28,132 @@ def overlap(a, b):
     return a["start"] < b["end"] and b["start"] < a["end"]
 
 
+def suits(room, meeting):
+    out_of_order = {it["equipment"] for it in room["outages"] if overlap(it["when"], meeting["when"])}
+    has_equipment = set(meeting["needs"]) <= set(room["equipment"]) - out_of_order
+    return not room["closed"] and room["seats"] >= meeting["people"] and has_equipment
+
+
+class Run:
+    """One run's report, and the campus as that report leaves it."""
+
+    def __init__(self, campus):
+        Path("campus.json").write_text(json.dumps(campus))
+        command = [os.environ["PROGRAM"], "campus.json", "--wait", f"{WAIT_MS}ms"]
+        run = subprocess.run(command, capture_output=True, text=True, timeout=120)
+        self.report = run.stdout
+        self.sections = read_sections(run.stdout)
+        self.homeless = [row[0] for row in self.sections["Still without a place"]]
+        assert (run.returncode, run.stderr) == (1 if self.homeless else 0, ""), run
+        assert not self.sections["To check by hand"]
+
+        self.rooms = {room["name"]: room for room in campus["rooms"]}
+        self.meetings = {meeting["id"]: dict(meeting) for meeting in campus["meetings"]}
+        self.scripts = campus["stand_in"]["organizers"]
+        self.stranded = self.in_closed_rooms()
+        self.check_descriptions()
+        self.apply_moves()
+        self.check_calendars()
+        self.check_declined_swaps()
+        self.check_reasons()
+
+    def in_closed_rooms(self):
+        return [name for name, it in self.meetings.items() if self.rooms[it["room"]]["closed"]]
+
+    def answer(self, organizer):
+        script = self.scripts[organizer]
+        return script["answer"] if script["after_ms"] < WAIT_MS else "silence"
+
+    def check_descriptions(self):
+        for rows in self.sections.values():
+            for name, when, organizer, *_ in rows:
+                meeting = self.meetings[name]
+                assert when == f"{meeting['when']['start']}-{meeting['when']['end'][-5:]}", name
+                assert organizer == meeting["organizer"], name
+
+    def apply_moves(self):
+        for title in ["New rooms", "Moved by agreement"]:
+            for name, _, organizer, move in self.sections[title]:
+                meeting = self.meetings[name]
+                old, new = (self.rooms[room] for room in move.split(" -> "))
+                assert old["name"] == meeting["room"] and old["closed"] == (title == "New rooms"), name
+                # A row doesn't show a rehoused meeting's later moves. check_second_moves covers those.
+                assert old["closed"] or self.answer(organizer) == "agree", name
+                assert suits(new, meeting), name
+                meeting["room"] = new["name"]
+
+    def check_calendars(self):
+        by_room = defaultdict(list)
+        for meeting in self.meetings.values():
+            assert not any(overlap(meeting["when"], other) for other in by_room[meeting["room"]]), meeting
+            by_room[meeting["room"]].append(meeting["when"])
+
+        assert self.homeless == self.in_closed_rooms()
+        rehoused = len(self.stranded) - len(self.homeless)
+        assert self.report.endswith(f"\nRehoused {rehoused} of {len(self.stranded)} meetings.\n")
+
+    def check_declined_swaps(self):
+        rows = self.sections["Declined swaps"]
+        assert len({row[0] for row in rows}) == len(rows), "someone was asked again after refusing"
+        for name, _, organizer, move, beneficiary, reply in rows:
+            old, new = move.split(" -> ")
+            assert self.meetings[name]["room"] == old, f"{name} was moved after a refusal"
+            assert new != old and suits(self.rooms[new], self.meetings[name]), name
+            assert beneficiary in [f"for {other}" for other in self.stranded], name
+            assert reply == REFUSALS.get(self.answer(organizer)), name
+
+    def check_reasons(self):
+        refused = {row[4] for row in self.sections["Declined swaps"]}
+        for name, _, _, room, reason in self.sections["Still without a place"]:
+            meeting = self.meetings[name]
+            if not any(suits(other, meeting) for other in self.rooms.values()):
+                expected = "no open room has the seats and equipment"
+            elif f"for {name}" in refused:
+                expected = "the swaps that would free a room were refused"
+            else:
+                expected = "every room that suits it is taken"
+            assert (room, reason) == (meeting["room"], expected), (name, room, reason)
+
+
 def check(campus, at_least):
-    Path("campus.json").write_text(json.dumps(campus))
-    command = [os.environ["PROGRAM"], "campus.json", "--wait", "1s"]
-    run = subprocess.run(command, capture_output=True, text=True, timeout=120)
-    sections = read_sections(run.stdout)
-    homeless = [row[0] for row in sections["Still without a place"]]
-    assert (run.returncode, run.stderr) == (1 if homeless else 0, ""), run
-    assert not sections["To check by hand"]
+    run = Run(campus)
+    assert len(run.sections["New rooms"]) >= at_least, run.report
+    assert run.sections["Moved by agreement"] and run.sections["Declined swaps"], run.report
+    return run
 
-    rooms = {room["name"]: room for room in campus["rooms"]}
-    meetings = {meeting["id"]: meeting for meeting in campus["meetings"]}
-    answers = campus["stand_in"]["organizers"]
-    moves = sections["New rooms"] + sections["Moved by agreement"]
-    for name, _, organizer, move in moves:
-        meeting = meetings[name]
-        old, new = (rooms[room] for room in move.split(" -> "))
-        assert old["name"] == meeting["room"] and organizer == meeting["organizer"], name
-        assert old["closed"] or answers[organizer]["answer"] == "agree", name
-        assert not new["closed"] and new["seats"] >= meeting["people"], name
-        assert set(meeting["needs"]) <= set(new["equipment"]), name
-        for outage in new["outages"]:
-            is_needed = outage["equipment"] in meeting["needs"]
-            assert not (is_needed and overlap(outage["when"], meeting["when"])), name
-        meeting["room"] = new["name"]
 
-    by_room = defaultdict(list)
-    for meeting in meetings.values():
-        assert not any(overlap(meeting["when"], other) for other in by_room[meeting["room"]]), meeting
-        by_room[meeting["room"]].append(meeting["when"])
+def check_second_moves():
+    """Each day, a short meeting is rehoused in oak, and then has to go on to elm for a long one."""
+    seats = {"wet": 8, "damp": 8, "oak": 8, "elm": 9, "nook": 2}
+    rooms = [
+        {"name": name, "seats": count, "equipment": [], "outages": [], "closed": name in ("wet", "damp")}
+        for name, count in seats.items()
+    ]
+    scripts = {answer: {"answer": answer, "after_ms": 0} for answer in ["agree", "decline", "silence"]}
+    scripts["late"] = {"answer": "agree", "after_ms": 5 * WAIT_MS}
+    organizers = list(scripts) * 10
+    meetings = [
+        {"id": f"{name}{day}", "organizer": who, "room": room, "people": people, "needs": [], "when": when}
+        for day, organizer in enumerate(organizers)
+        for name, who, room, people, when in [
+            ("short", organizer, "wet", 8, span(day, 0, 1)),
+            ("long", "silence", "damp", 8, span(day, 0, 2)),
+            ("small", "agree", "oak", 2, span(day, 1, 1)),
+            ("large", "agree", "elm", 9, span(day, 1, 1)),
+        ]
+    ]
+    run = Run({"rooms": rooms, "meetings": meetings, "stand_in": {"organizers": scripts}})
+    declined = {row[0]: row[3:5] for row in run.sections["Declined swaps"]}
+    for day, organizer in enumerate(organizers):
+        places = [run.meetings[f"{name}{day}"]["room"] for name in ["short", "long", "small"]]
+        if organizer == "agree":
+            assert places == ["elm", "oak", "nook"], run.report
+        else:
+            assert places == ["oak", "damp", "oak"], run.report
+            assert declined[f"short{day}"] == ["oak -> elm", f"for long{day}"], run.report
 
-    assert homeless == [name for name, meeting in meetings.items() if rooms[meeting["room"]]["closed"]]
-    assert len(sections["New rooms"]) >= at_least and sections["Moved by agreement"], run.stdout
 
+check_second_moves()
 
 # Real timing decides who wins each race, so the counts vary a little from run to run.
 check(make_campus(), at_least=60)
