@@ -1,5 +1,7 @@
 #!/usr/bin/env python3
 """Runs the built program on generated campuses, and checks its report against the input."""
+import functools
+import itertools
 import json
 import os
 import re
@@ -13,6 +15,7 @@ sys.path.insert(0, str(Path(__file__).resolve().parent.parent / "examples"))
 from flood import make_campus, span
 
 WAIT_MS = 1000
+MAX_SWAPS = 3
 REFUSALS = {"decline": "said no", "silence": "didn't answer"}
 
 
@@ -115,11 +118,65 @@ class Run:
             assert (room, reason) == (meeting["room"], expected), (name, room, reason)
 
 
+class Search:
+    """Looks for a chain in the campus that a run leaves. Whoever refused stays put."""
+
+    def __init__(self, run):
+        self.meetings = run.meetings
+        self.fixed = {row[0] for row in run.sections["Declined swaps"]}
+        by_room = defaultdict(list)
+        for meeting in run.meetings.values():
+            by_room[meeting["room"]].append(meeting)
+
+        # For each meeting, the other rooms that suit it, and who is in the way in each.
+        self.in_the_way = functools.cache(
+            lambda name: {
+                place: {it["id"] for it in by_room[place] if self.coincide(name, it["id"])}
+                for place, room in run.rooms.items()
+                if place != run.meetings[name]["room"] and suits(room, run.meetings[name])
+            }
+        )
+
+    def coincide(self, a, b):
+        return overlap(self.meetings[a]["when"], self.meetings[b]["when"])
+
+    def can_place(self, waiting, moves):
+        if waiting & self.fixed or len(moves) + len(waiting) > 1 + MAX_SWAPS:
+            return False
+        if not waiting:
+            return any(map(self.works, itertools.permutations(moves.items())))
+        name = min(waiting)
+        return any(
+            self.can_place((waiting | others) - {name, *moves}, {**moves, name: place})
+            for place, others in self.in_the_way(name).items()
+        )
+
+    def works(self, order):
+        """Says whether each move's room is empty when its turn comes."""
+        done = {}
+        for name, place in order:
+            is_taken = any(to == place and self.coincide(name, other) for other, to in done.items())
+            if is_taken or self.in_the_way(name)[place] - done.keys():
+                return False
+            done[name] = place
+        return True
+
+
 def check(campus, at_least):
     run = Run(campus)
     assert len(run.sections["New rooms"]) >= at_least, run.report
     assert run.sections["Moved by agreement"] and run.sections["Declined swaps"], run.report
     return run
+
+
+def check_nothing_is_left(campus, at_least):
+    """Nobody else books in this run, since the report wouldn't show which rooms they took."""
+    del campus["stand_in"]["others"]
+    run = check(campus, at_least)
+    search = Search(run)
+    assert run.homeless
+    for name in run.homeless:
+        assert not search.can_place({name}, {}), f"{name} could have been rehoused"
 
 
 def check_second_moves():
@@ -159,3 +216,6 @@ check_second_moves()
 check(make_campus(), at_least=60)
 check(make_campus(busy=0.9, seed=2), at_least=25)
 check(make_campus(scale=10), at_least=750)
+
+check_nothing_is_left(make_campus(), at_least=60)
+check_nothing_is_left(make_campus(busy=0.9, seed=2), at_least=25)
