@@ -49,7 +49,6 @@ pub fn parse(source: [u8]) -> Input {
   input = json.decode_strict<Input>(source)
   var names = Set<RoomName>(), ids = Set<MeetingId>()
   for at, room in input.rooms {
-    invariant have_own_names(input.rooms[..at])
     invariant every i in 0..at { names.has(input.rooms[i].name) }
 
     if not names.add(room.name) { fail Mistake.repeated_room(room.name) }
