@@ -233,6 +233,18 @@ test "no new chain is started once the service stops answering" {
   }
 }
 
+test "an old room that the ledger won't give up is listed to check by hand" {
+  ledger = Ledger(staircase().rooms, staircase().meetings, 20s)
+  with Books = take ledger, Organizers = (ScriptedOrganizers { scripts: everyone(staircase()) }) {
+    with Booking = (Service { delay: 20ms }) {
+      for _ in 0..max_calls { Books.vacate.answer_next(:expired) }
+      printed = Printed.read(report.of(rehouse_all(policy)).text)
+      expect printed.rows("To check by hand").map(row => row[3])
+        == ["has small, but may still have medium too"]
+    }
+  }
+}
+
 type Campus = crowded | contested
 
 fn run_drawn(

@@ -281,6 +281,11 @@ pub fn Ledger.confirm(edit self, id: HoldId, move: Move, now: MonotonicTime) -> 
   claim if result is :confirmed { @has_booked(move.meeting, move.to.name) }
   claim every reservation in old @reservations { @reservations.has(reservation) }
 
+  // A room that's held and empty is never refused.
+  claim if (old @holds).get(id) is some(hold) and now < hold.expires and hold.chain.has(move) {
+    result is :confirmed or (old self).is_booked(move.new_slot())
+  }
+
   // Nothing else is booked.
   claim if result is not :confirmed { identical(self, old self) }
   claim every reservation in @reservations {
@@ -301,7 +306,11 @@ pub fn Ledger.confirm(edit self, id: HoldId, move: Move, now: MonotonicTime) -> 
     @meetings.get(move.meeting.id) is some(meeting) and meeting.room == move.to.name
   }
 
-  claim identical(@holds, old @holds)
+  claim every other, meeting in old @meetings {
+    other == move.meeting.id or @meetings.get(other) == meeting
+  }
+
+  claim identical(self, Ledger { ..old self, reservations: @reservations, meetings: @meetings })
   claim if (old self).are_holds_exclusive(now) { @are_holds_exclusive(now) }
 
   wanted = new_reservation(move)
@@ -339,7 +348,8 @@ pub fn Ledger.vacate(edit self, id: HoldId, move: Move) -> Booking.vacate {
 }
 
 pub fn Ledger.release(edit self, id: HoldId) -> Booking.release {
-  claim @released.has(id) and @reservations == old @reservations
+  claim @released.has(id)
+  claim identical(self, Ledger { ..old self, holds: @holds, released: @released })
   claim every other: HoldId { other == id or @holds.get(other) == (old @holds).get(other) }
 
   // A room stays on hold only if another chain has it.
