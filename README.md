@@ -51,27 +51,49 @@ finishes the moves that have begun, releases the holds and prints the report.
 - With `others`, someone tries to book a random open room every `every_ms`.
 
 ## What's proved, and what's tested
-Proved, whatever the service and the organizers answer:
-- The mover never gives up a meeting's room until the service has confirmed the new one.
-- It confirms no move in a chain until, for each of the chain's meetings that isn't in a closed room,
-  the organizer has said yes to that very move.
-- However a chain ends, the mover asks the service to release its hold, unless the program is killed
-  or crashes. A hold that isn't released expires, which is only tested.
-- The moves that a chain hands to the report are exactly those that the service confirmed. Turning
-  them into the report's text is only tested.
-- The stand-in service never has two bookings of one room that overlap.
+The numbers are those of the rules in NOTES.md. What's proved of the mover holds whatever the service
+and the organizers answer. What's proved of the service holds for the stand-in, one call at a time.
+No proof covers a whole run, so it's only tested that the parts are wired together correctly.
 
-Checked on every move, by a test that's proved to match the rule: the new room is open, seats
-everyone, and has each needed item working in every minute of the meeting. A move can't be made
-without that test.
+1. **No room is given up early.** Proved: the mover never gives up a meeting's room until the service
+   has confirmed the new one. A room that's confirmed is booked, and one that's held and empty is
+   always confirmed. Giving up a room removes that one booking and nothing else, and no other call
+   removes any.
+2. **The new room suits.** Checked on every move, by a test that's proved to match the rule: the room
+   is open, seats everyone, and has each needed item working in every minute of the meeting. A move
+   can't be made without that test. Proved: a planned move's meeting and both of its rooms are the
+   calendar's own, no two rooms in an accepted file share a name, and the service's rooms never
+   change. The service also checks each move against its own records before it holds it, and so is
+   proved never to move a meeting to a room that doesn't suit it.
+3. **Nobody is moved without a yes.** Proved: the mover confirms no move in a chain until, for each of
+   its meetings that isn't in a closed room, the organizer has said yes to that very move. As in 2,
+   that's the room that the calendar has the meeting in, so a rehoused meeting is asked like any
+   other. That a late yes counts as silence is only tested.
+4. **No double booking.** Proved: the service never has two bookings of one room that overlap.
+5. **No room is left on hold.** Proved: however a chain ends, the mover asks the service to release
+   its hold, unless the program is killed or crashes. While a hold lasts, no other hold or booking
+   gets its rooms. Once it's released or has expired, it's gone from the calendar, stands in nobody's
+   way and can't come back. This assumes that the times of the calls never go backward. It's only
+   tested that they're the clock's times, that a release arrives or is reported as in doubt, that each
+   chain has its own hold, and that holds are renewed while organizers think.
+6. **The report is true.** Proved: the moves that a chain hands to the report are exactly those that
+   the service confirmed. Collecting them and writing the report are only tested.
 
-Only tested:
+Also only tested:
 - That a chain is found whenever a short one exists, and that it's the shortest. The search is
   compared with one that tries everything.
-- That holds keep others out, are renewed while organizers think, and that a late yes is silence.
-- Whole runs, with lost and late calls, rival bookings and cancels, where the rules are checked after
-  each change to a booking. test/flood.py runs the built program with 80 and 800 meetings to move.
-- Reading the input, the report and the exit codes.
+- That a finished run leaves no meeting without a place while a free room or a short chain remains,
+  apart from chains that would move someone who refused, and meetings whose holds kept expiring.
+- The rest of reading the input, and the exit codes.
+
+Whole runs are tested in two ways:
+- src/worker.tests draws small campuses, with lost and late calls, rival bookings, expiring holds and
+  cancels. The rules are checked after each change to a booking, and the printed report is compared
+  with the service's records and the questions that were really asked.
+- test/flood.py runs the built program with 80 and 800 meetings to move, and checks its report against
+  the input. A report shows neither other people's bookings nor the rooms that a meeting passed
+  through. So the script looks for unused chains only in runs where nobody else books, and checks
+  consent to a rehoused meeting's second move on a campus that's built to need one.
 
 ## The code
 src/planner.stet searches for a chain, src/progress.stet decides which to try next, src/attempt.stet
