@@ -52,8 +52,9 @@ finishes the moves that have begun, releases the holds and prints the report.
 
 ## What's proved, and what's tested
 The numbers are those of the rules in NOTES.md. What's proved of the mover holds whatever the service
-and the organizers answer. What's proved of the service holds for the stand-in, one call at a time.
-No proof covers a whole run, so it's only tested that the parts are wired together correctly.
+and the organizers answer. What's proved of the service holds for each call that reaches the
+stand-in's ledger. No proof covers a whole run, so it's only tested that calls get there, and that
+the parts are wired together correctly.
 
 1. **No room is given up early.** Proved: the mover never gives up a meeting's room until the service
    has confirmed the new one. A room that's confirmed is booked, and one that's held and empty is
