@@ -1,4 +1,5 @@
 // These tests run the real main on a simulated machine.
+import unix
 import server/scenarios { CommandResult, run_command, start_command, wait, write_file }
 
 const example: [u8] = embed "../examples/small.json"
@@ -107,5 +108,19 @@ test "Ctrl-C stops the waiting, and what was done is still reported" with scenar
     expect process.wait_for_exit(1s) == 130
     expect process.stdout().ends_with("The run was interrupted. Rehoused 2 of 5 meetings.\n")
     expect not process.stdout().contains("didn't answer")
+  })
+}
+
+test "the report is printed however long the moves take to finish after a signal" with scenarios {
+  with_example(() => {
+    slow = example.replace(`"delay_ms": 20`, `"delay_ms": 2000`)
+    write_file("slow", slow.replace(`"hold_ms": 1000`, `"hold_ms": 30000`))
+    process = start_command("slow --wait 1h")
+    wait(7s)  // The board's chain has just begun to move.
+    (signal, exit_code) = each((unix.SignalKind.int, 130), (:term, 143), (:hup, 129))
+    process.signal(signal)
+    expect process.wait_for_exit(1m) == exit_code
+    expect process.stdout().contains("Atlantis -> Oak")
+    expect process.stdout().ends_with("The run was interrupted. Rehoused 2 of 5 meetings.\n")
   })
 }
