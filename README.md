@@ -14,7 +14,8 @@ the organizers and those other people are stand-ins that the input file describe
 The report lists new rooms, meetings moved by agreement, declined swaps, and meetings still without
 a place, with the reason. `--wait` is how long an organizer has to answer (30s by default), and
 `--max-swaps` is how many other meetings one chain may move (0 to 3, and 3 by default). Ctrl-C
-finishes the moves that have begun, releases the holds and prints the report.
+finishes the moves that have begun, releases the holds and prints the report, however long that
+takes, and so do SIGTERM and SIGHUP. A second Ctrl-C ends the program at once, with no report.
 
 | Exit code | Meaning |
 |-|-|
@@ -22,6 +23,7 @@ finishes the moves that have begun, releases the holds and prints the report.
 | 1 | Some are still without a place |
 | 2 | The input or an option is wrong |
 | 3 | The service stopped answering, or the report couldn't be written |
+| 129, 130, 143 | It was stopped by SIGHUP, Ctrl-C or SIGTERM |
 
 ## The input
 ```json

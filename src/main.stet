@@ -4,6 +4,7 @@
 import cli
 import io
 import sockets
+import tasks
 import ./input
 import ./planner { Swaps }
 import ./report
@@ -39,8 +40,9 @@ fn run(options: Options) -> u8 {
     return io.report(exit.code, "mover: {e}")
   }
 
+  // The report is the only record of the moves, so it's written however long ago a signal came.
   summary = report.of(finished)
-  as_cleanup(() => io.write_stdout(summary.text)) catch e {
+  tasks.uncanceled(forever, () => io.write_stdout(summary.text)) catch e {
     return io.report(Exit.incomplete.code, "mover: the report was lost: {e}")
   }
 
@@ -52,7 +54,7 @@ fn main() -> u8 {
   options = cli.read<Options>("mover") catch e { return cli.report(e) }
 
   // After a signal, the run still finishes the moves that it began, releases its holds and reports.
-  // Each of those calls has a time limit of its own.
+  // Each call to the service has a time limit of its own.
   (exit_code, received) = sockets.until_signal([:int, :term, :hup], forever, () => run(options))
   if received is some(signal) { Signals.exit_with_signal(signal) }
   exit_code
