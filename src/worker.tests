@@ -23,10 +23,11 @@ fn run_on(
   hold_time: Duration = 20s,
   deadline: Duration = forever,
   has_faults: Bool = false,
+  delay: Duration = 20ms,
 ) -> (Run, Calendar) {
   ledger = Ledger(before.rooms, before.meetings, hold_time)
   with Books = (Audited { ledger, before, scripts, history: History() }) {
-    with Booking = (Service { delay: 20ms }), Organizers = (ScriptedOrganizers { scripts }) {
+    with Booking = (Service { delay }), Organizers = (ScriptedOrganizers { scripts }) {
       run = if has_faults {
         simulate(() => run_beside(rivals, deadline))
       } else {
@@ -208,6 +209,20 @@ test "eighty chains wait for their organizers at the same time" {
 test "holds that never last long enough don't keep the run going" {
   (run, after) = run_on(staircase(), everyone(staircase()), hold_time: 5ms)
   expect run.stop is :finished and run.progress.attempts.size == 3 and after == staircase()
+}
+
+test "a slow service doesn't move three meetings and then give up on the one they made way for" {
+  var before = staircase()
+  before.rooms.push(room("nook", 2))
+  before.meetings.push(meeting("d", "small", 2))
+  scripts = Map.of(before.meetings, guest => (guest.organizer, Script { answer: :agree }))
+  after = run_on(before, scripts, hold_time: 1s, delay: 400ms).1
+  expect rooms_of(after) == ["large", "medium", "small", "nook"]
+}
+
+test "a hold that outlasts a call is kept while organizers think" {
+  after = run_on(staircase(), everyone(staircase()), hold_time: 1s, delay: 700ms).1
+  expect rooms_of(after) == ["large", "medium", "small"]
 }
 
 test "a hold that's over before its reply arrives is asked for again" {
