@@ -88,3 +88,24 @@ test "a cancel releases the holds, but moves that have begun are finished" {
   expect is_untouched() == outcome.moved.is_empty()
   expect Books.calendar(Clock.monotonic()).blocked.is_empty()
 }
+
+test "on a slow service, a chain is made whole or not at all, wherever it's canceled" (
+  pace: u8,
+  answer_time: u8,
+  deadline: u8,
+) {
+  sim.set_max_delay(0ms)
+  delay = 1s + 15ms * Int(pace)
+  script = Script { answer: :agree, after_ms: 50ms * Int(answer_time) }
+  scripts: Map<Text, Script> = Map.of_pairs([("b", script), ("c", script)])
+  ledger = Ledger(staircase().rooms, staircase().meetings, delay + 10ms)
+  with Books = take ledger, Organizers = (ScriptedOrganizers { scripts }) {
+    with Booking = (Service { delay }) {
+      cancel_after = 200ms * Int(deadline)
+      outcome = tasks.limit_waits(cancel_after, () => carry_out(HoldId(1), staircase_chain(), 1m))
+      had_agreed = cancel_after > delay + script.after_ms + 10ms
+      expect outcome == ended(:completed, 3) or (not had_agreed and outcome == ended(:interrupted))
+      expect Books.calendar(Clock.monotonic()).blocked.is_empty()
+    }
+  }
+}

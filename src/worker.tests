@@ -14,6 +14,9 @@ import ./stand_in/service { Books, Service }
 
 const policy = Policy { max_swaps: 3, patience }
 
+// A hold that outlasts a call by this much must never expire. It allows for tasks that resume late.
+const slack = 20ms
+
 // Runs the worker, while someone else tries to book each of `rivals`, 15 ms apart. It's canceled at
 // `deadline`. Returns the run and the calendar that it leaves, after checking that they agree.
 fn run_on(
@@ -38,7 +41,7 @@ fn run_on(
       check_ending(run, after, Books.ledger.reservations)
       printed = check_report(run, before, Books.ledger, Books.history)
       expect has_faults or printed.rows("To check by hand").is_empty()
-      expect has_faults or hold_time < 1s or Books.history.expired.is_empty()
+      expect has_faults or hold_time < delay + slack or Books.history.expired.is_empty()
       check_refusals_are_final(Books.history)
       if printed.is_finished() { check_nothing_is_left(printed, after) }
       (run, after)
@@ -268,6 +271,7 @@ fn run_drawn(
   hold_time: Duration = 20s,
   deadline: Duration = forever,
   has_faults: Bool = false,
+  delay: Duration = 20ms,
 ) -> Run {
   before = if campus is :crowded { crowded_campus(seed) } else { contested_campus(seed) }
   var rng = random.stream(seed, 1), scripts = Map<Text, Script>()
@@ -281,7 +285,7 @@ fn run_drawn(
     Slot { room: "room{1 + rng.below(5)}", when: hours(hour, hour + 1) }
   })
 
-  run_on(before, scripts, rivals, hold_time, deadline, has_faults).0
+  run_on(before, scripts, rivals, hold_time, deadline, has_faults, delay).0
 }
 
 test "the rules hold on a crowded campus where others keep booking" (seed: Int) {
@@ -299,6 +303,12 @@ test "the rules hold when a run is canceled after some organizers have answered"
 test "the rules hold when holds barely outlast a call" (seed: Int, ms: u8) {
   hold_time = 15ms + 1ms * Int(ms % 32)
   expect run_drawn(each(Campus.all), seed, hold_time).stop is :finished
+}
+
+test "no hold expires if it outlasts a call" (seed: Int, pace: u8, spare: u8) {
+  delay = 1s + 15ms * Int(pace)
+  hold_time = delay + slack + delay * Int(spare) / 64
+  expect run_drawn(each(Campus.all), seed, hold_time, delay: delay).stop is :finished
 }
 
 test "the rules hold when calls are lost, late or out of order" {
