@@ -25,6 +25,8 @@
   those who had agreed, may be asked again for another chain.
 - What other people book during the run is never moved.
 - A meeting isn't offered a room again once it has lost the race for it.
+- A hold is renewed while organizers think and while the moves are made. It expires only if a call
+  is lost, or takes about as long as the hold lasts.
 - A meeting is given up when three of its holds have expired.
 - If a hold expires partway through a chain, the moves that were made stay made, and are reported.
 - A call to the service is tried five times, for 5 s each. If it's still unanswered, no new chain is

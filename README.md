@@ -78,7 +78,8 @@ the parts are wired together correctly.
    gets its rooms. Once it's released or has expired, it's gone from the calendar, stands in nobody's
    way and can't come back. This assumes that the times of the calls never go backward. It's only
    tested that they're the clock's times, that a release arrives or is reported as in doubt, that each
-   chain has its own hold, and that holds are renewed while organizers think.
+   chain has its own hold, and that holds are renewed in time, while organizers think and during the
+   moves.
 6. **The report is true.** Proved: the moves that a chain hands to the report are exactly those that
    the service confirmed. Collecting them and writing the report are only tested.
 

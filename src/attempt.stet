@@ -47,34 +47,54 @@ pub fn carry_out(id: HoldId, chain: Chain, patience: Duration) -> Outcome {
   claim every move in result.moved { Booking.confirm(id, move) returned :confirmed }
   claim if result.ending is :completed { result.moved == chain }
 
-  // A cancel mustn't leave a meeting between two rooms, or a room on hold.
-  (moved, ending) = match prepare(id, chain, patience) {
-    some(obstacle) => (List<Move>(), obstacle)
-    none => tasks.uncanceled(forever, () => make_moves(id, chain))
+  asked_at = Clock.monotonic()
+  (moved, ending) = match hold(id, chain) {
+    some(:held(time)) => ask_and_move(id, chain, patience, Lease { time, asked_at })
+    some(:taken(move)) => (List<Move>(), Ending.taken(move))
+    some(_) => (List<Move>(), Ending.expired)
+    none => (List<Move>(), without_answer())
   }
 
+  // A cancel mustn't leave a room on hold.
   Outcome { moved, ending, is_released: tasks.uncanceled(forever, () => release(id)) }
 }
 
-// Holds the rooms and asks the organizers. Returns none if the moves may go ahead.
-fn prepare(id: HoldId, chain: Chain, patience: Duration) -> Ending? {
-  hold_time = match hold(id, chain) else return without_answer() {
-    :held(time) => time
-    :taken(move) => return :taken(move)
-    else => return :expired
+// How long a hold lasts. That time began no earlier than when the hold was asked for.
+data Lease { time: Duration, asked_at: MonotonicTime }
+
+// The answers and the moves can each take longer than a hold lasts, so it's renewed beside both.
+fn ask_and_move(
+  id: HoldId,
+  chain: Chain,
+  patience: Duration,
+  lease: Lease,
+) -> (List<Move>, Ending) {
+  (consent, lapse) = tasks.race(() => ask_all(chain, patience), () => keep_held(id, lease))
+  match consent {
+    :given => {}
+    :refused(refusals) => return ([], :refused(refusals))
+    :withdrawn => return ([], lapse)
   }
 
-  (consent, lapse) = tasks.race(() => ask_all(chain, patience), () => keep_held(id, hold_time))
-  match consent {
-    :given => none
-    :refused(refusals) => :refused(refusals)
-    :withdrawn => lapse
-  }
+  // Neither a cancel nor a lapsed hold may leave a meeting between two rooms.
+  tasks.uncanceled(
+    forever,
+    () => tasks.cancel_when(
+      () => make_moves(id, chain),
+      () => {
+        _ = keep_held(id, lease)
+        _ = tasks.sleep(forever)  // Returning would cancel the moves.
+      },
+    ),
+  )
 }
 
-// People may take longer to answer than a hold lasts. This only returns when it can't go on.
-fn keep_held(id: HoldId, hold_time: Duration) -> Ending {
-  while tasks.sleep(hold_time / 3) is :woke {
+// Renews the hold a third of its time after it was last asked for, or at once if the call took
+// longer than that. This only returns when it can't go on.
+fn keep_held(id: HoldId, lease: Lease) -> Ending {
+  var asked_at = lease.asked_at
+  while tasks.sleep(max(asked_at + lease.time / 3 - Clock.monotonic(), 0s)) is :woke {
+    asked_at = Clock.monotonic()
     if not (renew(id) else break) { return :expired }
   }
 
@@ -89,7 +109,6 @@ fn without_answer() -> Ending {
 fn make_moves(id: HoldId, chain: Chain) -> (List<Move>, Ending) {
   var moved = List<Move>()
   for move in chain {
-    if not (renew(id) else return (moved, :unanswered)) { return (moved, :expired) }
     if not (confirm(id, move) else return (moved, :unconfirmed(move))) { return (moved, :expired) }
     moved.push(move)
     if not vacate(id, move) { return (moved, :unvacated(move)) }
@@ -107,8 +126,9 @@ fn hold(id: HoldId, chain: Chain) -> Booking.hold? {
   })
 }
 
+// A cancel lets a call finish, since the moves may be about to rely on it.
 fn renew(id: HoldId) -> Bool? {
-  until_answered(() => match Booking.renew(id) {
+  until_answered(() => match tasks.uncanceled(forever, () => Booking.renew(id)) {
     :renewed => true
     :expired => false
     :timed_out | :canceled | :malformed | :cut_short(_) => none
