@@ -2,6 +2,7 @@
 """Checks that a large campus doesn't keep the built program from doing the easy part promptly."""
 import json
 import os
+import resource
 import subprocess
 import sys
 from pathlib import Path
@@ -36,10 +37,21 @@ def save_long_calendars(rooms, days):
     save([room("wet", 8, closed=True), room("spare", 8)] + busy, meetings)
 
 
-def check_a_year_of_bookings():
-    save_long_calendars(rooms=100, days=250)
+def cpu_seconds(rooms, days):
+    save_long_calendars(rooms, days)
+    before = resource.getrusage(resource.RUSAGE_CHILDREN)
     run = subprocess.run(COMMAND, capture_output=True, text=True, timeout=40)
+    after = resource.getrusage(resource.RUSAGE_CHILDREN)
     assert run.returncode == 0 and run.stdout.endswith("Rehoused 80 of 80 meetings.\n"), run
+    return after.ru_utime + after.ru_stime - before.ru_utime - before.ru_stime
 
 
-check_a_year_of_bookings()
+def check_growth(small, large):
+    """Sixteen times the bookings would take 256 times as long if each were compared with each."""
+    ratio = cpu_seconds(**large) / cpu_seconds(**small)
+    assert ratio < 80, f"{large} took {ratio:.0f} times as long as {small}"
+
+
+check_growth(dict(rooms=1, days=500), dict(rooms=1, days=8000))
+check_growth(dict(rooms=500, days=1), dict(rooms=8000, days=1))
+check_growth(dict(rooms=25, days=62), dict(rooms=100, days=250))
