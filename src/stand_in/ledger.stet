@@ -10,6 +10,12 @@ spec fn Reservation.is_for(self, meeting: Meeting, room: RoomName) -> Bool {
   @meeting == meeting.id and @slot.room == room and @slot.when == meeting.when
 }
 
+spec fn never_clash(reservations: [Reservation]) -> Bool {
+  every i in 0..reservations.size {
+    every j in 0..i { not reservations[j].slot.clashes_with(reservations[i].slot) }
+  }
+}
+
 data Hold { chain: Chain, expires: MonotonicTime }
 
 spec fn Hold.covers(self, slot: Slot, now: MonotonicTime) -> Bool {
@@ -25,11 +31,7 @@ pub type Ledger {
   released: Set<HoldId> = Set(),
 }
   // No room is booked twice for the same time.
-  claim every i in 0..@reservations.size {
-    every j in 0..i {
-      not @reservations[j].slot.clashes_with(@reservations[i].slot)
-    }
-  }
+  claim never_clash(@reservations)
 
   // The rooms never change, and only moves between them are held.
   claim every method { @rooms == old @rooms }
@@ -122,13 +124,36 @@ pub fn Ledger.new(rooms: [Room], meetings: [Meeting], hold_time: Duration) -> Le
     result.rooms == rooms and every _, meeting in result.meetings { meetings.has(meeting) }
   }
 
-  var ledger = Ledger { rooms: copy rooms, hold_time }
-  for meeting in meetings {
-    if not ledger.reserve(meeting.slot(), meeting.id) { fail DoubleBooked { meeting } }
-    ledger.meetings[meeting.id] = meeting
+  var ledger = Ledger { rooms: copy rooms, hold_time, reservations: book_all(meetings) }
+  for meeting in meetings { ledger.meetings[meeting.id] = meeting }
+  ledger
+}
+
+// Goes through the meetings in order of time, so each is compared with just one other.
+fn book_all(meetings: [Meeting]) -> List<Reservation> {
+  claim if succeeds { never_clash(result) }
+  claim if succeeds {
+    every meeting in meetings { result.has(reservation_of(meeting)) }
   }
 
-  ledger
+  var by_start = copy meetings, booked = List<Reservation>(), free_from = Map<RoomName, Int>()
+  by_start.sort_by_int(meeting => meeting.when.start.minute)
+  for at, meeting in by_start {
+    invariant never_clash(booked)
+    invariant every i in 0..at { booked.has(reservation_of(by_start[i])) }
+    invariant every it in booked {
+      free_from.get(it.slot.room) is some(minute) and it.slot.when.end.minute <= minute
+    }
+
+    if free_from.get(meeting.room) is some(minute) and meeting.when.start.minute < minute {
+      fail DoubleBooked { meeting }
+    }
+
+    free_from[meeting.room] = meeting.when.end.minute
+    booked.push(reservation_of(meeting))
+  }
+
+  booked
 }
 
 fn Ledger.reserve(edit self, slot: Slot, meeting: MeetingId?) -> Bool {

@@ -1,4 +1,4 @@
-import ../samples { hours, meeting, room, staircase, staircase_chain }
+import ../samples { hours, meeting, room, share_a_minute, staircase, staircase_chain }
 
 const ours = HoldId(1)
 const theirs = HoldId(2)
@@ -15,6 +15,32 @@ test "a campus that's double-booked already is refused" {
   expect Ledger([room("oak", 4)], [meeting("a", "oak", 1, 9, 11), late], 1s) fails DoubleBooked {
     ..,
   }
+}
+
+type Hour = Int where 0 <= it < 24
+type Length = Int where 1 <= it <= 3
+
+test "meetings in any order are refused exactly when two overlap in one room" (
+  drawn: [(Bool, Hour, Length); 5],
+) {
+  var meetings = List<Meeting>(), has_overlap = false
+  for at, (is_oak, start, length) in drawn {
+    guest = meeting("m{at}", if is_oak { "oak" } else { "elm" }, 1, start, start + length)
+    if meetings.any(it => it.room == guest.room and share_a_minute(it.when, guest.when)) {
+      has_overlap = true
+    }
+
+    meetings.push(guest)
+  }
+
+  ledger = Ledger([room("oak", 4), room("elm", 4)], meetings, 1s) catch DoubleBooked(_) {
+    expect has_overlap
+    return
+  }
+
+  calendar = ledger.calendar(Clock.monotonic())
+  expect not has_overlap and calendar.meetings == meetings and calendar.blocked.is_empty()
+  expect ledger.reservations.size == meetings.size
 }
 
 test "a hold keeps others out until it expires" {
