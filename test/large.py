@@ -3,8 +3,10 @@
 import json
 import os
 import resource
+import signal
 import subprocess
 import sys
+import time
 from pathlib import Path
 
 sys.dont_write_bytecode = True
@@ -52,6 +54,33 @@ def check_growth(small, large):
     assert ratio < 80, f"{large} took {ratio:.0f} times as long as {small}"
 
 
+def knot():
+    """Eighty long meetings that each need four swaps. It takes a long search to find that out."""
+    rooms = [room(f"sunk{n}", 40, closed=True) for n in range(80)]
+    meetings = [meeting(f"long{n}", f"sunk{n}", 40, span(9, 0, 4)) for n in range(80)]
+    for n in range(100):
+        rooms += [room(f"large{n}", 40), room(f"medium{n}", 30), room(f"small{n}", 1)]
+        for slot in [0, 2]:
+            meetings.append(meeting(f"large{n}-{slot}", f"large{n}", 30, span(9, slot, 2)))
+            meetings.append(meeting(f"medium{n}-{slot}", f"medium{n}", 1, span(9, slot, 2)))
+    return rooms, meetings
+
+
+def report_after(seconds):
+    with subprocess.Popen(COMMAND, stdout=subprocess.PIPE, text=True) as process:
+        time.sleep(seconds)
+        process.send_signal(signal.SIGTERM)
+        return process.communicate()[0]
+
+
+def check_free_rooms_dont_wait():
+    rooms, meetings = knot()
+    save(rooms, meetings + [meeting("easy", "sunk0", 2, span(0, 0, 2))])
+    report = report_after(3)
+    assert report.endswith("Rehoused 1 of 81 meetings.\n"), report[-60:]
+
+
+check_free_rooms_dont_wait()
 check_growth(dict(rooms=1, days=500), dict(rooms=1, days=8000))
 check_growth(dict(rooms=500, days=1), dict(rooms=8000, days=1))
 check_growth(dict(rooms=25, days=62), dict(rooms=100, days=250))
