@@ -11,7 +11,7 @@ from pathlib import Path
 
 sys.dont_write_bytecode = True
 sys.path.insert(0, str(Path(__file__).resolve().parent.parent / "examples"))
-from flood import span
+from flood import make_campus, span
 
 COMMAND = [os.environ["PROGRAM"], "campus.json"]
 
@@ -80,7 +80,21 @@ def check_free_rooms_dont_wait():
     assert report.endswith("Rehoused 1 of 81 meetings.\n"), report[-60:]
 
 
+def check_search_delays_no_free_room(campus):
+    """Every organizer is silent, so a run soon has the very rooms that one without swaps gets."""
+    rooms, meetings = knot()
+    save(campus["rooms"] + rooms, campus["meetings"] + meetings)
+    without_swaps = subprocess.run(COMMAND + ["--max-swaps", "0"], capture_output=True, text=True)
+    new_rooms = without_swaps.stdout.split("\n\n")[0]
+    assert new_rooms.startswith("New rooms"), without_swaps
+    report = report_after(3)
+    assert report.split("\n\n")[0] == new_rooms, report[-60:]
+
+
 check_free_rooms_dont_wait()
+for seed, busy in enumerate([0.5, 0.9]):
+    check_search_delays_no_free_room(make_campus(seed=seed, busy=busy))
+
 check_growth(dict(rooms=1, days=500), dict(rooms=1, days=8000))
 check_growth(dict(rooms=500, days=1), dict(rooms=8000, days=1))
 check_growth(dict(rooms=25, days=62), dict(rooms=100, days=250))
