@@ -43,16 +43,12 @@ pub fn Progress.plan(self, calendar: Calendar, max_swaps: Swaps) -> List<Chain> 
   var waiting = calendar.stranded().filter(meeting => not @has_given_up(meeting.id))
   waiting.sort_by_int(meeting => calendar.rooms.count(room => room.suits(meeting)))
 
-  // Free rooms are handed out before any swap can use them up.
   var chains = List<Chain>()
-  for limit in [0, max_swaps] {
-    for meeting in waiting {
-      if under_way.has(meeting.id) { continue }
-      chain = planner.find_chain(meeting.id, limit) else continue
-      planner.pencil_in(chain)
-      _ = under_way.add(meeting.id)
-      chains.push(chain)
-    }
+  for meeting in waiting {
+    if under_way.has(meeting.id) { continue }
+    chain = planner.find_chain(meeting.id, max_swaps) else continue
+    planner.pencil_in(chain)
+    chains.push(chain)
   }
 
   chains

@@ -23,13 +23,6 @@ test "the meeting with the least choice goes first" {
   expect Progress().next(calendar) == ["call>studio", "chat>hall"]
 }
 
-test "a free room goes to a stranded meeting before it's used for a swap" {
-  var calendar = staircase()
-  calendar.rooms.push(flooded("damp"))
-  calendar.meetings.push(meeting("z", "damp", 1))
-  expect Progress().next(calendar) == ["z>small"]
-}
-
 test "a running chain's rooms and meetings are left alone" {
   var calendar = staircase(), progress = Progress()
   calendar.rooms.push(flooded("damp"))

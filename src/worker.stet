@@ -64,10 +64,13 @@ fn read_calendar() -> Calendar? {
 fn dispatch(edit progress: Progress, first: Calendar, max_swaps: Swaps) -> Stop {
   var calendar = copy first
   loop {
-    // A long search on this core would let holds expire, and make prompt answers look late.
-    chains = cores.compute(() => progress.plan(calendar, max_swaps)) else return :interrupted
-    for chain in chains {
-      if not queue.put(jobs, Job { id: progress.start(chain), chain }) { return :interrupted }
+    // Free rooms are handed out first, so no swap uses them up and no search keeps them waiting.
+    for limit in [0, max_swaps] {
+      // A long search on this core would let holds expire, and make prompt answers look late.
+      chains = cores.compute(() => progress.plan(calendar, limit)) else return :interrupted
+      for chain in chains {
+        if not queue.put(jobs, Job { id: progress.start(chain), chain }) { return :interrupted }
+      }
     }
 
     // Every chain ended before this calendar was read, so none of our holds hides a free room.

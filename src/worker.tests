@@ -143,6 +143,15 @@ test "after a refusal, another chain is tried" {
   expect rooms_of(after) == ["large", "medium", "small", "hall"]
 }
 
+test "a free room goes to a stranded meeting before it's used for a swap" {
+  var before = staircase()
+  before.rooms.push(flooded("damp"))
+  before.meetings.push(meeting("z", "damp", 1))
+  (run, after) = run_on(before, everyone(before))
+  expect run.progress.attempts.size == 1
+  expect rooms_of(after) == ["flooded", "large", "medium", "small"]
+}
+
 test "a room that someone else takes first is replaced by another" {
   before = Calendar {
     rooms: [flooded(), room("oak", 4), room("elm", 6)],
