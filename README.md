@@ -61,13 +61,14 @@ the parts are wired together correctly.
 1. **No room is given up early.** Proved: the mover never gives up a meeting's room until the service
    has confirmed the new one. A room that's confirmed is booked, and one that's held and empty is
    always confirmed. Giving up a room removes that one booking and nothing else, and no other call
-   removes any.
+   removes any. After a move, the mover has the service's word that the old room is given up, or else
+   hands that move to the report as in doubt.
 2. **The new room suits.** Checked on every move, by a test that's proved to match the rule: the room
    is open, seats everyone, and has each needed item working in every minute of the meeting. A move
    can't be made without that test. Proved: a planned move's meeting and both of its rooms are the
    calendar's own, no two rooms in an accepted file share a name, and the service's rooms never
    change. The service also checks each move against its own records before it holds it, and so is
-   proved never to move a meeting to a room that doesn't suit it.
+   proved never to move a meeting to a room that doesn't suit it, going by its own record of both.
 3. **Nobody is moved without a yes.** Proved: the mover confirms no move in a chain until, for each of
    its meetings that isn't in a closed room, the organizer has said yes to that very move. As in 2,
    that's the room that the calendar has the meeting in, so a rehoused meeting is asked like any

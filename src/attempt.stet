@@ -47,6 +47,11 @@ pub fn carry_out(id: HoldId, chain: Chain, patience: Duration) -> Outcome {
   claim every move in result.moved { Booking.confirm(id, move) returned :confirmed }
   claim if result.ending is :completed { result.moved == chain }
 
+  // A meeting that has moved doesn't keep its old room too, unless the outcome says that it may.
+  claim every move in result.moved {
+    result.ending == :unvacated(move) or Booking.vacate(id, move) returned :vacated
+  }
+
   asked_at = Clock.monotonic()
   (moved, ending) = match hold(id, chain) {
     some(:held(time)) => ask_and_move(id, chain, patience, Lease { time, asked_at })

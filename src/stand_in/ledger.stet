@@ -46,6 +46,14 @@ pub type Ledger {
     }
   }
 
+  // A move that's on hold has its meeting's real time, size and needs.
+  claim every _, hold in @holds {
+    every move in hold.chain {
+      @meetings.get(move.meeting.id) is some(own)
+        and own == Meeting { ..move.meeting, room: own.room }
+    }
+  }
+
   // A release is final.
   claim every id, _ in @holds { not @released.has(id) }
   claim every method {
@@ -173,6 +181,11 @@ fn Ledger.is_any_held(self, now: MonotonicTime, test: fn(Move) -> Bool) -> Bool 
 pub fn Ledger.calendar(self, now: MonotonicTime) -> Calendar {
   claim result.rooms == @rooms and result.meetings == @meetings.values()
 
+  // It shows what other people have booked.
+  claim every reservation in @reservations {
+    reservation.meeting is not none or result.blocked.has(reservation.slot)
+  }
+
   // It shows every live hold, and none that has expired or been released.
   claim every _, hold in @holds {
     now >= hold.expires or every move in hold.chain { result.blocked.has(move.new_slot()) }
@@ -212,6 +225,11 @@ pub fn Ledger.hold(edit self, id: HoldId, chain: Chain, now: MonotonicTime) -> B
 
   // A hold that was released or has expired never comes back.
   claim if (old self).is_over(id, now) { result is :expired }
+
+  // A repeat is granted exactly when it's for the same chain, and comes in time.
+  claim if (old @holds).get(id) is some(hold) {
+    (result is :held(_)) == (hold.chain == chain and now < hold.expires)
+  }
 
   // A new hold is granted exactly when nothing stands in its way.
   claim if not ((old @holds).has(id) or @released.has(id)) {
@@ -317,13 +335,18 @@ pub fn Ledger.confirm(edit self, id: HoldId, move: Move, now: MonotonicTime) -> 
     (old @reservations).has(reservation) or reservation.is_for(move.meeting, move.to.name)
   }
 
-  // A new booking is of a move that's on hold, and the ledger's own room suits the meeting.
+  // A new booking is of a move that's on hold, and by the ledger's own records the room suits the
+  // meeting.
   claim if @reservations != old @reservations {
     @holds.get(id) is some(hold) and now < hold.expires and hold.chain.has(move)
   }
 
   claim if @reservations != old @reservations {
     any room in @rooms { room.name == move.to.name and is_fit_for(room, move.meeting) }
+  }
+
+  claim if @reservations != old @reservations {
+    @meetings.get(move.meeting.id) == Meeting { ..move.meeting, room: move.to.name }
   }
 
   // From then on, that's the room whose closure decides whether its organizer is asked.
