@@ -241,7 +241,12 @@ test "a hold that's over before its reply arrives is asked for again" {
   ledger = Ledger(staircase().rooms, staircase().meetings, 20s)
   with Books = take ledger, Organizers = (ScriptedOrganizers { scripts: everyone(staircase()) }) {
     with Booking = (Service { delay: 20ms }) {
-      Booking.hold.answer_next(:expired)
+      if each(true, false) {
+        Booking.hold.answer_next(:expired)
+      } else {
+        Books.hold.answer_next(:expired)
+      }
+
       expect rehouse_all(policy).progress.attempts.map(it => it.outcome.ending)
         == [:expired, :completed]
     }
