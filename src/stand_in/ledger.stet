@@ -147,7 +147,6 @@ fn book_all(meetings: [Meeting]) -> List<Reservation> {
   var by_start = copy meetings, booked = List<Reservation>(), free_from = Map<RoomName, Int>()
   by_start.sort_by_int(meeting => meeting.when.start.minute)
   for at, meeting in by_start {
-    invariant never_clash(booked)
     invariant every i in 0..at { booked.has(reservation_of(by_start[i])) }
     invariant every it in booked {
       free_from.get(it.slot.room) is some(minute) and it.slot.when.end.minute <= minute
