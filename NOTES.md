@@ -4,6 +4,14 @@
 - **How short is a short chain?** Taken as at most three other meetings for each one rehoused.
 - **Does a refusal cover other rooms too?** Taken as yes. A meeting whose organizer said no, or said
   nothing, stays where it is for the rest of the run, and nobody asks about it again.
+- **Must it rehouse as many meetings as possible?** Taken as no. A short meeting can get the only free
+  room that a long one could use, though another was free for it. The long one then needs its yes.
+  The alternative is to assign all the free rooms together.
+- **Should a meeting be given up after three expired holds, even if others have moved for it?** Taken
+  as yes, so that every run ends. The alternative is to keep trying while each attempt gets further.
+- **How large a campus must it search?** Taken as a few dozen rooms, with no limit on the search's
+  time. With 300 rooms, one search can take half a minute, and it's repeated as chains end. The
+  alternative is a time limit, which would miss some chains.
 - **What are the stand-ins?** The booking service, the organizers and the other people who book all
   run inside the command, from its input file. Nothing is saved.
 
@@ -19,7 +27,7 @@
 - A meeting keeps its time. It may take the place of several shorter ones, and each counts as a swap.
 - Two meetings never simply trade rooms, since one would have to give up its room first.
 - Meetings with the fewest suitable rooms go first. Free rooms are handed out before swaps are
-  planned, smallest and least equipped first. This doesn't always rehouse the most meetings possible.
+  planned, smallest and least equipped first.
 - The organizer of a meeting in a closed room isn't asked. Once it's rehoused, it's like any other.
 - One no ends a chain at once. Organizers who hadn't answered yet aren't listed as refusing. They, and
   those who had agreed, may be asked again for another chain.
@@ -29,8 +37,8 @@
   is lost, or takes about as long as the hold lasts.
 - A meeting is given up when three of its holds have expired.
 - If a hold expires partway through a chain, the moves that were made stay made, and are reported.
-- A call to the service is tried five times, for 5 s each. If it's still unanswered, no new chain is
-  started, and whatever is in doubt is listed under "To check by hand".
+- A call to the service is tried five times, for 5 s each. Once a chain has ended for want of an
+  answer, no more are planned, and whatever is in doubt is listed under "To check by hand".
 - Times are the campus's wall-clock times, to the minute. Meetings may be back to back. Today's date
   plays no part, so the file should list only meetings that are still to come.
 - Names and equipment are compared exactly, including their case.

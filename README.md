@@ -17,6 +17,9 @@ a place, with the reason. `--wait` is how long an organizer has to answer (30s b
 finishes the moves that have begun, releases the holds and prints the report, however long that
 takes, and so do SIGTERM and SIGHUP. A second Ctrl-C ends the program at once, with no report.
 
+On a campus with hundreds of rooms, the search for three swaps can be slow. `--max-swaps 2` is far
+quicker.
+
 | Exit code | Meaning |
 |-|-|
 | 0 | No meeting is left in a closed room |
@@ -89,16 +92,18 @@ Also only tested:
   compared with one that tries everything.
 - That a finished run leaves no meeting without a place while a free room or a short chain remains,
   apart from chains that would move someone who refused, and meetings whose holds kept expiring.
-- The rest of reading the input, and the exit codes.
+- The rest of reading the input, the exit codes, and that the report is printed after a signal.
 
-Whole runs are tested in two ways:
-- src/worker.tests draws small campuses, with lost and late calls, rival bookings, expiring holds and
-  cancels. The rules are checked after each change to a booking, and the printed report is compared
-  with the service's records and the questions that were really asked.
+Whole runs are tested in three ways:
+- src/worker.tests draws small campuses, with slow, lost and late calls, rival bookings, expiring
+  holds and cancels. The rules are checked after each change to a booking, and the printed report is
+  compared with the service's records and the questions that were really asked.
 - test/flood.py runs the built program with 80 and 800 meetings to move, and checks its report against
   the input. A report shows neither other people's bookings nor the rooms that a meeting passed
   through. So the script looks for unused chains only in runs where nobody else books, and checks
   consent to a rehoused meeting's second move on a campus that's built to need one.
+- test/large.py checks that the time for a run grows in step with the calendars, up to 200,000
+  bookings, and that a long search for swaps doesn't delay the moves to free rooms.
 
 ## The code
 src/planner.stet searches for a chain, src/progress.stet decides which to try next, src/attempt.stet
