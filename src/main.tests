@@ -1,6 +1,12 @@
 // These tests run the real main on a simulated machine.
+import json
 import unix
 import server/scenarios { CommandResult, run_command, start_command, wait, write_file }
+import ./campus { Meeting, Outage, Room }
+import ./input { Input }
+import ./samples { room }
+import ./stand_in/organizers { Script }
+import ./times { Span }
 
 const example: [u8] = embed "../examples/small.json"
 
@@ -122,5 +128,177 @@ test "the report is printed however long the moves take to finish after a signal
     expect process.wait_for_exit(1m) == exit_code
     expect process.stdout().contains("Atlantis -> Oak")
     expect process.stdout().ends_with("The run was interrupted. Rehoused 2 of 5 meetings.\n")
+  })
+}
+
+fn between(start: Str, end: Str) -> Span {
+  json.decode<Span>("\{\"start\": \"2027-01-11 {start}\", \"end\": \"2027-01-11 {end}\"}")
+}
+
+fn booked(id: Str, organizer: Str, place: Str, people: Int, start: Str, end: Str) -> Meeting {
+  Meeting { id, organizer, room: place, people, when: between(start, end) }
+}
+
+fn wet(name: Str) -> Room { Room { name, seats: 8, closed: true } }
+
+// Elm is free all morning, and Oak until 10:00.
+fn morning() -> Input {
+  Input {
+    rooms: [wet("Wet1"), wet("Wet2"), room("Elm", 4), room("Oak", 6)],
+    meetings: [
+      booked("standup", "ann", "Wet1", 4, "09:00", "09:30"),
+      booked("workshop", "bo", "Wet2", 4, "09:00", "11:00"),
+      booked("sales", "cy", "Oak", 6, "10:00", "11:00"),
+    ],
+  }
+}
+
+fn run_on(file: Input, options: Str) -> CommandResult {
+  write_file("campus.json", json.encode(file))
+  run_command("campus.json {options}")
+}
+
+test "a short meeting doesn't take a long one's only free room" with scenarios {
+  scenarios.run(main, autostart: false, () => {
+    expect run_on(morning(), "--wait 1s") == CommandResult {
+      stdout: """
+        New rooms (2)
+          standup   2027-01-11 09:00-09:30  ann  Wet1 -> Oak
+          workshop  2027-01-11 09:00-11:00  bo   Wet2 -> Elm
+
+        Rehoused 2 of 2 meetings.
+
+        """,
+    }
+  })
+}
+
+test "several meetings make way unasked, even when swaps are off" with scenarios {
+  scenarios.run(main, autostart: false, () => {
+    var file = morning()
+    file.meetings.insert(1, booked("huddle", "di", "Wet1", 4, "09:30", "10:00"))
+    for name in ["ann", "di"] { file.stand_in.organizers[name] = Script { answer: :decline } }
+    expect run_on(file, "--max-swaps 0") == CommandResult {
+      stdout: """
+        New rooms (3)
+          standup   2027-01-11 09:00-09:30  ann  Wet1 -> Oak
+          huddle    2027-01-11 09:30-10:00  di   Wet1 -> Oak
+          workshop  2027-01-11 09:00-11:00  bo   Wet2 -> Elm
+
+        Rehoused 3 of 3 meetings.
+
+        """,
+    }
+  })
+}
+
+test "making way comes before a swap that would be agreed to" with scenarios {
+  scenarios.run(main, autostart: false, () => {
+    var file = morning()
+    file.rooms.push(room("Nook", 2))
+    file.meetings[2].people = 2
+    file.stand_in.organizers["cy"] = Script { answer: :agree }
+    expect run_on(file, "--wait 1s") == CommandResult {
+      stdout: """
+        New rooms (2)
+          standup   2027-01-11 09:00-09:30  ann  Wet1 -> Oak
+          workshop  2027-01-11 09:00-11:00  bo   Wet2 -> Elm
+
+        Rehoused 2 of 2 meetings.
+
+        """,
+    }
+  })
+}
+
+test "those left out are served in order, and everyone takes the smallest room they can"
+    with scenarios {
+  scenarios.run(main, autostart: false, () => {
+    var file = morning()
+    file.rooms = [room("Yew", 10), room("Fir", 5), wet("Wet3"), wet("Wet4")] + file.rooms
+    file.meetings.insert(1, booked("huddle", "di", "Wet3", 4, "09:00", "09:30"))
+    file.meetings.insert(3, booked("training", "ed", "Wet4", 4, "09:00", "11:00"))
+    file.meetings.push(booked("board", "flo", "Yew", 10, "10:00", "11:00"))
+    expect run_on(file, "--wait 1s") == CommandResult {
+      stdout: """
+        New rooms (4)
+          standup   2027-01-11 09:00-09:30  ann  Wet1 -> Oak
+          huddle    2027-01-11 09:00-09:30  di   Wet3 -> Yew
+          workshop  2027-01-11 09:00-11:00  bo   Wet2 -> Elm
+          training  2027-01-11 09:00-11:00  ed   Wet4 -> Fir
+
+        Rehoused 4 of 4 meetings.
+
+        """,
+    }
+  })
+}
+
+test "a meeting doesn't make way if it would lose its equipment for a minute" with scenarios {
+  scenarios.run(main, autostart: false, () => {
+    var file = morning()
+    for at in [2, 3] { file.rooms[at].equipment.push("video") }
+    file.rooms[3].outages.push(Outage { equipment: "video", when: between("09:29", "09:45") })
+    file.meetings[0].needs.push("video")
+    expect run_on(file, "--wait 1s") == CommandResult {
+      exit_code: 1,
+      stdout: """
+        New rooms (1)
+          standup  2027-01-11 09:00-09:30  ann  Wet1 -> Elm
+
+        Still without a place (1)
+          workshop  2027-01-11 09:00-11:00  bo  Wet2  every room that suits it is taken
+
+        Rehoused 1 of 2 meetings.
+
+        """,
+    }
+  })
+}
+
+test "nobody makes way if one of them has nowhere else to go" with scenarios {
+  scenarios.run(main, autostart: false, () => {
+    var file = morning()
+    file.meetings.insert(1, booked("huddle", "di", "Wet1", 4, "09:30", "10:01"))
+    expect run_on(file, "--wait 1s") == CommandResult {
+      exit_code: 1,
+      stdout: """
+        New rooms (2)
+          standup  2027-01-11 09:00-09:30  ann  Wet1 -> Elm
+          huddle   2027-01-11 09:30-10:01  di   Wet1 -> Elm
+
+        Still without a place (1)
+          workshop  2027-01-11 09:00-11:00  bo  Wet2  every room that suits it is taken
+
+        Rehoused 2 of 3 meetings.
+
+        """,
+    }
+  })
+}
+
+test "once a meeting's new room is confirmed, moving it again is a swap" with scenarios {
+  scenarios.run(main, autostart: false, () => {
+    var file = morning()
+    file.rooms.push(room("Nook", 2))
+    file.meetings.push(booked("chat", "di", "Elm", 2, "10:00", "10:30"))
+    file.stand_in.organizers["ann"] = Script { answer: :decline }
+    file.stand_in.organizers["di"] = Script { answer: :agree }
+    expect run_on(file, "--wait 1s") == CommandResult {
+      exit_code: 1,
+      stdout: """
+        New rooms (1)
+          standup  2027-01-11 09:00-09:30  ann  Wet1 -> Elm
+
+        Declined swaps (1)
+          standup  2027-01-11 09:00-09:30  ann  Elm -> Oak  for workshop  said no
+
+        Still without a place (1)
+          workshop  2027-01-11 09:00-11:00  bo  Wet2  the swaps that would free a room were refused
+
+        Rehoused 1 of 2 meetings.
+
+        """,
+    }
   })
 }
