@@ -1,6 +1,8 @@
 import ./attempt { Ending }
+import ./campus { Slot }
 import ./consent { Refusal }
-import ./samples { flooded, meeting, room, staircase, staircase_chain }
+import ./samples { flooded, hours, meeting, patchy_campus, room, staircase, staircase_chain }
+import ./slow_sharing { Model }
 
 fn Progress.next(self, calendar: Calendar) -> List<Text> {
   @plan(calendar, 3).map(chain => chain.map(move => "{move.meeting.id}>{move.to.name}").join(" "))
@@ -59,4 +61,66 @@ test "a release that gets no answer means that the service is down" {
   expect not progress.is_service_down
   progress.fall_through(:expired, is_released: false)
   expect progress.is_service_down
+}
+
+type Round = first | later
+
+// By a later round, one meeting's new room is on hold, another's is confirmed, a third has lost the
+// race for a room, and someone else has booked one.
+fn drawn_round(round: Round, seed: Int) -> (Progress, Calendar, Model) {
+  var progress = Progress(), calendar = patchy_campus(seed), model = Model { calendar }
+  if round is :later and progress.plan(calendar, 0) is [held, confirmed, lost, ..] {
+    for (chain, ending) in [(confirmed, Ending.completed), (lost, Ending.taken(lost[0]))] {
+      id = progress.start(chain)
+      progress.finish(Attempt {
+        id,
+        chain,
+        outcome: Outcome { moved: [], ending, is_released: true },
+      })
+    }
+
+    model.lost_races.push((lost[0].meeting.id, lost[0].to.name))
+    model.choose(confirmed[0].meeting.id, confirmed[0].to.name)
+    model.calendar.blocked.push(Slot { room: "room1", when: hours(5, 6) })
+    calendar = model.calendar
+
+    _ = progress.start(held)
+    model.choose(held[0].meeting.id, held[0].to.name)
+    model.just_chosen.clear()
+  }
+
+  (progress, calendar, model)
+}
+
+test "nobody is passed over for meetings that each had another free room" (seed: Int) {
+  (progress, calendar, before) = drawn_round(each(Round.all), seed)
+  var after = copy before
+  for chain in progress.plan(calendar, 0) {
+    move = chain[0]
+    expect chain.size == 1 and after.left_out().has(move.meeting)
+    expect after.free_rooms(move.meeting).has(move.to.name)
+    after.choose(move.meeting.id, move.to.name)
+  }
+
+  for guest in after.left_out() { expect after.room_to_clear(guest) is none }
+}
+
+// Returns how many made way for each meeting that needed it.
+fn check_against_model(round: Round, seed: Int) -> List<Int> {
+  (progress, calendar, before) = drawn_round(round, seed)
+  var planned = copy before, model = copy before
+  for chain in progress.plan(calendar, 0) { planned.choose(chain[0].meeting.id, chain[0].to.name) }
+  counts = model.hand_out()
+  expect planned.calendar.meetings.map(it => it.room) == model.calendar.meetings.map(it => it.room)
+  counts
+}
+
+test "each meeting gets the free room that the model gives it" (seed: Int) {
+  _ = check_against_model(each(Round.all), seed)
+}
+
+test "the comparison with the model meets rooms that none, one and several meetings must leave" {
+  round = each(Round.all)
+  counts = List.filled_by(500, seed => check_against_model(round, seed)).flat_map(it => it)
+  expect [0, 1, 2, 3].all(count => counts.has(count))
 }

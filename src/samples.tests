@@ -100,6 +100,35 @@ pub fn contested_campus(seed: Int) -> Calendar {
   Calendar { rooms: [flooded(), flooded("damp")] + small + large, meetings }
 }
 
+// More meetings are flooded out than the open rooms have gaps for. The long ones fit in few of the
+// gaps, which the short ones often get first. Many rooms tie.
+pub fn patchy_campus(seed: Int) -> Calendar {
+  var rng = random.new(seed), rooms = List<Room>(), meetings = List<Meeting>()
+  for number in 1..=5 {
+    var open = room("room{number}", 2 + rng.below(2))
+    if rng.chance(0.6) { open.equipment.push("video") }
+    hour = rng.below(6)
+    meetings.push(meeting("m{meetings.size}", open.name, 2, hour, hour + 1))
+    rooms.push(open)
+  }
+
+  for longest in 1..=4 {
+    closed = flooded("flooded{longest}")
+    var start = rng.below(2)
+    while start < 6 {
+      end = start + max(longest - rng.below(2), 1)
+      var booked = meeting("m{meetings.size}", closed.name, 1 + rng.below(3), start, end)
+      if rng.chance(0.2) { booked.needs.push("video") }
+      meetings.push(booked)
+      start = end
+    }
+
+    rooms.push(closed)
+  }
+
+  Calendar { rooms, meetings }
+}
+
 // The rule for a replacement room, minute by minute, with none of the program's own code.
 pub fn is_good_enough(place: Room, guest: Meeting) -> Bool {
   if place.closed or place.seats < guest.people { return false }
