@@ -4,9 +4,6 @@
 - **How short is a short chain?** Taken as at most three other meetings for each one rehoused.
 - **Does a refusal cover other rooms too?** Taken as yes. A meeting whose organizer said no, or said
   nothing, stays where it is for the rest of the run, and nobody asks about it again.
-- **Must it rehouse as many meetings as possible?** Taken as no. A short meeting can get the only free
-  room that a long one could use, though another was free for it. The long one then needs its yes.
-  The alternative is to assign all the free rooms together.
 - **Should a meeting be given up after three expired holds, even if others have moved for it?** Taken
   as yes, so that every run ends. The alternative is to keep trying while each attempt gets further.
 - **How large a campus must it search?** Taken as a few dozen rooms, with no limit on the search's
@@ -18,16 +15,19 @@
 ## Rules that must always hold
 1. My meeting never gives up its room until its new one is confirmed.
 2. My new room is open, seats everyone, and has the equipment I need from start to finish.
-3. Unless my room is closed, my meeting isn't moved without my yes. Silence is a no.
+3. Unless my room is closed, my meeting isn't moved without my yes. That goes for a new room too, once
+   it's confirmed. Silence is a no.
 4. No room is ever booked twice for the same time.
 5. A chain that falls through leaves no room on hold.
 6. The report tells the truth about where every meeting is.
+7. My meeting isn't passed over for a free room just because it was chosen for meetings that each had
+   another free room.
+8. Making way costs no meeting its place: each still gets a room with its seats and equipment, from
+   start to finish.
 
 ## Other rules
 - A meeting keeps its time. It may take the place of several shorter ones, and each counts as a swap.
 - Two meetings never simply trade rooms, since one would have to give up its room first.
-- Meetings with the fewest suitable rooms go first. Free rooms are handed out before swaps are
-  planned, smallest and least equipped first.
 - The organizer of a meeting in a closed room isn't asked. Once it's rehoused, it's like any other.
 - One no ends a chain at once. Organizers who hadn't answered yet aren't listed as refusing. They, and
   those who had agreed, may be asked again for another chain.

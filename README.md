@@ -28,6 +28,21 @@ quicker.
 | 3 | The service stopped answering, or the report couldn't be written |
 | 129, 130, 143 | It was stopped by SIGHUP, Ctrl-C or SIGTERM |
 
+## Who gets which free room
+Free rooms are handed out before swaps are planned. Meetings with the fewest suitable rooms go first,
+and each takes the smallest, least equipped room that it can. Ties go as in the file.
+
+Then, before any of those rooms is held, a meeting that was left out gets a room if everything in its
+way there has only just been chosen for it, and each of those meetings has another free room that
+suits it. They make way, however many they are. If even one has nowhere else to go, none of them
+changes. The same order applies, and after each change the mover starts again from the first meeting
+that's still left out.
+
+Making way isn't a swap: nobody is asked, it happens even with `--max-swaps 0`, and the report shows
+only the room that each meeting got. Once a meeting's new room is held or confirmed, moving it again
+is a swap. A meeting that makes way never displaces a further one, so a cleverer arrangement may
+sometimes house more.
+
 ## The input
 ```json
 {

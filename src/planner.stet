@@ -1,9 +1,10 @@
-// Searches one calendar for the shortest chain that rehouses a meeting.
+// Searches one calendar for free rooms, or for the shortest chain that rehouses a meeting.
 //
-// The search works backward from that meeting. It picks a room, evicts the meetings that are in the
-// way, and places each of those in the same manner until nobody is left over.
+// The search for a chain works backward from that meeting. It picks a room, evicts the meetings
+// that are in the way, and places each of those in the same manner until nobody is left over.
 import ./campus { Calendar, Meeting, MeetingId, RoomName }
 import ./moves { Chain, Move }
+import ./sharing { Request, share_out }
 import ./times { Span }
 
 // How many other meetings a chain moves. The search grows exponentially with this.
@@ -70,6 +71,10 @@ fn Planner.room_named(self, name: RoomName) -> Int {
   @room_by_name.get(name) else panic("a calendar lists every room that it mentions")
 }
 
+fn Planner.meeting_with(self, id: MeetingId) -> Int {
+  @meeting_by_id.get(id) else panic("only the calendar's meetings are rehoused")
+}
+
 fn Planner.enter(edit self, name: RoomName, entry: Entry) {
   at = @room_named(name)
   @entries_by_room[at].push(entry)
@@ -87,13 +92,36 @@ pub fn Planner.pencil_in(edit self, chain: Chain) {
   @known_hopes.clear()
 }
 
+// Returns a chain of one move for each meeting that gets a free room. Earlier ones are served
+// first.
+pub fn Planner.hand_out_free_rooms(self, waiting: [Meeting]) -> List<Chain> {
+  claim every chain in result {
+    every move in chain { move.is_true_to(@calendar) }
+  }
+
+  requests = waiting.map(meeting => Request { when: meeting.when, rooms: @free_rooms(meeting) })
+  var chains = List<Chain>()
+  for at, chosen in share_out(requests, @calendar.rooms.size) {
+    room = chosen else continue
+    chains.push([@move_for(Step { meeting: @meeting_with(waiting[at].id), room })])
+  }
+
+  chains
+}
+
+fn Planner.free_rooms(self, meeting: Meeting) -> List<Int> {
+  @modest_rooms_first.filter(
+    room => @candidate(meeting, room) is some(it) and it.in_the_way.is_empty()
+  )
+}
+
 // Returns a chain that moves as few other meetings as possible.
 pub fn Planner.find_chain(edit self, id: MeetingId, max_swaps: Swaps) -> Chain? {
   claim if result is some(chain) {
     every move in chain { move.is_true_to(@calendar) }
   }
 
-  meeting = @meeting_by_id.get(id) else panic("only the calendar's meetings are rehoused")
+  meeting = @meeting_with(id)
   for swaps in 0..=max_swaps {
     if @place_all([], [meeting], swaps) is some(steps) {
       return steps.reversed().map(step => @move_for(step))

@@ -40,12 +40,13 @@ pub fn Progress.plan(self, calendar: Calendar, max_swaps: Swaps) -> List<Chain> 
   }
 
   // Those with the fewest rooms to choose from go first.
-  var waiting = calendar.stranded().filter(meeting => not @has_given_up(meeting.id))
+  var waiting = calendar.stranded()
+    .filter(meeting => not (under_way.has(meeting.id) or @has_given_up(meeting.id)))
   waiting.sort_by_int(meeting => calendar.rooms.count(room => room.suits(meeting)))
+  if max_swaps == 0 { return planner.hand_out_free_rooms(waiting) }
 
   var chains = List<Chain>()
   for meeting in waiting {
-    if under_way.has(meeting.id) { continue }
     chain = planner.find_chain(meeting.id, max_swaps) else continue
     planner.pencil_in(chain)
     chains.push(chain)

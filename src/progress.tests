@@ -4,8 +4,9 @@ import ./consent { Refusal }
 import ./samples { flooded, hours, meeting, patchy_campus, room, staircase, staircase_chain }
 import ./slow_sharing { Model }
 
-fn Progress.next(self, calendar: Calendar) -> List<Text> {
-  @plan(calendar, 3).map(chain => chain.map(move => "{move.meeting.id}>{move.to.name}").join(" "))
+fn Progress.next(self, calendar: Calendar, max_swaps: Swaps = 3) -> List<Text> {
+  @plan(calendar, max_swaps)
+    .map(chain => chain.map(move => "{move.meeting.id}>{move.to.name}").join(" "))
 }
 
 fn Progress.fall_through(edit self, ending: Ending, is_released: Bool = true) {
@@ -61,6 +62,41 @@ test "a release that gets no answer means that the service is down" {
   expect not progress.is_service_down
   progress.fall_through(:expired, is_released: false)
   expect progress.is_service_down
+}
+
+test "after each change, those who are still left out are tried again from the first" {
+  calendar = Calendar {
+    rooms: ["w1", "w2", "w3", "w4"].map(name => flooded(name))
+      + [room("elm", 4), room("ash", 5), room("oak", 6)],
+    meetings: [
+      meeting("a", "w1", 4, 9, 11),
+      meeting("b", "w2", 4, 10, 12),
+      meeting("x", "w3", 4, 10, 13),
+      meeting("y", "w4", 4, 8, 10),
+    ],
+    blocked: [("elm", 12), ("ash", 8), ("oak", 8), ("oak", 11)].map(((name, hour)) => Slot {
+      room: name,
+      when: hours(hour, hour + 1),
+    }),
+  }
+
+  // b can't leave ash for x until a has left elm for y.
+  expect Progress().next(calendar, 0) == ["a>oak", "b>elm", "x>ash", "y>elm"]
+}
+
+test "the rest of the time that a meeting leaves when it makes way is handed out too" {
+  calendar = Calendar {
+    rooms: [flooded(), flooded("damp"), room("elm", 4), room("oak", 6)],
+    meetings: [
+      meeting("a", "flooded", 4, 9, 11),
+      meeting("x", "damp", 4, 8, 10),
+      meeting("y", "damp", 4, 10, 12),
+      meeting("b", "oak", 6, 8, 9),
+      meeting("c", "oak", 6, 11, 12),
+    ],
+  }
+
+  expect Progress().next(calendar, 0) == ["a>oak", "x>elm", "y>elm"]
 }
 
 type Round = first | later

@@ -107,15 +107,17 @@ pub fn patchy_campus(seed: Int) -> Calendar {
   for number in 1..=5 {
     var open = room("room{number}", 2 + rng.below(2))
     if rng.chance(0.6) { open.equipment.push("video") }
-    hour = rng.below(6)
-    meetings.push(meeting("m{meetings.size}", open.name, 2, hour, hour + 1))
+    for hour in [rng.below(5), 5 + rng.below(5)] {
+      meetings.push(meeting("m{meetings.size}", open.name, 2, hour, hour + 1))
+    }
+
     rooms.push(open)
   }
 
-  for longest in 1..=4 {
-    closed = flooded("flooded{longest}")
+  for longest in [3, 2, 3, 2] {
+    closed = flooded("flooded{rooms.size}")
     var start = rng.below(2)
-    while start < 6 {
+    while start < 10 {
       end = start + max(longest - rng.below(2), 1)
       var booked = meeting("m{meetings.size}", closed.name, 1 + rng.below(3), start, end)
       if rng.chance(0.2) { booked.needs.push("video") }

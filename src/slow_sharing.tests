@@ -26,7 +26,9 @@ fn Model.usable_rooms(self, guest: Meeting) -> List<RoomName> {
   usable = @calendar.rooms.filter(place => {
     is_good_enough(place, guest)
       and not @lost_races.has((guest.id, place.name))
-      and not @calendar.blocked.any(it => it.room == place.name and share_a_minute(it.when, guest.when))
+      and not @calendar.blocked.any(
+        it => it.room == place.name and share_a_minute(it.when, guest.when)
+      )
   })
 
   usable.sorted_by(place => (place.seats, place.equipment.size)).map(place => place.name)

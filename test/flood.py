@@ -215,7 +215,10 @@ check_second_moves()
 # Real timing decides who wins each race, so the counts vary a little from run to run.
 check(make_campus(), at_least=60)
 check(make_campus(busy=0.9, seed=2), at_least=25)
-check(make_campus(scale=10), at_least=750)
+check(make_campus(scale=10, busy=0.8), at_least=710)
+
+# This campus has free rooms for everyone, so it needs swaps only if others take them first.
+assert len(Run(make_campus(scale=10)).sections["New rooms"]) >= 750
 
 check_nothing_is_left(make_campus(), at_least=60)
 check_nothing_is_left(make_campus(busy=0.9, seed=2), at_least=25)
