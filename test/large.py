@@ -91,6 +91,26 @@ def check_search_delays_no_free_room(campus):
     assert report.split("\n\n")[0] == new_rooms, report[-60:]
 
 
+def check_making_way_is_prompt(pairs, stuck):
+    """Each pair's short meeting makes way for its long one. After every change, the mover goes back
+    to the stuck meetings, which have rooms for only half of them."""
+    rooms, meetings = knot()
+    rooms += [room(f"hall{n}", 1) | {"equipment": ["stage"]} for n in range(stuck // 2)]
+    for n in range(pairs):
+        rooms += [it | {"equipment": ["video"]} for it in [room(f"elm{n}", 1), room(f"oak{n}", 2)]]
+        meetings.append(meeting(f"sales{n}", f"oak{n}", 2, span(0, 2, 2)))
+    flooded = [("stage", 4)] * stuck + [("video", 1)] * pairs + [("video", 4)] * pairs
+    for n, (need, slots) in enumerate(flooded):
+        rooms.append(room(f"wet{n}", 1, closed=True))
+        meetings.append(meeting(f"flooded{n}", f"wet{n}", 1, span(0, 0, slots)) | {"needs": [need]})
+    save(rooms, meetings)
+    report = report_after(3)
+    summary = f"Rehoused {2 * pairs + stuck // 2} of {2 * pairs + stuck + 80} meetings.\n"
+    assert report.endswith(summary), report[-60:]
+
+
+check_making_way_is_prompt(pairs=400, stuck=0)
+check_making_way_is_prompt(pairs=150, stuck=500)
 check_free_rooms_dont_wait()
 for seed, busy in enumerate([0.5, 0.9]):
     check_search_delays_no_free_room(make_campus(seed=seed, busy=busy))
