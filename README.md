@@ -101,8 +101,16 @@ the parts are wired together correctly.
    moves.
 6. **The report is true.** Proved: the moves that a chain hands to the report are exactly those that
    the service confirmed. Collecting them and writing the report are only tested.
+7. **Nobody is passed over.** Proved: when free rooms are shared out, no meeting is left out of one
+   that nobody was given, or that went to meetings which each still have another. Listing the
+   meetings that are waiting, and the rooms that are free for each, is only tested, and so is turning
+   the choices into moves.
+8. **Making way costs no place.** Proved: once a room is chosen for a meeting, making way never leaves
+   it without one. It ends up with a room from its list, which is chosen for nobody else at that time.
+   That room is checked as in 2. Someone else can still book it before it's held.
 
 Also only tested:
+- Which free room each meeting gets. That's compared with a slow model of the rule.
 - That a chain is found whenever a short one exists, and that it's the shortest. The search is
   compared with one that tries everything.
 - That a finished run leaves no meeting without a place while a free room or a short chain remains,
