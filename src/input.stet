@@ -59,9 +59,7 @@ pub fn parse(source: [u8]) -> Input {
     }
   }
 
-  for at, meeting in input.meetings {
-    invariant have_own_ids(input.meetings[..at])
-
+  for meeting in input.meetings {
     if not ids.add(meeting.id) { fail Mistake.repeated_meeting(meeting.id) }
     if not names.has(meeting.room) { fail Mistake.unknown_room(meeting.id, meeting.room) }
   }

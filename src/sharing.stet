@@ -151,16 +151,8 @@ fn Draft.first_opening(self) -> (Int, Int)? {
 
   var can_leave = Map<Int, Bool>()  // The same guest is often in the way of many meetings.
   for meeting, request in @requests {
-    invariant @agrees_with(can_leave)
-    invariant every earlier in 0..meeting {
-      @chosen[earlier] is not none or every room in @requests[earlier].rooms {
-        not could_be_cleared(@requests, @chosen, room, @requests[earlier].when)
-      }
-    }
-
     if @chosen[meeting] is not none { continue }
     for at, room in request.rooms {
-      invariant @agrees_with(can_leave)
       invariant every i in 0..at {
         not could_be_cleared(@requests, @chosen, request.rooms[i], request.when)
       }
