@@ -109,6 +109,19 @@ def check_making_way_is_prompt(pairs, stuck):
     assert report.endswith(summary), report[-60:]
 
 
+def check_second_choices_dont_wait(seed):
+    """Others take some of the rooms that were chosen first, but there are plenty more."""
+    rooms, meetings = knot()
+    rooms += [room(f"spare{n}", 1) for n in range(700)]
+    for n in range(400):
+        rooms.append(room(f"wet{n}", 1, closed=True))
+        meetings.append(meeting(f"easy{n}", f"wet{n}", 1, span(0, 0, 2)))
+    save(rooms, meetings, delay_ms=100, others={"every_ms": 2, "seed": seed})
+    report = report_after(3)
+    assert report.endswith("Rehoused 400 of 480 meetings.\n"), report[-60:]
+
+
+check_second_choices_dont_wait(seed=0)
 check_making_way_is_prompt(pairs=400, stuck=0)
 check_making_way_is_prompt(pairs=150, stuck=500)
 check_free_rooms_dont_wait()
