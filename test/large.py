@@ -109,24 +109,36 @@ def check_making_way_is_prompt(pairs, stuck):
     assert report.endswith(summary), report[-60:]
 
 
-def check_second_choices_dont_wait(seed):
+def check_second_choices_dont_wait():
     """Others take some of the rooms that were chosen first, but there are plenty more."""
     rooms, meetings = knot()
     rooms += [room(f"spare{n}", 1) for n in range(700)]
     for n in range(400):
         rooms.append(room(f"wet{n}", 1, closed=True))
         meetings.append(meeting(f"easy{n}", f"wet{n}", 1, span(0, 0, 2)))
-    save(rooms, meetings, delay_ms=100, others={"every_ms": 2, "seed": seed})
+    save(rooms, meetings, delay_ms=100, others={"every_ms": 2})
     report = report_after(3)
     assert report.endswith("Rehoused 400 of 480 meetings.\n"), report[-60:]
 
 
-check_second_choices_dont_wait(seed=0)
+def check_search_delays_no_retry(campus):
+    """Every hold expires, so a run soon gives up on the very meetings that one without swaps does.
+    Their rooms are handed out again and again on the way."""
+    rooms, meetings = knot()
+    save(campus["rooms"] + rooms, campus["meetings"] + meetings, hold_ms=1)
+    without_swaps = subprocess.run(COMMAND + ["--max-swaps", "0"], capture_output=True, text=True)
+    given_up = {line for line in without_swaps.stdout.splitlines() if line.endswith("kept expiring")}
+    missing = given_up - set(report_after(3).splitlines())
+    assert given_up and not missing, f"{len(missing)} of {len(given_up)} were still waiting"
+
+
+check_second_choices_dont_wait()
 check_making_way_is_prompt(pairs=400, stuck=0)
 check_making_way_is_prompt(pairs=150, stuck=500)
 check_free_rooms_dont_wait()
 for seed, busy in enumerate([0.5, 0.9]):
     check_search_delays_no_free_room(make_campus(seed=seed, busy=busy))
+    check_search_delays_no_retry(make_campus(seed=seed, busy=busy))
 
 check_growth(dict(rooms=1, days=500), dict(rooms=1, days=8000))
 check_growth(dict(rooms=500, days=1), dict(rooms=8000, days=1))
