@@ -28,6 +28,8 @@
 ## Other rules
 - A meeting keeps its time. It may take the place of several shorter ones, and each counts as a swap.
 - Two meetings never simply trade rooms, since one would have to give up its room first.
+- Free rooms never wait for the search for swaps. If a room is lost, a hold expires or a chain of swaps
+  ends during the search, free rooms are handed out again, and the search starts over.
 - The organizer of a meeting in a closed room isn't asked. Once it's rehoused, it's like any other.
 - One no ends a chain at once. Organizers who hadn't answered yet aren't listed as refusing. They, and
   those who had agreed, may be asked again for another chain.

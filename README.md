@@ -126,8 +126,8 @@ Whole runs are tested in three ways:
   through. So the script looks for unused chains only in runs where nobody else books, and checks
   consent to a rehoused meeting's second move on a campus that's built to need one.
 - test/large.py checks that the time for a run grows in step with the calendars, up to 200,000
-  bookings, and that a long search for swaps doesn't delay the moves to free rooms. Nor does making
-  way, with 800 meetings to move.
+  bookings, and that a long search for swaps doesn't delay the moves to free rooms, even after a lost
+  race or an expired hold. Nor does making way, with 800 meetings to move.
 
 ## The code
 src/planner.stet searches for a chain, src/progress.stet decides which to try next, src/attempt.stet

@@ -65,24 +65,53 @@ fn dispatch(edit progress: Progress, first: Calendar, max_swaps: Swaps) -> Stop 
   var calendar = copy first
   loop {
     // Free rooms are handed out first, so no swap uses them up and no search keeps them waiting.
-    for limit in [0, max_swaps] {
-      // A long search on this core would let holds expire, and make prompt answers look late.
-      chains = cores.compute(() => progress.plan(calendar, limit)) else return :interrupted
-      for chain in chains {
-        if not queue.put(jobs, Job { id: progress.start(chain), chain }) { return :interrupted }
-      }
+    free = cores.compute(() => progress.plan(calendar, 0)) else return :interrupted
+    if not start_all(edit progress, free) { return :interrupted }
+
+    // A long search on this core would let holds expire, and make prompt answers look late.
+    (swaps, ended_meanwhile) = tasks.race(
+      () => cores.compute(() => progress.plan(calendar, max_swaps)),
+      () => collect_until_rooms_change(),
+    )
+    for attempt in ended_meanwhile { progress.finish(attempt) }
+    if swaps is some(chains) and not start_all(edit progress, chains) { return :interrupted }
+
+    if ended_meanwhile.is_empty() {
+      if swaps is none { return :interrupted }
+
+      // Every chain ended before this calendar was read, so none of our holds hides a free room.
+      if progress.is_idle() { return :finished }
+
+      :ok(attempts) = queue.pop_many(ended, tasks.unlimited) else return :interrupted
+      for attempt in take attempts { progress.finish(attempt) }
     }
 
-    // Every chain ended before this calendar was read, so none of our holds hides a free room.
-    if progress.is_idle() { return :finished }
-
-    :ok(attempts) = queue.pop_many(ended, tasks.unlimited) else return :interrupted
-    for attempt in take attempts { progress.finish(attempt) }
     if progress.is_service_down { return :service_down }
     calendar = read_calendar() else {
       return if tasks.is_canceled() { :interrupted } else { :service_down }
     }
   }
+}
+
+// Returns false if it's interrupted.
+fn start_all(edit progress: Progress, chains: [Chain]) -> Bool {
+  for chain in chains {
+    if not queue.put(jobs, Job { id: progress.start(chain), chain }) { return false }
+  }
+
+  true
+}
+
+// Collects the attempts that end, until it's canceled or there may be free rooms to hand out again.
+// That's after anything but a move to a free room that went as planned.
+fn collect_until_rooms_change() -> List<Attempt> {
+  var attempts = List<Attempt>()
+  while queue.pop_many(ended, tasks.unlimited) is :ok(batch) {
+    attempts.extend(batch)
+    if batch.any(it => it.chain.size > 1 or it.outcome.ending is not :completed) { break }
+  }
+
+  attempts
 }
 
 fn work(patience: Duration) {
