@@ -1,16 +1,7 @@
 # Notes
 
 ## Open questions about the spec
-- **How short is a short chain?** Taken as at most three other meetings for each one rehoused.
-- **Does a refusal cover other rooms too?** Taken as yes. A meeting whose organizer said no, or said
-  nothing, stays where it is for the rest of the run, and nobody asks about it again.
-- **Should a meeting be given up after three expired holds, even if others have moved for it?** Taken
-  as yes, so that every run ends. The alternative is to keep trying while each attempt gets further.
-- **How large a campus must it search?** Taken as a few dozen rooms, with no limit on the search's
-  time. With 300 rooms, one search can take half a minute, and it's repeated as chains end. The
-  alternative is a time limit, which would miss some chains.
-- **What are the stand-ins?** The booking service, the organizers and the other people who book all
-  run inside the command, from its input file. Nothing is saved.
+None.
 
 ## Rules that must always hold
 1. My meeting never gives up its room until its new one is confirmed.
@@ -26,18 +17,22 @@
    start to finish.
 
 ## Other rules
+- The booking service, the organizers and the other people who book are stand-ins that run inside the
+  command, from its input file. Nothing is saved.
+- A chain moves three other meetings at most. The search for one has no time limit.
 - A meeting keeps its time. It may take the place of several shorter ones, and each counts as a swap.
 - Two meetings never simply trade rooms, since one would have to give up its room first.
 - Free rooms never wait for the search for swaps. If a room is lost, a hold expires or a chain of swaps
   ends during the search, free rooms are handed out again, and the search starts over.
 - The organizer of a meeting in a closed room isn't asked. Once it's rehoused, it's like any other.
+- A no, or silence, keeps that meeting where it is for the rest of the run. Nobody asks about it again.
 - One no ends a chain at once. Organizers who hadn't answered yet aren't listed as refusing. They, and
   those who had agreed, may be asked again for another chain.
 - What other people book during the run is never moved.
 - A meeting isn't offered a room again once it has lost the race for it.
 - A hold is renewed while organizers think and while the moves are made. It expires only if a call
   is lost, or takes about as long as the hold lasts.
-- A meeting is given up when three of its holds have expired.
+- A meeting is given up when three of its holds have expired, even if others have moved for it.
 - If a hold expires partway through a chain, the moves that were made stay made, and are reported.
 - A call to the service is tried five times, for 5 s each. Once a chain has ended for want of an
   answer, no more are planned, and whatever is in doubt is listed under "To check by hand".

@@ -130,6 +130,7 @@ Whole runs are tested in three ways:
   race or an expired hold. Nor does making way, with 800 meetings to move.
 
 ## The code
-src/planner.stet searches for a chain, src/progress.stet decides which to try next, src/attempt.stet
-carries one out, and src/worker.stet runs them all. They reach the outside through two ports,
-`Booking` and `Organizers`, which src/stand_in/ provides. NOTES.md has the smaller rules.
+src/sharing.stet shares out the free rooms, src/planner.stet searches for a chain, src/progress.stet
+decides which to try next, src/attempt.stet carries one out, and src/worker.stet runs them all. They
+reach the outside through two ports, `Booking` and `Organizers`, which src/stand_in/ provides.
+NOTES.md has the smaller rules.
