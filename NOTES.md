@@ -1,7 +1,10 @@
 # Notes
 
 ## Open questions about the spec
-None.
+- May `hours` end at "24:00"? It's refused for now, as it is in a meeting's time, so no new time ends
+  after 23:59.
+- What should the report say of a meeting that no room suits at its own time, if its offers expired or
+  were cut short? It keeps today's reason, "no open room has the seats and equipment".
 
 ## Rules that must always hold
 1. My meeting never gives up its room until its new one is confirmed.
@@ -15,24 +18,33 @@ None.
    another free room.
 8. Making way costs no meeting its place: each still gets a room with its seats and equipment, from
    start to finish.
+9. My meeting's time never changes without my yes to that very time and room, and it keeps its old
+   booking until the new one is confirmed.
+10. A new time never puts me in two meetings at once.
+11. Nobody's new time costs my meeting a room that it could have had at its own time.
 
 ## Other rules
 - The booking service, the organizers and the other people who book are stand-ins that run inside the
   command, from its input file. Nothing is saved.
 - A chain moves three other meetings at most. The search for one has no time limit.
-- A meeting keeps its time. It may take the place of several shorter ones, and each counts as a swap.
+- In a chain, a meeting keeps its time. It may take the place of several shorter ones, and each counts
+  as a swap.
 - Two meetings never simply trade rooms, since one would have to give up its room first.
 - Free rooms never wait for the search for swaps. If a room is lost, a hold expires or a chain of swaps
   ends during the search, free rooms are handed out again, and the search starts over.
-- The organizer of a meeting in a closed room isn't asked. Once it's rehoused, it's like any other.
+- The organizer of a meeting in a closed room is asked only about a new time. Once it's rehoused, it's
+  like any other.
 - A no, or silence, keeps that meeting where it is for the rest of the run. Nobody asks about it again.
 - One no ends a chain at once. Organizers who hadn't answered yet aren't listed as refusing. They, and
   those who had agreed, may be asked again for another chain.
 - What other people book during the run is never moved.
-- A meeting isn't offered a room again once it has lost the race for it.
+- A meeting that has lost the race for a room isn't offered it again for that same time.
 - A hold is renewed while organizers think and while the moves are made. It expires only if a call
   is lost, or takes about as long as the hold lasts.
-- A meeting is given up when three of its holds have expired, even if others have moved for it.
+- A meeting is given up when three of its holds have expired, even if others have moved for it. Holds
+  for chains and for offers count together. No room is kept free for a meeting that's been given up.
+- An offer that's open isn't withdrawn when a nearer time comes free.
+- "Another time was refused" comes before any other reason, even in a run that ended early.
 - If a hold expires partway through a chain, the moves that were made stay made, and are reported.
 - A call to the service is tried five times, for 5 s each. Once a chain has ended for want of an
   answer, no more are planned, and whatever is in doubt is listed under "To check by hand".
@@ -41,3 +53,5 @@ None.
 - Names and equipment are compared exactly, including their case.
 - A file is refused if it has an unknown field, a repeated room or meeting, two meetings that overlap
   in one room, or a mention of a room, an outage's equipment or an organizer that it doesn't have.
+- `hours` needs both of its times, and is checked even without `--max-shift`. A negative `--max-shift`
+  is refused.
