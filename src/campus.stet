@@ -24,6 +24,7 @@ pub data Meeting {
   when: Span,
   people: Headcount,
   needs: List<Text> = [],
+  fixed_time: Bool = false,  // It's never offered another time.
 }
 
 pub Room is Json

@@ -2,8 +2,14 @@
 import json { Json }
 import ./campus { Meeting, MeetingId, Room, RoomName }
 import ./stand_in/world { Setup }
+import ./times { Hours, office_hours }
 
-pub data Input { rooms: List<Room>, meetings: List<Meeting>, stand_in: Setup = Setup {} }
+pub data Input {
+  rooms: List<Room>,
+  meetings: List<Meeting>,
+  hours: Hours = office_hours,
+  stand_in: Setup = Setup {},
+}
 
 Input is Json
 

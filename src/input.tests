@@ -24,3 +24,28 @@ test "a misspelled field or a room without seats is refused" {
   entry = each(`{"name":"oak","seats":4,"clsoed":true}`, `{"name":"oak","seats":0}`)
   expect parse("\{\"rooms\":[{entry}],\"meetings\":[]}") fails json.Error { .. }
 }
+
+fn with_hours(field: Str) -> Input { parse("\{\"rooms\":[],\"meetings\":[],\"hours\":{field}}") }
+
+test "hours are 09:00 to 17:00 unless the file gives others" {
+  usual = parse(`{"rooms":[],"meetings":[]}`).hours
+  expect (usual.start.minute, usual.end.minute) == (540, 1020)
+  given = with_hours(`{"start":"00:00","end":"23:59"}`).hours
+  expect (given.start.minute, given.end.minute) == (0, 1439)
+}
+
+test "hours need two real times of day in order" {
+  field = each(
+    `{"start":"17:00","end":"09:00"}`,
+    `{"start":"09:00","end":"09:00"}`,
+    `{"start":"9:00","end":"17:00"}`,
+    `{"start":"09:00","end":"17:60"}`,
+    `{"start":"09:00","end":"24:00"}`,
+    `{"start":"09:00:00","end":"17:00"}`,
+    `{"start":"09:00","end":"17:00","lunch":"12:00"}`,
+    `{"start":"09:00"}`,
+    `"09:00-17:00"`,
+    `null`,
+  )
+  expect with_hours(field) fails json.Error { .. }
+}

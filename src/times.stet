@@ -4,6 +4,21 @@ import time
 
 const minutes_per_day = 24 * 60
 
+// Written as "09:30". It counts minutes from midnight.
+pub data ClockTime { minute: Int } where 0 <= minute < minutes_per_day
+
+pub ClockTime is Shown, FromText {
+  misfit = "must be a time of day, such as 09:30"
+
+  fn text(self) -> Text { "{(@minute / 60).zero_pad(2)}:{(@minute % 60).zero_pad(2)}" }
+
+  fn read(text: Str) -> ClockTime? {
+    if text.size != "09:30".size { return none }
+    at = try time.TimeOfDay.parse(text)
+    ClockTime { minute: at.hour * 60 + at.minute }
+  }
+}
+
 // Written as "2027-01-11 09:30". It counts minutes from the start of 1970.
 pub data LocalTime { minute: Int }
 
@@ -14,10 +29,9 @@ pub LocalTime is Shown, FromText {
 
   fn read(text: Str) -> LocalTime? {
     (day, some(clock)) = text.cut(' ') else return none
-    if clock.size != "09:30".size { return none }
     date = try time.Date.parse(day)
-    at = try time.TimeOfDay.parse(clock)
-    LocalTime { minute: date.day_number() * minutes_per_day + at.hour * 60 + at.minute }
+    at = try ClockTime.read(clock)
+    LocalTime { minute: date.day_number() * minutes_per_day + at.minute }
   }
 }
 
@@ -25,10 +39,7 @@ fn LocalTime.date(self) -> time.Date {
   time.Date.from_day_number(@minute.floor_div(minutes_per_day))
 }
 
-fn LocalTime.clock(self) -> Text {
-  since_midnight = @minute.floor_mod(minutes_per_day)
-  "{(since_midnight / 60).zero_pad(2)}:{(since_midnight % 60).zero_pad(2)}"
-}
+fn LocalTime.clock(self) -> ClockTime { ClockTime { minute: @minute.floor_mod(minutes_per_day) } }
 
 // A stretch of time that includes its start but not its end, so meetings can be back to back.
 pub data Span { start: LocalTime, end: LocalTime }
@@ -53,4 +64,15 @@ pub fn Span.overlaps(self, other: Span) -> Bool {
   }
 
   @start.minute < other.end.minute and other.start.minute < @end.minute
+}
+
+// The part of each day that a meeting may be moved to.
+pub data Hours { start: ClockTime, end: ClockTime }
+  where start.minute < end.minute, "must end after they start"
+
+pub Hours is Json
+
+pub const office_hours = Hours {
+  start: ClockTime { minute: 9 * 60 },
+  end: ClockTime { minute: 17 * 60 },
 }
