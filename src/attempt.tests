@@ -1,7 +1,7 @@
 import sim
 import ./booking { max_calls }
 import ./consent { Organizers }
-import ./samples { staircase, staircase_chain }
+import ./samples { staircase, staircase_chain, staircase_offer }
 import ./stand_in/ledger { Ledger }
 import ./stand_in/organizers { Answer, Script, ScriptedOrganizers }
 import ./stand_in/service { Books, Service }
@@ -108,4 +108,38 @@ test "on a slow service, a chain is made whole or not at all, wherever it's canc
       expect Books.calendar(Clock.monotonic()).blocked.is_empty()
     }
   }
+}
+
+fn offer(answer: Answer, after_ms: Duration) -> Outcome {
+  scripts: Map<Text, Script> = Map.of_pairs([("a", Script { answer, after_ms })])
+  with Organizers = (ScriptedOrganizers { scripts }) {
+    carry_out(HoldId(1), [staircase_offer()], 1m)
+  }
+}
+
+test "a new time stays on hold until its organizer agrees, and then replaces the old booking" {
+  move = staircase_offer()
+  (outcome, was_booked) = tasks.all(
+    () => offer(:agree, 45s),
+    () => {
+      _ = tasks.sleep(40s)
+      expect Books.calendar(Clock.monotonic()).meetings == staircase().meetings
+      Books.book_for_other(move.new_slot(), Clock.monotonic())
+    },
+  )
+
+  expect outcome == Outcome { moved: [move], ending: :completed, is_released: true }
+  after = Books.calendar(Clock.monotonic())
+  expect not was_booked and after.blocked.is_empty()
+  expect after.meetings[0] == samples.meeting("a", "large", 12, 10, 11)
+}
+
+test "a new time needs a yes in time, although the meeting's room is closed" {
+  (answer, after_ms) = each((Answer.decline, 1s), (Answer.silence, 0s), (Answer.agree, 61s))
+  refusal = Refusal {
+    move: staircase_offer(),
+    kind: if answer is :decline { :declined } else { :silent },
+  }
+
+  expect offer(answer, after_ms) == ended(:refused([refusal])) and is_untouched()
 }

@@ -1,24 +1,51 @@
 // A move of one meeting, which can only be made to a room that suits it.
 import ./campus { Calendar, Meeting, Room, Slot, is_fit_for }
+import ./times { Span }
 
-pub type Move { pub readonly meeting: Meeting, pub readonly from: Room, pub readonly to: Room }
-  claim is_fit_for(@to, @meeting)
+pub type Move {
+  pub readonly meeting: Meeting,  // as it is before the move
+  pub readonly from: Room,
+  pub readonly to: Room,
+  pub readonly when: Span,  // its time in the new room
+}
+  claim is_fit_for(@to, Meeting { ..@meeting, when: @when })
   claim @from.name == @meeting.room and @to.name != @meeting.room
 
+  // Only a meeting in a closed room gets a new time. It keeps its length, and a fixed time stays.
+  claim @when == @meeting.when
+    or (@from.closed and not @meeting.fixed_time and @when.is_as_long_as(@meeting.when))
+
+// The meeting keeps its time.
 pub fn Move.of(meeting: Meeting, from: Room, to: Room) -> Move? {
   claim if result is some(move) {
-    move.meeting == meeting and move.from == from and move.to == to
+    move.meeting == meeting and move.from == from and move.to == to and move.when == meeting.when
   }
 
   claim (result is not none)
     == (is_fit_for(to, meeting) and from.name == meeting.room and to.name != meeting.room)
 
-  if to.suits(meeting) and from.name == meeting.room and to.name != meeting.room {
-    Move { meeting, from, to }
+  Move.at(meeting, from, to, meeting.when)
+}
+
+pub fn Move.at(meeting: Meeting, from: Room, to: Room, when: Span) -> Move? {
+  claim if result is some(move) {
+    move.meeting == meeting and move.from == from and move.to == to and move.when == when
+  }
+
+  may_have_time = when == meeting.when
+    or (from.closed and not meeting.fixed_time and when.minutes() == meeting.when.minutes())
+  is_elsewhere = from.name == meeting.room and to.name != meeting.room
+  if may_have_time and is_elsewhere and to.suits(Meeting { ..meeting, when }) {
+    Move { meeting, from, to, when }
   } else {
     none
   }
 }
+
+pub fn Move.changes_time(self) -> Bool { @when != @meeting.when }
+
+// The meeting as it is after the move.
+pub fn Move.arrived(self) -> Meeting { Meeting { ..@meeting, room: @to.name, when: @when } }
 
 // Both of its rooms are just as the list has them: their seats, equipment, outages and closure.
 pub spec fn Move.is_between(self, rooms: [Room]) -> Bool { rooms.has(@from) and rooms.has(@to) }
@@ -27,10 +54,11 @@ pub spec fn Move.is_true_to(self, calendar: Calendar) -> Bool {
   calendar.meetings.has(@meeting) and @is_between(calendar.rooms)
 }
 
-pub fn Move.new_slot(self) -> Slot { Slot { room: @to.name, when: @meeting.when } }
+pub fn Move.new_slot(self) -> Slot { Slot { room: @to.name, when: @when } }
 
 // Moves in the order to make them in. The first goes to a free room, each may need a room that
-// earlier ones leave, and the last takes a meeting out of a closed room.
+// earlier ones leave, and the last takes a meeting out of a closed room. An offer of another
+// time is a chain of one move.
 pub type Chain = List<Move> where it.size > 0
 
 // The meeting that the chain is for.

@@ -1,7 +1,7 @@
 // Short ways to write rooms and meetings in tests.
 import random
 import ./campus { Calendar, Meeting, Outage, Room }
-import ./moves { Chain }
+import ./moves { Chain, Move }
 import ./planner { OffLimits, Planner }
 import ./times { LocalTime, Span }
 
@@ -33,6 +33,12 @@ pub fn staircase_chain() -> Chain {
   off_limits = OffLimits {}
   var planner = Planner(calendar, off_limits)
   planner.find_chain("a", 3) else panic("the staircase has a chain")
+}
+
+// Moves the staircase's meeting a to large, from 09:00 to another hour.
+pub fn staircase_offer(hour: Int = 10) -> Move {
+  Move.at(meeting("a", "flooded", 12), flooded(), room("large", 12), hours(hour, hour + 1))
+    else panic("it fits")
 }
 
 // A small campus whose meetings of different lengths mostly overlap. Larger rooms are busier, and

@@ -55,6 +55,12 @@ pub Span is Shown {
 
 pub spec fn Span.includes(self, minute: Int) -> Bool { @start.minute <= minute < @end.minute }
 
+pub spec fn Span.is_as_long_as(self, other: Span) -> Bool {
+  @end.minute - @start.minute == other.end.minute - other.start.minute
+}
+
+pub fn Span.minutes(self) -> Int { @end.minute - @start.minute }
+
 pub fn Span.overlaps(self, other: Span) -> Bool {
   claim result == any minute: Int { @includes(minute) and other.includes(minute) }
 

@@ -25,7 +25,7 @@ spec fn Hold.covers(self, slot: Slot, now: MonotonicTime) -> Bool {
 pub type Ledger {
   rooms: List<Room>,
   hold_time: Duration,
-  meetings: Map<MeetingId, Meeting> = Map(),  // each has the room that was confirmed last
+  meetings: Map<MeetingId, Meeting> = Map(),  // each has the room and time that were confirmed last
   pub readonly reservations: List<Reservation> = [],
   holds: Map<HoldId, Hold> = Map(),
   released: Set<HoldId> = Set(),
@@ -39,18 +39,21 @@ pub type Ledger {
     every move in hold.chain { move.is_between(@rooms) }
   }
 
-  // Nothing about a meeting changes but its room.
+  // Nothing about a meeting changes but its room and its time, and only `confirm` changes those.
+  claim every method except [confirm] { @meetings == old @meetings }
   claim every method {
     @meetings.size == old @meetings.size and every id, before in old @meetings {
-      @meetings.get(id) is some(after) and after == Meeting { ..before, room: after.room }
+      @meetings.get(id) is some(after)
+        and after == Meeting { ..before, room: after.room, when: after.when }
     }
   }
 
-  // A move that's on hold has its meeting's real time, size and needs.
+  // A move that's on hold has its meeting's real size and needs. `are_holds_exclusive` has its
+  // time.
   claim every _, hold in @holds {
     every move in hold.chain {
       @meetings.get(move.meeting.id) is some(own)
-        and own == Meeting { ..move.meeting, room: own.room }
+        and own == Meeting { ..move.meeting, room: own.room, when: own.when }
     }
   }
 
@@ -320,7 +323,7 @@ pub fn Ledger.renew(edit self, id: HoldId, now: MonotonicTime) -> Booking.renew 
 
 pub fn Ledger.confirm(edit self, id: HoldId, move: Move, now: MonotonicTime) -> Booking.confirm {
   claim if result is :confirmed { @reservations.has(new_reservation(move)) }
-  claim if result is :confirmed { @has_booked(move.meeting, move.to.name) }
+  claim if result is :confirmed { @has_booked(move.arrived(), move.to.name) }
   claim every reservation in old @reservations { @reservations.has(reservation) }
 
   // A room that's held and empty is never refused.
@@ -331,7 +334,7 @@ pub fn Ledger.confirm(edit self, id: HoldId, move: Move, now: MonotonicTime) -> 
   // Nothing else is booked.
   claim if result is not :confirmed { identical(self, old self) }
   claim every reservation in @reservations {
-    (old @reservations).has(reservation) or reservation.is_for(move.meeting, move.to.name)
+    (old @reservations).has(reservation) or reservation.is_for(move.arrived(), move.to.name)
   }
 
   // A new booking is of a move that's on hold, and by the ledger's own records the room suits the
@@ -341,11 +344,14 @@ pub fn Ledger.confirm(edit self, id: HoldId, move: Move, now: MonotonicTime) -> 
   }
 
   claim if @reservations != old @reservations {
-    any room in @rooms { room.name == move.to.name and is_fit_for(room, move.meeting) }
+    any room in @rooms {
+      room.name == move.to.name and is_fit_for(room, move.arrived())
+    }
   }
 
   claim if @reservations != old @reservations {
-    @meetings.get(move.meeting.id) == Meeting { ..move.meeting, room: move.to.name }
+    @meetings.get(move.meeting.id)
+      == Meeting { ..move.meeting, room: move.to.name, when: move.when }
   }
 
   // From then on, that's the room whose closure decides whether its organizer is asked.
@@ -364,7 +370,9 @@ pub fn Ledger.confirm(edit self, id: HoldId, move: Move, now: MonotonicTime) -> 
   if @reservations.has(wanted) { return :confirmed }
   if not (@is_live(id, now) and @holds[id].chain.has(move)) { return :not_held }
   if not @reserve(wanted.slot, wanted.meeting) { return :not_held }
-  @meetings[move.meeting.id].room = move.to.name
+  edit meeting = @meetings[move.meeting.id]
+  meeting.room = move.to.name
+  meeting.when = move.when
   :confirmed
 }
 
@@ -384,8 +392,8 @@ pub fn Ledger.vacate(edit self, id: HoldId, move: Move) -> Booking.vacate {
   claim identical(self, Ledger { ..old self, reservations: @reservations })
 
   // A meeting whose new room was confirmed isn't left without one.
-  claim if (old self).has_booked(move.meeting, move.to.name) {
-    @has_booked(move.meeting, move.to.name)
+  claim if (old self).has_booked(move.arrived(), move.to.name) {
+    @has_booked(move.arrived(), move.to.name)
   }
 
   if @released.has(id) { return :expired }

@@ -1,4 +1,6 @@
-import ../samples { hours, meeting, room, share_a_minute, staircase, staircase_chain }
+import ../samples {
+  hours, meeting, room, share_a_minute, staircase, staircase_chain, staircase_offer,
+}
 
 const ours = HoldId(1)
 const theirs = HoldId(2)
@@ -116,4 +118,20 @@ test "a move isn't held if it's wrong about a room or about its meeting" {
   ) else panic("each suits the room that it names")
   expect ledger.hold(ours, [move], Clock.monotonic()) == :taken(move)
   expect ledger.hold(ours, [honest], Clock.monotonic()) == :held(10s)
+}
+
+test "a meeting has both of its times from when the new one is confirmed until it gives up the old" {
+  var ledger = staircase_ledger()
+  move = staircase_offer()
+  now = Clock.monotonic()
+  expect ledger.hold(ours, [move], now) is :held(_)
+  expect ledger.hold(theirs, [staircase_offer(11)], now) == :taken(staircase_offer(11))
+  expect ledger.confirm(ours, staircase_offer(11), now) == :not_held
+
+  expect ledger.confirm(ours, move, now) == :confirmed
+  expect ledger.reservations.filter(it => it.meeting == "a").map(it => it.slot)
+    == [move.meeting.slot(), Slot { room: "large", when: hours(10, 11) }]
+  expect ledger.vacate(ours, move) == :vacated
+  expect ledger.reservations.filter(it => it.meeting == "a").map(it => it.slot)
+    == [Slot { room: "large", when: hours(10, 11) }]
 }
