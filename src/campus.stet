@@ -50,9 +50,13 @@ pub spec fn is_fit_for(room: Room, meeting: Meeting) -> Bool {
 pub fn Room.suits(self, meeting: Meeting) -> Bool {
   claim result == is_fit_for(self, meeting)
 
-  not @closed
-    and @seats >= meeting.people
-    and meeting.needs.all(item => @offers(item, meeting.when))
+  @suits_at(meeting, meeting.when)
+}
+
+pub fn Room.suits_at(self, meeting: Meeting, when: Span) -> Bool {
+  claim result == is_fit_for(self, Meeting { ..meeting, when })
+
+  not @closed and @seats >= meeting.people and meeting.needs.all(item => @offers(item, when))
 }
 
 fn Room.offers(self, item: Text, when: Span) -> Bool {
@@ -89,4 +93,16 @@ pub data Calendar {
 pub fn Calendar.stranded(self) -> List<Meeting> {
   closed = Set.of(@rooms.filter(room => room.closed).map(room => room.name))
   @meetings.filter(meeting => closed.has(meeting.room))
+}
+
+pub fn positions<T>(items: [T]) -> List<Int> { List.filled_by(items.size, at => at) }
+
+pub fn Calendar.room_positions(self) -> Map<RoomName, Int> {
+  Map.of(positions(@rooms), at => (@rooms[at].name, at))
+}
+
+// The rooms' positions, in the order that leaves large and well-equipped rooms for the meetings
+// that need them.
+pub fn Calendar.modest_rooms_first(self) -> List<Int> {
+  positions(@rooms).sorted_by(at => (@rooms[at].seats, @rooms[at].equipment.size))
 }

@@ -35,7 +35,7 @@ pub fn Move.at(meeting: Meeting, from: Room, to: Room, when: Span) -> Move? {
   may_have_time = when == meeting.when
     or (from.closed and not meeting.fixed_time and when.minutes() == meeting.when.minutes())
   is_elsewhere = from.name == meeting.room and to.name != meeting.room
-  if may_have_time and is_elsewhere and to.suits(Meeting { ..meeting, when }) {
+  if may_have_time and is_elsewhere and to.suits_at(meeting, when) {
     Move { meeting, from, to, when }
   } else {
     none

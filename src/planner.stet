@@ -2,7 +2,7 @@
 //
 // The search for a chain works backward from that meeting. It picks a room, evicts the meetings
 // that are in the way, and places each of those in the same manner until nobody is left over.
-import ./campus { Calendar, Meeting, MeetingId, RoomName }
+import ./campus { Calendar, Meeting, MeetingId, RoomName, Slot, positions }
 import ./moves { Chain, Move }
 import ./sharing { Request, share_out }
 import ./times { Span }
@@ -12,8 +12,8 @@ pub type Swaps = Int where 0 <= it <= 3
 
 // What the calendar doesn't show, but no chain may use.
 pub data OffLimits {
-  meetings: Set<MeetingId> = Set(),           // these stay where they are
-  moves: Set<(MeetingId, RoomName)> = Set(),  // these meetings don't go to these rooms
+  meetings: Set<MeetingId> = Set(),       // these stay where they are
+  moves: Set<(MeetingId, Slot)> = Set(),  // these meetings don't get these rooms at these times
 }
 
 // From here on, rooms and meetings are known by their positions in the calendar's lists.
@@ -40,19 +40,14 @@ pub type Planner {
 }
   claim every method { identical(@calendar, old @calendar) }
 
-fn positions<T>(items: [T]) -> List<Int> { List.filled_by(items.size, at => at) }
-
 pub fn Planner.new(calendar: Calendar, off_limits: OffLimits) -> Planner {
-  rooms = calendar.rooms
   var planner = Planner {
     calendar,
     off_limits,
-    room_by_name: Map.of(positions(rooms), at => (rooms[at].name, at)),
+    room_by_name: calendar.room_positions(),
     meeting_by_id: Map.of(positions(calendar.meetings), at => (calendar.meetings[at].id, at)),
-    // Large and well-equipped rooms are left for the meetings that need them.
-    modest_rooms_first: positions(rooms)
-      .sorted_by(at => (rooms[at].seats, rooms[at].equipment.size)),
-    entries_by_room: List.filled(rooms.size, List<Entry>()),
+    modest_rooms_first: calendar.modest_rooms_first(),
+    entries_by_room: List.filled(calendar.rooms.size, List<Entry>()),
   }
 
   for at, meeting in calendar.meetings {
@@ -197,7 +192,10 @@ fn Planner.candidates(edit self, meeting: Int) -> Frozen<List<Candidate>> {
 fn Planner.candidate(self, meeting: Meeting, at: Int) -> Candidate? {
   room = @calendar.rooms[at]
   if room.name == meeting.room or not room.suits(meeting) { return none }
-  if @off_limits.moves.has((meeting.id, room.name)) { return none }
+  if @off_limits.moves.has((meeting.id, Slot { room: room.name, when: meeting.when })) {
+    return none
+  }
+
   var in_the_way = List<Int>()
   for entry in @entries_by_room[at] {
     if entry.when.overlaps(meeting.when) { in_the_way.push(try entry.meeting) }

@@ -1,4 +1,4 @@
-import ./campus { Room, Slot }
+import ./campus { Room }
 import ./samples { crowded_campus, flooded, hours, meeting, room, staircase }
 import ./slow_search { can_go_now, model_can_rehouse }
 
@@ -55,7 +55,10 @@ test "two meetings don't trade rooms, since one would have to give up its room f
 
 test "a chain avoids what's off limits, blocked or penciled in" {
   expect plan(staircase(), 3, OffLimits { meetings: Set.of(["c"]) }) == "none"
-  expect plan(staircase(), 3, OffLimits { moves: Set.of([("b", "medium")]) }) == "none"
+  expect plan(staircase(), 3, OffLimits {
+    moves: Set.of([("b", Slot { room: "medium", when: hours(9, 10) })]),
+  }) == "none"
+
   expect plan(Calendar { ..staircase(), blocked: [Slot { room: "small", when: hours(8, 10) }] })
     == "none"
 

@@ -1,8 +1,9 @@
 // What the worker has tried so far, and so what it should try next.
 import ./attempt { Outcome }
 import ./booking { HoldId }
-import ./campus { Calendar, MeetingId }
+import ./campus { Calendar, Meeting, MeetingId }
 import ./moves { Chain }
+import ./offers { Leeway, choose_offers }
 import ./planner { OffLimits, Planner, Swaps }
 
 // A meeting is given up after this many of its holds have expired, or a slow service would have
@@ -33,16 +34,9 @@ pub fn Progress.plan(self, calendar: Calendar, max_swaps: Swaps) -> List<Chain> 
     every move in chain { move.is_true_to(calendar) }
   }
 
-  var planner = Planner(calendar, @off_limits), under_way = Set<MeetingId>()
-  for _, chain in @running {
-    planner.pencil_in(chain)
-    _ = under_way.add(chain.rehoused().id)
-  }
-
-  // Those with the fewest rooms to choose from go first.
-  var waiting = calendar.stranded()
-    .filter(meeting => not (under_way.has(meeting.id) or @has_given_up(meeting.id)))
-  waiting.sort_by_int(meeting => calendar.rooms.count(room => room.suits(meeting)))
+  var planner = Planner(calendar, @off_limits)
+  for _, chain in @running { planner.pencil_in(chain) }
+  waiting = @waiting(calendar)
   if max_swaps == 0 { return planner.hand_out_free_rooms(waiting) }
 
   var chains = List<Chain>()
@@ -53,6 +47,22 @@ pub fn Progress.plan(self, calendar: Calendar, max_swaps: Swaps) -> List<Chain> 
   }
 
   chains
+}
+
+// Returns offers of other times that don't compete with each other, or with those that are open.
+pub fn Progress.plan_offers(self, calendar: Calendar, leeway: Leeway) -> List<Chain> {
+  open = @running.values().flat_map(chain => chain)
+  waiting = @waiting(calendar).filter(meeting => not @off_limits.meetings.has(meeting.id))
+  choose_offers(calendar, @off_limits, open, waiting, leeway).map(offer => [offer])
+}
+
+// Those with the fewest rooms to choose from at their own time go first.
+fn Progress.waiting(self, calendar: Calendar) -> List<Meeting> {
+  under_way = Set.of(@running.map((_, chain) => chain.rehoused().id))
+  var waiting = calendar.stranded()
+    .filter(meeting => not (under_way.has(meeting.id) or @has_given_up(meeting.id)))
+  waiting.sort_by_int(meeting => calendar.rooms.count(room => room.suits(meeting)))
+  waiting
 }
 
 pub fn Progress.start(edit self, chain: Chain) -> HoldId {
@@ -66,7 +76,7 @@ pub fn Progress.finish(edit self, take attempt: Attempt) {
   _ = @running.swap_remove(attempt.id)
   match attempt.outcome.ending {
     :completed | :interrupted => {}
-    :taken(move) => _ = @off_limits.moves.add((move.meeting.id, move.to.name))
+    :taken(move) => _ = @off_limits.moves.add((move.meeting.id, move.new_slot()))
     :refused(refusals) => @off_limits.meetings.extend(refusals.map(it => it.move.meeting.id))
     :expired => @expiries.increment(attempt.chain.rehoused().id)
     :unanswered | :unconfirmed(_) | :unvacated(_) => @is_service_down = true

@@ -1,8 +1,12 @@
 import ./attempt { Ending }
 import ./campus { Slot }
 import ./consent { Refusal }
-import ./samples { flooded, hours, meeting, patchy_campus, room, staircase, staircase_chain }
+import ./samples {
+  flooded, gappy_campus, hours, meeting, patchy_campus, room, staircase, staircase_chain,
+}
+import ./slow_offers
 import ./slow_sharing { Model }
+import ./times { ClockTime, Hours }
 
 fn Progress.next(self, calendar: Calendar, max_swaps: Swaps = 3) -> List<Text> {
   @plan(calendar, max_swaps)
@@ -159,4 +163,65 @@ test "the comparison with the model meets rooms that none, one and several meeti
   round = each(Round.all)
   counts = List.filled_by(500, seed => check_against_model(round, seed)).flat_map(it => it)
   expect [0, 1, 2, 3].all(count => counts.has(count))
+}
+
+// Compares two rounds of offers with the model, and returns how far each moved its meeting. Between
+// the rounds, the offers take turns to be refused, lose a race, be made, or stay open.
+fn check_offers_against_model(seed: Int, max_minutes: Int, opens: Int, closes: Int) -> List<Int> {
+  var progress = Progress(), shifts = List<Int>()
+  var model = slow_offers.Model { calendar: gappy_campus(seed), max_minutes, opens, closes }
+  day = Hours { start: ClockTime { minute: opens }, end: ClockTime { minute: closes } }
+  for _ in 0..2 {
+    chains =
+      progress.plan_offers(model.calendar, Leeway { max_shift: 1m * max_minutes, hours: day })
+    expected = model.make_offers()
+    expect chains.map(chain => (copy chain.rehoused(), chain[0].new_slot())) == expected
+    for at, chain in chains {
+      offer = chain[0]
+      shifts.push(offer.when.start.minute - offer.meeting.when.start.minute)
+      id = progress.start(chain)
+      ending: Ending = match (at + seed.floor_mod(4)) % 4 {
+        0 => {
+          model.refused.push(offer.meeting.id)
+          :refused([Refusal { move: offer, kind: :declined }])
+        }
+        1 => {
+          model.lost_races.push((offer.meeting.id, offer.new_slot()))
+          :taken(offer)
+        }
+        2 => {
+          position = model.calendar.meetings.find(offer.meeting) else panic("unknown meeting")
+          model.calendar.meetings[position] = offer.arrived()
+          :completed
+        }
+        else => continue
+      }
+
+      model.open_offers.retain(it => it.0 != offer.meeting)
+      progress.finish(Attempt {
+        id,
+        chain,
+        outcome: Outcome { moved: [], ending, is_released: true },
+      })
+    }
+
+    model.calendar.blocked.push(Slot { room: "room1", when: hours(12, 13) })
+  }
+
+  shifts
+}
+
+test "each meeting is offered the time and room that the model gives it" (
+  seed: Int,
+  reach: u8,
+  early: u8,
+  late: u8,
+) {
+  _ = check_offers_against_model(seed, 2 * Int(reach), 600 - Int(early), 900 + Int(late))
+}
+
+test "the comparison with the model meets near and far times, both earlier and later" {
+  shifts =
+    List.filled_by(40, seed => check_offers_against_model(seed, 240, 540, 1020)).flat_map(it => it)
+  expect [-240, -60, -15, 15, 60, 240].all(shift => shifts.has(shift))
 }

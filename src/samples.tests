@@ -5,9 +5,11 @@ import ./moves { Chain, Move }
 import ./planner { OffLimits, Planner }
 import ./times { LocalTime, Span }
 
-pub fn hours(start: Int, end: Int) -> Span {
-  Span { start: LocalTime { minute: start * 60 }, end: LocalTime { minute: end * 60 } }
+pub fn minutes(start: Int, end: Int) -> Span {
+  Span { start: LocalTime { minute: start }, end: LocalTime { minute: end } }
 }
+
+pub fn hours(start: Int, end: Int) -> Span { minutes(start * 60, end * 60) }
 
 pub fn room(name: Str, seats: Int) -> Room { Room { name, seats } }
 
@@ -132,6 +134,50 @@ pub fn patchy_campus(seed: Int) -> Calendar {
     }
 
     rooms.push(closed)
+  }
+
+  Calendar { rooms, meetings }
+}
+
+// A day with a few gaps, and a few organizers who have most of the flooded meetings. Times are
+// often off the quarter hour, and some fall outside office hours.
+pub fn gappy_campus(seed: Int) -> Calendar {
+  var rng = random.new(seed)
+  var rooms: List<Room> = [flooded(), flooded("damp")]
+  var meetings = List<Meeting>()
+  for number in 1..=4 {
+    var open = room("room{number}", 2 + rng.below(2))
+    if rng.chance(0.6) {
+      start = 540 + rng.below(400)
+      open.equipment.push("video")
+      open.outages.push(Outage { equipment: "video", when: minutes(start, start + 90) })
+    }
+
+    rooms.push(open)
+  }
+
+  for place in rooms {
+    var start = 480 + 5 * rng.below(6)
+    while start < 1050 {
+      end = start + [30, 45, 60, 65, 90, 120][rng.below(6)]
+      if rng.chance(if place.closed { 0.6 } else { 0.75 }) {
+        id = "m{meetings.size}"
+        var booked = Meeting {
+          ..meeting(id, place.name, 2 + rng.below(2)),
+          when: minutes(start, end),
+        }
+
+        if rng.chance(if place.closed { 0.8 } else { 0.1 }) {
+          booked.organizer = "boss{rng.below(3)}"
+        }
+
+        if rng.chance(0.3) { booked.needs.push("video") }
+        booked.fixed_time = rng.chance(0.1)
+        meetings.push(booked)
+      }
+
+      start = end
+    }
   }
 
   Calendar { rooms, meetings }

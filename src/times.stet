@@ -2,7 +2,7 @@
 import json { Json }
 import time
 
-const minutes_per_day = 24 * 60
+pub const minutes_per_day = 24 * 60
 
 // Written as "09:30". It counts minutes from midnight.
 pub data ClockTime { minute: Int } where 0 <= minute < minutes_per_day
@@ -61,6 +61,17 @@ pub spec fn Span.is_as_long_as(self, other: Span) -> Bool {
 
 pub fn Span.minutes(self) -> Int { @end.minute - @start.minute }
 
+pub fn Span.shifted(self, minutes: Int) -> Span {
+  Span {
+    start: LocalTime { minute: @start.minute + minutes },
+    end: LocalTime { minute: @end.minute + minutes },
+  }
+}
+
+pub fn Span.contains(self, other: Span) -> Bool {
+  @start.minute <= other.start.minute and other.end.minute <= @end.minute
+}
+
 pub fn Span.overlaps(self, other: Span) -> Bool {
   claim result == any minute: Int { @includes(minute) and other.includes(minute) }
 
@@ -81,4 +92,12 @@ pub Hours is Json
 pub const office_hours = Hours {
   start: ClockTime { minute: 9 * 60 },
   end: ClockTime { minute: 17 * 60 },
+}
+
+pub fn Hours.on_day_of(self, moment: LocalTime) -> Span {
+  midnight = moment.minute - moment.clock().minute
+  Span {
+    start: LocalTime { minute: midnight + @start.minute },
+    end: LocalTime { minute: midnight + @end.minute },
+  }
 }

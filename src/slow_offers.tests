@@ -1,0 +1,76 @@
+// A slow, plain model of which time a meeting is offered, with none of the finder's code.
+import ./campus { Calendar, Meeting, MeetingId, Slot }
+import ./samples { is_good_enough, share_a_minute }
+import ./times { LocalTime, Span }
+
+pub data Model {
+  calendar: Calendar,
+  max_minutes: Int,
+  opens: Int,  // These two count minutes from midnight.
+  closes: Int,
+  open_offers: List<(Meeting, Slot)> = [],  // Each meeting is as it was before its offer.
+  lost_races: List<(MeetingId, Slot)> = [],
+  refused: List<MeetingId> = [],
+}
+
+// The ticket's rules, apart from which choice is best.
+pub fn Model.allows(self, guest: Meeting, slot: Slot) -> Bool {
+  shift = slot.when.start.minute - guest.when.start.minute
+  midnight = guest.when.start.minute - guest.when.start.minute.floor_mod(1440)
+  is_in_reach = not guest.fixed_time
+    and shift != 0
+    and shift % 15 == 0
+    and shift.abs() <= @max_minutes
+    and slot.when.end.minute == guest.when.end.minute + shift
+    and slot.when.start.minute >= midnight + @opens
+    and slot.when.end.minute <= midnight + @closes
+  is_in_reach
+    and @calendar.rooms.any(place => {
+      place.name == slot.room and is_good_enough(place, Meeting { ..guest, when: slot.when })
+    })
+    and not @lost_races.has((guest.id, slot))
+    and not @calendar.blocked.any(it => it.room == slot.room and share_a_minute(it.when, slot.when))
+    and not @calendar.meetings.any(it => stands_in_the_way(it, guest, slot))
+    and not @open_offers.any(((other, its)) => {
+      stands_in_the_way(other, guest, slot)
+        or stands_in_the_way(Meeting { ..other, room: its.room, when: its.when }, guest, slot)
+    })
+}
+
+fn stands_in_the_way(other: Meeting, guest: Meeting, slot: Slot) -> Bool {
+  other.id != guest.id
+    and (other.room == slot.room or other.organizer == guest.organizer)
+    and share_a_minute(other.when, slot.when)
+}
+
+pub fn Model.best_for(self, guest: Meeting) -> Slot? {
+  var choices = List<((Int, Int, Int, Int, Int), Slot)>()
+  for quarters in -96..=96 {
+    when = Span {
+      start: LocalTime { minute: guest.when.start.minute + 15 * quarters },
+      end: LocalTime { minute: guest.when.end.minute + 15 * quarters },
+    }
+
+    for at, place in @calendar.rooms {
+      slot = Slot { room: place.name, when }
+      if @allows(guest, slot) {
+        choices.push(((quarters.abs(), -quarters, place.seats, place.equipment.size, at), slot))
+      }
+    }
+  }
+
+  choices.min_by(it => it.0).map(it => it.1)
+}
+
+// Returns the offers that it opens.
+pub fn Model.make_offers(edit self) -> List<(Meeting, Slot)> {
+  already_open = @open_offers.size
+  in_order =
+    @calendar.stranded().sorted_by(guest => @calendar.rooms.count(it => is_good_enough(it, guest)))
+  for guest in in_order {
+    if @refused.has(guest.id) or @open_offers.any(it => it.0.id == guest.id) { continue }
+    if @best_for(guest) is some(slot) { @open_offers.push((guest, slot)) }
+  }
+
+  copy @open_offers[already_open..]
+}
