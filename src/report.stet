@@ -1,7 +1,8 @@
 // Tells the user how a run went.
 import unicode
 import ./campus { Meeting, MeetingId, RoomName }
-import ./consent { RefusalKind }
+import ./consent { Refusal, RefusalKind }
+import ./moves { Move }
 import ./progress { Attempt }
 import ./worker { Run, Stop }
 
@@ -13,6 +14,7 @@ table Reason   | text: Str {
   no_such_room | "no open room has the seats and equipment"
   all_taken    | "every room that suits it is taken"
   refused      | "the swaps that would free a room were refused"
+  time_refused | "another time was refused"
   expired      | "its holds kept expiring"
   ended_early  | "the run ended early"
 }
@@ -30,14 +32,22 @@ table preface(stop: Stop) -> Str {
 
 pub fn of(run: Run) -> Report {
   attempts = run.progress.attempts
-  new_rooms = latest_rooms(attempts)
+  last_moves = latest_moves(attempts)
+  refused_times = time_refusals(attempts)
   stranded = Set.of(run.before.stranded().map(meeting => meeting.id))
   var rehoused = List<Row>(), swapped = List<Row>(), homeless = List<Row>()
+  var retimed = List<Row>(), declined_times = List<Row>()
   for meeting in run.before.meetings {
-    room = new_rooms.get(meeting.id) else meeting.room
-    if room != meeting.room {
-      edit rows = if stranded.has(meeting.id) { rehoused } else { swapped }
-      rows.push(move_row(meeting, room))
+    if last_moves.get(meeting.id) is some(move) and move.to.name != meeting.room {
+      if move.changes_time() {
+        retimed.push(offer_row(move))
+      } else {
+        edit rows = if stranded.has(meeting.id) { rehoused } else { swapped }
+        rows.push(move_row(meeting, move.to.name))
+      }
+    } else if refused_times.get(meeting.id) is some(refusal) {
+      declined_times.push(offer_row(refusal.move) + ["{describe(refusal.kind)}"])
+      homeless.push(row(meeting, [meeting.room, Reason.time_refused.text]))
     } else if stranded.has(meeting.id) {
       homeless.push(row(meeting, [meeting.room, why_homeless(run, meeting).text]))
     }
@@ -45,24 +55,35 @@ pub fn of(run: Run) -> Report {
 
   sections = [
     section("New rooms", rehoused),
+    section("New times", retimed),
     section("Moved by agreement", swapped),
-    section("Declined swaps", attempts.flat_map(refusal_rows)),
+    section("Declined swaps", attempts.flat_map(declined_swap_rows)),
+    section("Declined times", declined_times),
     section("Still without a place", homeless),
     section("To check by hand", attempts.flat_map(doubt_rows)),
   ]
-  summary =
-    "Rehoused {rehoused.size.with_commas()} of {stranded.size.with_noun("meeting", "meetings")}."
+  summary = summarize(rehoused.size + retimed.size, stranded.size, retimed.size)
   Report { text: "{sections.join("")}{preface(run.stop)}{summary}\n", homeless: homeless.size }
 }
 
-// A meeting may move more than once, but only one chain at a time has it.
-fn latest_rooms(attempts: [Attempt]) -> Map<MeetingId, RoomName> {
-  var rooms = Map<MeetingId, RoomName>()
-  for attempt in attempts {
-    for move in attempt.outcome.moved { rooms[move.meeting.id] = move.to.name }
-  }
+fn summarize(rehoused: Int, stranded: Int, retimed: Int) -> Text {
+  count = "Rehoused {rehoused.with_commas()} of {stranded.with_noun("meeting", "meetings")}"
+  if retimed == 0 { "{count}." } else { "{count}, {retimed.with_commas()} at a new time." }
+}
 
-  rooms
+// A meeting may move more than once, but only one chain at a time has it. A move to a new time is
+// its only one, since it starts in a closed room and no swaps are planned after it.
+fn latest_moves(attempts: [Attempt]) -> Map<MeetingId, Move> {
+  Map.of(attempts.flat_map(it => it.outcome.moved), move => (move.meeting.id, move))
+}
+
+fn time_refusals(attempts: [Attempt]) -> Map<MeetingId, Refusal> {
+  found = attempts.flat_map(refusals_in).filter(it => it.move.changes_time())
+  Map.of(found, refusal => (refusal.move.meeting.id, refusal))
+}
+
+fn refusals_in(attempt: Attempt) -> List<Refusal> {
+  if attempt.outcome.ending is :refused(refusals) { refusals } else { [] }
 }
 
 fn why_homeless(run: Run, meeting: Meeting) -> Reason {
@@ -76,9 +97,8 @@ fn why_homeless(run: Run, meeting: Meeting) -> Reason {
   if was_refused { :refused } else { :all_taken }
 }
 
-fn refusal_rows(attempt: Attempt) -> List<Row> {
-  :refused(refusals) = attempt.outcome.ending else return []
-  refusals.map(refusal => {
+fn declined_swap_rows(attempt: Attempt) -> List<Row> {
+  refusals_in(attempt).filter(it => not it.move.changes_time()).map(refusal => {
     move_row(refusal.move.meeting, refusal.move.to.name)
       + ["for {attempt.chain.rehoused().id}", "{describe(refusal.kind)}"]
   })
@@ -88,17 +108,27 @@ fn refusal_rows(attempt: Attempt) -> List<Row> {
 fn doubt_rows(attempt: Attempt) -> List<Row> {
   var rows = List<Row>()
   if attempt.outcome.ending is :unconfirmed(move) {
-    rows.push(row(move.meeting, ["keeps {move.from.name}, but may have {move.to.name} too"]))
+    rows.push(row(move.meeting, ["keeps {move.from.name}, but may have {destination(move)} too"]))
   } else if attempt.outcome.ending is :unvacated(move) {
-    rows.push(row(move.meeting, ["has {move.to.name}, but may still have {move.from.name} too"]))
+    rows.push(row(move.meeting, [
+      "has {destination(move)}, but may still have {move.from.name} too",
+    ]))
   }
 
   if not attempt.outcome.is_released {
-    rooms = attempt.chain.map(move => move.to.name).join(", ")
+    rooms = attempt.chain.map(destination).join(", ")
     rows.push(row(attempt.chain.rehoused(), ["its hold on {rooms} may last until it expires"]))
   }
 
   rows
+}
+
+fn destination(move: Move) -> Text {
+  if move.changes_time() { "{move.to.name} at {move.when.clock_text()}" } else { move.to.name }
+}
+
+fn offer_row(move: Move) -> Row {
+  move_row(move.meeting, move.to.name) + ["at {move.when.clock_text()}"]
 }
 
 fn move_row(meeting: Meeting, to: RoomName) -> Row { row(meeting, ["{meeting.room} -> {to}"]) }

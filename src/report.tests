@@ -1,8 +1,7 @@
 import ./attempt { Ending, Outcome }
-import ./consent { Refusal }
-import ./moves { Chain, Move }
+import ./moves { Chain }
 import ./progress { Progress }
-import ./samples { flooded, meeting, room, staircase, staircase_chain }
+import ./samples { flooded, hours, meeting, room, staircase, staircase_chain, staircase_offer }
 
 fn Progress.add(edit self, chain: Chain, ending: Ending, moves: Int = 0, is_released: Bool = true) {
   outcome = Outcome { moved: copy chain[..moves], ending, is_released }
@@ -92,4 +91,69 @@ test "a meeting without a place is told why" {
   before.meetings[0].id = "two\nlines"
   expect of(Run { before, progress, stop: :finished }).text.lines()[1]
     == "  two\u{FFFD}lines  1970-01-01 09:00-10:00  a  flooded  no open room has the seats and equipment"
+}
+
+test "new and declined times are listed as in the file, whatever order they ended in" {
+  var before = staircase(), progress = Progress()
+  before.meetings = List.filled_by(4, at => meeting("m{at}", "flooded", 2, 9 + at, 10 + at))
+  for at, guest in reverse before.meetings {
+    move =
+      Move.at(guest, flooded(), room("small", 4), hours(13 + at, 14 + at)) else panic("it fits")
+    if at % 2 == 0 {
+      progress.add([move], :completed, 1)
+    } else {
+      progress.add([move], :refused([
+        Refusal { move, kind: if at == 1 { :silent } else { :declined } },
+      ]))
+    }
+  }
+
+  expect of(Run { before, progress, stop: :interrupted }) == Report {
+    homeless: 2,
+    text: """
+      New times (2)
+        m0  1970-01-01 09:00-10:00  m0  flooded -> small  at 13:00-14:00
+        m2  1970-01-01 11:00-12:00  m2  flooded -> small  at 15:00-16:00
+
+      Declined times (2)
+        m1  1970-01-01 10:00-11:00  m1  flooded -> small  at 14:00-15:00  didn't answer
+        m3  1970-01-01 12:00-13:00  m3  flooded -> small  at 16:00-17:00  said no
+
+      Still without a place (2)
+        m1  1970-01-01 10:00-11:00  m1  flooded  another time was refused
+        m3  1970-01-01 12:00-13:00  m3  flooded  another time was refused
+
+      The run was interrupted. Rehoused 2 of 4 meetings, 2 at a new time.
+
+      """,
+  }
+}
+
+test "whatever is in doubt about an offer names its new time" {
+  move = staircase_offer()
+  var unconfirmed = Progress(), unvacated = Progress()
+  unconfirmed.add([move], :unconfirmed(move), is_released: false)
+  expect report_on(unconfirmed, :service_down).text == """
+    Still without a place (1)
+      a  1970-01-01 09:00-10:00  a  flooded  the run ended early
+
+    To check by hand (2)
+      a  1970-01-01 09:00-10:00  a  keeps flooded, but may have large at 10:00-11:00 too
+      a  1970-01-01 09:00-10:00  a  its hold on large at 10:00-11:00 may last until it expires
+
+    The booking service stopped answering. Rehoused 0 of 1 meeting.
+
+    """
+
+  unvacated.add([move], :unvacated(move), 1)
+  expect report_on(unvacated, :service_down).text == """
+    New times (1)
+      a  1970-01-01 09:00-10:00  a  flooded -> large  at 10:00-11:00
+
+    To check by hand (1)
+      a  1970-01-01 09:00-10:00  a  has large at 10:00-11:00, but may still have flooded too
+
+    The booking service stopped answering. Rehoused 1 of 1 meeting, 1 at a new time.
+
+    """
 }

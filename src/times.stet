@@ -53,6 +53,9 @@ pub Span is Shown {
   }
 }
 
+// Leaves out the date, as in "09:30-10:00".
+pub fn Span.clock_text(self) -> Text { "{@start.clock()}-{@end.clock()}" }
+
 pub spec fn Span.includes(self, minute: Int) -> Bool { @start.minute <= minute < @end.minute }
 
 pub spec fn Span.is_as_long_as(self, other: Span) -> Bool {
