@@ -1,4 +1,4 @@
-// mover FILE [--wait TIME] [--max-swaps N]
+// mover FILE [--wait TIME] [--max-swaps N] [--max-shift TIME]
 //
 // Reads a campus, rehouses the meetings in its closed rooms, and prints a report.
 import cli
@@ -6,6 +6,7 @@ import io
 import sockets
 import tasks
 import ./input
+import ./offers { Leeway }
 import ./planner { Swaps }
 import ./report
 import ./stand_in/world
@@ -16,10 +17,15 @@ data Options {
   file: cli.File,        // the rooms and meetings, as JSON
   wait: Duration = 30s,  // how long an organizer has to answer
   max_swaps: Swaps = 3,  // how many other meetings may move to make room for one
+  // how far a meeting that has no room may move in time
+  max_shift: Duration = 0s,
 } where wait > 0s, "--wait must be more than zero"
 
 Options is cli.Cli {
-  file as "FILE", wait as "--wait TIME", max_swaps as "--max-swaps N"
+  file as "FILE",
+  wait as "--wait TIME",
+  max_swaps as "--max-swaps N",
+  max_shift as "--max-shift TIME"
 }
 
 table Exit      | code: u8 {
@@ -34,7 +40,8 @@ fn run(options: Options) -> u8 {
     return io.report(Exit.bad_input.code, "mover: {e}")
   }
 
-  policy = Policy { max_swaps: options.max_swaps, patience: options.wait }
+  leeway = Leeway { max_shift: options.max_shift, hours: campus.hours }
+  policy = Policy { max_swaps: options.max_swaps, patience: options.wait, leeway }
   finished = world.run(campus.rooms, campus.meetings, campus.stand_in, policy) catch e {
     exit: Exit = if e is NeverStarted(_) { :incomplete } else { :bad_input }
     return io.report(exit.code, "mover: {e}")

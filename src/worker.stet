@@ -1,7 +1,8 @@
 // Rehouses all of the stranded meetings at once.
 //
 // One task plans, and hands each chain to a task of its own. Whenever a chain ends, it reads the
-// calendar and plans again, so an organizer who's slow to answer holds up only that chain.
+// calendar and plans again, so an organizer who's slow to answer holds up only that chain. Once no
+// chain is left to try, it offers other times in the same way.
 import cores
 import queue
 import tasks
@@ -9,10 +10,11 @@ import ./attempt { carry_out }
 import ./booking { Booking, HoldId, until_answered }
 import ./campus { Calendar }
 import ./moves { Chain }
+import ./offers { Leeway }
 import ./planner { Swaps }
 import ./progress { Attempt, Progress }
 
-pub data Policy { max_swaps: Swaps, patience: Duration }
+pub data Policy { max_swaps: Swaps, patience: Duration, leeway: Leeway = Leeway {} }
 
 pub type Stop = finished | interrupted | service_down
 
@@ -44,7 +46,7 @@ pub fn rehouse_all(policy: Policy) -> Run {
     var progress = Progress()
     (stop, _) = tasks.all(
       () => {
-        reason = dispatch(edit progress, before, policy.max_swaps)
+        reason = dispatch(edit progress, before, policy)
         queue.close(jobs)
         reason
       },
@@ -61,7 +63,7 @@ fn read_calendar() -> Calendar? {
   until_answered(() => if Booking.calendar() is :ok(calendar) { calendar } else { none })
 }
 
-fn dispatch(edit progress: Progress, first: Calendar, max_swaps: Swaps) -> Stop {
+fn dispatch(edit progress: Progress, first: Calendar, policy: Policy) -> Stop {
   var calendar = copy first
   loop {
     // Free rooms are handed out first, so no swap uses them up and no search keeps them waiting.
@@ -70,7 +72,7 @@ fn dispatch(edit progress: Progress, first: Calendar, max_swaps: Swaps) -> Stop 
 
     // A long search on this core would let holds expire, and make prompt answers look late.
     (swaps, ended_meanwhile) = tasks.race(
-      () => cores.compute(() => progress.plan(calendar, max_swaps)),
+      () => cores.compute(() => progress.plan(calendar, policy.max_swaps)),
       () => collect_until_rooms_change(),
     )
     for attempt in ended_meanwhile { progress.finish(attempt) }
@@ -80,17 +82,36 @@ fn dispatch(edit progress: Progress, first: Calendar, max_swaps: Swaps) -> Stop 
       if swaps is none { return :interrupted }
 
       // Every chain ended before this calendar was read, so none of our holds hides a free room.
-      if progress.is_idle() { return :finished }
+      if progress.is_idle() { return offer_times(edit progress, calendar, policy.leeway) }
 
       :ok(attempts) = queue.pop_many(ended, tasks.unlimited) else return :interrupted
       for attempt in take attempts { progress.finish(attempt) }
     }
 
     if progress.is_service_down { return :service_down }
-    calendar = read_calendar() else {
-      return if tasks.is_canceled() { :interrupted } else { :service_down }
-    }
+    calendar = read_calendar() else return without_calendar()
   }
+}
+
+// An offer takes only time that's free, and gives up only a closed room. So it can't open a way to
+// house anyone at their own time, and the search for one needn't be repeated.
+fn offer_times(edit progress: Progress, first: Calendar, leeway: Leeway) -> Stop {
+  if leeway.max_shift == 0s { return :finished }
+  var calendar = copy first
+  loop {
+    offers = cores.compute(() => progress.plan_offers(calendar, leeway)) else return :interrupted
+    if not start_all(edit progress, offers) { return :interrupted }
+    if progress.is_idle() { return :finished }
+
+    :ok(attempts) = queue.pop_many(ended, tasks.unlimited) else return :interrupted
+    for attempt in take attempts { progress.finish(attempt) }
+    if progress.is_service_down { return :service_down }
+    calendar = read_calendar() else return without_calendar()
+  }
+}
+
+fn without_calendar() -> Stop {
+  if tasks.is_canceled() { :interrupted } else { :service_down }
 }
 
 // Returns false if it's interrupted.
