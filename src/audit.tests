@@ -1,10 +1,10 @@
 // Watches a whole run from the side of the service and the organizers, and checks the rules
 // whenever a meeting's reservations change. It takes nothing that the worker says on trust.
 import ./booking { Booking, HoldId }
-import ./campus { Calendar, Slot }
+import ./campus { Calendar, Meeting, Slot }
 import ./consent { Organizers }
 import ./moves { Chain, Move }
-import ./samples { is_good_enough, share_a_minute }
+import ./samples { is_good_enough, minutes, share_a_minute }
 import ./stand_in/ledger { Ledger }
 import ./stand_in/organizers { Script }
 import ./stand_in/service { Books }
@@ -22,20 +22,32 @@ pub type Reply = yes | no | silence | cut_off
 // A question to an organizer, and the hold that it was asked under.
 pub data Question { hold: HoldId, move: Move, reply: Reply }
 
+pub fn is_offer(move: Move) -> Bool { move.new_slot().when != move.meeting.when }
+
 pub data GrantedHold { chain: Chain, questions_before: Int }
 
 pub data History {
   questions_before: Int,                    // A test's earlier runs asked these.
+  deadlines_before: Int,                    // And they came near these.
   holds: Map<HoldId, GrantedHold> = Map(),  // oldest first
   expired: Set<HoldId> = Set(),             // A call came too late for these.
   released: Set<HoldId> = Set(),
 }
 
-pub fn History.new() -> History { History { questions_before: Organizers.ask.calls.size } }
+pub fn History.new() -> History {
+  History {
+    questions_before: Organizers.ask.calls.size,
+    deadlines_before: Deadline.is_near.calls.size,
+  }
+}
 
 // The meeting that a hold's chain was to rehouse.
 pub fn History.beneficiary(self, hold: HoldId) -> Text {
   @holds[hold].chain.last()?.meeting.id else panic("a chain has a move")
+}
+
+pub fn History.expiries_for(self, id: Text) -> Int {
+  @expired.count(hold => @beneficiary(hold) == id)
 }
 
 fn History.note_expiry(edit self, id: HoldId) {
@@ -50,8 +62,8 @@ pub fn History.questions(self) -> List<Question> {
     hold = @holds.keys()
         .last_where(id => @holds[id].questions_before <= at and @holds[id].chain.has(move))
       else panic("an organizer was asked about a move that was never held")
-    was_running =
-      call.end_index is some(end) and Deadline.is_near.calls.all(it => end < it.start_index)
+    was_running = call.end_index is some(end)
+      and Deadline.is_near.calls[@deadlines_before..].all(it => end < it.start_index)
     reply: Reply = match call.result {
       some(:agreed) => :yes
       some(:declined) => :no
@@ -70,6 +82,11 @@ pub shared type Audited {
   pub before: Calendar,
   pub scripts: Map<Text, Script>,
   pub history: History,
+  pub races_to_lose: Int = 0,  // Someone else gets in just ahead of this many offers.
+}
+
+fn Audited.as_in_file(self, id: Text) -> Meeting {
+  @before.meetings.first_where(it => it.id == id) else panic("unknown meeting")
 }
 
 fn Audited.check_reservations(self) {
@@ -81,22 +98,47 @@ fn Audited.check_reservations(self) {
     })
 
     id = one.meeting else continue
-    guest = @before.meetings.first_where(it => it.id == id) else panic("unknown meeting")
-    expect one.slot.when == guest.when
-    if one.slot.room == guest.room { continue }
-    expect @before.rooms.any(it => it.name == one.slot.room and is_good_enough(it, guest))
+    guest = @as_in_file(id)
+    if one.slot == guest.slot() { continue }
+    moved = Meeting { ..guest, when: one.slot.when }
+    expect @before.rooms.any(it => it.name == one.slot.room and is_good_enough(it, moved))
+    if one.slot.when != guest.when { @check_new_time(guest, one.slot) }
   }
 }
 
-// Only the room that the meeting is leaving now can excuse it. A yes counts for one move of one
-// chain.
+// The organizer said yes to this very time and room, and has no other meeting then.
+fn Audited.check_new_time(self, guest: Meeting, slot: Slot) {
+  expect @history.questions().any(it => {
+    it.reply is :yes and it.move.meeting == guest and it.move.new_slot() == slot
+  })
+
+  for other in @ledger.reservations {
+    id = other.meeting else continue
+    if id == guest.id or not share_a_minute(other.slot.when, slot.when) { continue }
+    expect @as_in_file(id).organizer != guest.organizer
+  }
+}
+
+// Offers and chains are never on hold together, and the chains come first.
+fn Audited.check_turn(self, chain: Chain) {
+  for id, earlier in @history.holds {
+    if is_offer(earlier.chain[0]) {
+      expect is_offer(chain[0])
+    } else if is_offer(chain[0]) {
+      expect @history.released.has(id)
+    }
+  }
+}
+
+// Only the room that the meeting is leaving now can excuse it, and only if it keeps its time. A yes
+// counts for one move of one chain.
 fn Audited.check_consent(self, hold: HoldId, move: Move, leaving: [Text]) {
   expect leaving == [move.from.name]
-  if @before.rooms.any(it => it.name == leaving[0] and it.closed) { return }
+  is_stranded = @before.rooms.any(it => it.name == leaving[0] and it.closed)
+  if is_stranded and not is_offer(move) { return }
   expect @history.questions().has(Question { hold, move, reply: :yes })
 
-  guest = @before.meetings.first_where(it => it.id == move.meeting.id) else panic("unknown meeting")
-  script = @scripts[guest.organizer]
+  script = @scripts[@as_in_file(move.meeting.id).organizer]
   expect script.answer is :agree and script.after_ms < patience
 }
 
@@ -109,9 +151,19 @@ pub Audited is Books {
 
   fn hold(edit self, id: HoldId, chain: Chain, now: MonotonicTime) -> Booking.hold {
     if @history.holds.get(id) is some(earlier) { expect earlier.chain == chain }
+    if is_offer(chain[0]) and @races_to_lose > 0 {
+      @races_to_lose -= 1
+      start = chain[0].when.start.minute
+      _ = @ledger.book_for_other(
+        Slot { room: chain[0].to.name, when: minutes(start, start + 15) },
+        now,
+      )
+    }
+
     answer = @ledger.hold(id, chain, now)
     if answer is :expired { @history.note_expiry(id) }
     if answer is :held(_) and not @history.holds.has(id) {
+      @check_turn(chain)
       @history.holds[id] = GrantedHold { chain, questions_before: Organizers.ask.calls.size }
     }
 

@@ -1,9 +1,10 @@
 // Reads a printed report as a user would, and compares it with what the service and the organizers
 // saw. It never looks at the worker's own record of its attempts.
-import ./audit { History, rooms_booked_for }
-import ./campus { Calendar, Meeting }
+import ./audit { History, Question, is_offer }
+import ./campus { Calendar, Meeting, Slot }
 import ./samples { is_good_enough }
 import ./stand_in/ledger { Ledger }
+import ./times { Span }
 
 type Row = List<Text>
 
@@ -40,14 +41,25 @@ fn row_for(guest: Meeting, details: Row) -> Row {
   start + details
 }
 
-// Each meeting is listed under the right title, with the room that the ledger has for it.
+// Both ends are on one day, so this is what follows the date.
+fn at_time(when: Span) -> Text { "at {"{when}".last_bytes("09:00-10:00".size)}" }
+
+fn place_text(guest: Meeting, slot: Slot) -> Text {
+  if slot.when == guest.when { slot.room } else { "{slot.room} {at_time(slot.when)}" }
+}
+
+// Each meeting is listed under the right title, with the room and time that the ledger has for it.
 pub fn Printed.check_rooms(self, before: Calendar, ledger: Ledger) {
   var rehoused = List<Row>(), swapped = List<Row>(), homeless = List<Row>()
+  var retimed = List<Row>()
   for guest in before.meetings {
-    place = @sure_room(guest, rooms_booked_for(ledger, guest.id))
+    slot =
+      @sure_slot(guest, ledger.reservations.filter(it => it.meeting == guest.id).map(it => it.slot))
+    place = slot.room
     was_stranded = before.rooms.any(it => it.name == guest.room and it.closed)
     moved = row_for(guest, ["{guest.room} -> {place}"])
     match (was_stranded, place != guest.room) {
+      (true, true) if slot.when != guest.when => retimed.push(moved + [at_time(slot.when)])
       (true, true) => rehoused.push(moved)
       (false, true) => swapped.push(moved)
       (true, false) => homeless.push(row_for(guest, [place]))
@@ -56,18 +68,26 @@ pub fn Printed.check_rooms(self, before: Calendar, ledger: Ledger) {
   }
 
   expect @rows("New rooms") == rehoused
+  expect @rows("New times") == retimed
   expect @rows("Moved by agreement") == swapped
   expect @rows("Still without a place").map(row => copy row[..4]) == homeless
-  expect @summary.contains("Rehoused {rehoused.size} of {rehoused.size + homeless.size} meeting")
+  housed = rehoused.size + retimed.size
+  expect @summary.contains("Rehoused {housed} of {housed + homeless.size} meeting")
+  expect if retimed.is_empty() {
+    not @summary.contains("new time")
+  } else {
+    @summary.ends_with(", {retimed.size} at a new time.\n")
+  }
 }
 
 // A meeting has one room, unless the report says which it's sure to have and which it may have too.
-fn Printed.sure_room(self, guest: Meeting, booked: [Text]) -> Text {
+fn Printed.sure_slot(self, guest: Meeting, booked: [Slot]) -> Slot {
   for row in @rows("To check by hand").filter(it => it[0] == guest.id) {
-    words = row[3].words().list()
-    if words[0] is not "keeps" | "has" { continue }
-    sure = words[1].trim_suffix(",")
-    expect booked.has(sure) and booked.all(it => it == sure or it == words[words.size - 2])
+    (verb, some(rest)) = row[3].cut(' ') else continue
+    if verb is not "keeps" | "has" { continue }
+    sure = booked.first_where(it => rest.starts_with("{place_text(guest, it)}, but "))
+      else panic("it doesn't have what it's said to have")
+    expect booked.all(it => it == sure or rest.ends_with(" have {place_text(guest, it)} too"))
     return sure
   }
 
@@ -75,38 +95,63 @@ fn Printed.sure_room(self, guest: Meeting, booked: [Text]) -> Text {
   booked[0]
 }
 
+fn refusals_in(history: History) -> List<Question> {
+  history.questions().filter(it => it.reply is :no | :silence)
+}
+
+fn reply_text(question: Question) -> Text {
+  if question.reply is :no { "said no" } else { "didn't answer" }
+}
+
 // Every no and every silence is listed once, and nobody else is blamed.
 pub fn Printed.check_declined_swaps(self, history: History) {
-  refusals = history.questions().filter(it => it.reply is :no | :silence).map(question => {
+  refusals = refusals_in(history).filter(it => not is_offer(it.move)).map(question => {
     row_for(question.move.meeting, [
       "{question.move.from.name} -> {question.move.to.name}",
       "for {history.beneficiary(question.hold)}",
-      if question.reply is :no { "said no" } else { "didn't answer" },
+      reply_text(question),
     ])
   })
 
   expect @rows("Declined swaps").sorted() == refusals.sorted()
 }
 
+pub fn Printed.check_declined_times(self, before: Calendar, history: History) {
+  var expected = List<Row>()
+  refusals = refusals_in(history).filter(it => is_offer(it.move))
+  for guest in before.meetings {
+    for question in refusals.filter(it => it.move.meeting.id == guest.id) {
+      slot = question.move.new_slot()
+      expected.push(row_for(guest, [
+        "{guest.room} -> {slot.room}",
+        at_time(slot.when),
+        reply_text(question),
+      ]))
+    }
+  }
+
+  expect @rows("Declined times") == expected
+}
+
 pub fn Printed.check_reasons(self, before: Calendar, history: History) {
   for row in @rows("Still without a place") {
     guest = before.meetings.first_where(it => it.id == row[0]) else panic("unknown meeting")
-    was_refused = history.questions().any(it => {
-      it.reply is :no | :silence and history.beneficiary(it.hold) == guest.id
-    })
+    refusals = refusals_in(history).filter(it => history.beneficiary(it.hold) == guest.id)
 
     // The news of an expiry can be lost, so the worker may have counted fewer.
     if row[4] == "its holds kept expiring" {
-      expect history.expired.count(hold => history.beneficiary(hold) == guest.id) >= 3
+      expect history.expiries_for(guest.id) >= 3
       continue
     }
 
     expect row[4]
-      == if not before.rooms.any(it => is_good_enough(it, guest)) {
+      == if refusals.any(it => is_offer(it.move)) {
+        "another time was refused"
+      } else if not before.rooms.any(it => is_good_enough(it, guest)) {
         "no open room has the seats and equipment"
       } else if not @is_finished() {
         "the run ended early"
-      } else if was_refused {
+      } else if not refusals.is_empty() {
         "the swaps that would free a room were refused"
       } else {
         "every room that suits it is taken"
@@ -117,7 +162,7 @@ pub fn Printed.check_reasons(self, before: Calendar, history: History) {
 // A hold that was never released is owned up to.
 pub fn Printed.check_holds(self, history: History) {
   for id, hold in history.holds {
-    rooms = hold.chain.map(move => move.to.name).join(", ")
+    rooms = hold.chain.map(move => place_text(move.meeting, move.new_slot())).join(", ")
     warning = row_for(hold.chain.rehoused(), ["its hold on {rooms} may last until it expires"])
     expect history.released.has(id) or @rows("To check by hand").has(warning)
   }

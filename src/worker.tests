@@ -1,12 +1,15 @@
 import random
 import sim
-import ./audit { Audited, Deadline, History, patience }
+import ./audit { Audited, Deadline, History, is_offer, patience }
 import ./booking { max_calls }
-import ./campus { Meeting, Slot }
+import ./campus { Meeting, Outage, Slot }
 import ./consent { Organizers }
 import ./report
 import ./report_audit { Printed }
-import ./samples { contested_campus, crowded_campus, flooded, hours, meeting, room, staircase }
+import ./samples {
+  contested_campus, crowded_campus, flooded, gappy_campus, hours, meeting, minutes, room, staircase,
+}
+import ./slow_offers
 import ./slow_search { model_can_rehouse }
 import ./stand_in/ledger { Ledger, Reservation }
 import ./stand_in/organizers { Answer, Script, ScriptedOrganizers }
@@ -27,14 +30,16 @@ fn run_on(
   deadline: Duration = forever,
   has_faults: Bool = false,
   delay: Duration = 20ms,
+  max_shift: Duration = 0s,
+  races_to_lose: Int = 0,
 ) -> (Run, Calendar) {
   ledger = Ledger(before.rooms, before.meetings, hold_time)
-  with Books = (Audited { ledger, before, scripts, history: History() }) {
+  with Books = (Audited { ledger, before, scripts, history: History(), races_to_lose }) {
     with Booking = (Service { delay }), Organizers = (ScriptedOrganizers { scripts }) {
       run = if has_faults {
-        simulate(() => run_beside(rivals, deadline))
+        simulate(() => run_beside(rivals, deadline, max_shift))
       } else {
-        run_beside(rivals, deadline)
+        run_beside(rivals, deadline, max_shift)
       }
 
       after = Books.calendar(Clock.monotonic())
@@ -43,15 +48,23 @@ fn run_on(
       expect has_faults or printed.rows("To check by hand").is_empty()
       expect has_faults or hold_time < delay + slack or Books.history.expired.is_empty()
       check_refusals_are_final(Books.history)
-      if printed.is_finished() { check_nothing_is_left(printed, after) }
+      check_offers_are_allowed(Books.history, before, max_shift)
+      if printed.is_finished() {
+        check_nothing_is_left(printed, without_new_times(before, after))
+        check_no_time_is_left(printed, after, Books.history, max_shift)
+      }
+
       (run, after)
     }
   }
 }
 
-fn run_beside(rivals: [Slot], deadline: Duration) -> Run {
+fn run_beside(rivals: [Slot], deadline: Duration, max_shift: Duration) -> Run {
   tasks.all(
-    () => tasks.limit_waits(deadline, () => rehouse_all(policy)),
+    () => tasks.limit_waits(deadline, () => rehouse_all(Policy {
+      ..policy,
+      leeway: Leeway { max_shift },
+    })),
     () => {
       for slot in rivals {
         _ = tasks.sleep(15ms)
@@ -91,6 +104,7 @@ fn check_report(run: Run, before: Calendar, ledger: Ledger, history: History) ->
   printed = Printed.read(written.text)
   printed.check_rooms(before, ledger)
   printed.check_declined_swaps(history)
+  printed.check_declined_times(before, history)
   printed.check_reasons(before, history)
   printed.check_holds(history)
   expect printed.is_finished() == (run.stop is :finished)
@@ -106,6 +120,43 @@ fn check_refusals_are_final(history: History) {
   }
 }
 
+fn has_reason(printed: Printed, guest: Meeting, reason: Str) -> Bool {
+  printed.rows("Still without a place").any(row => row[0] == guest.id and row[4] == reason)
+}
+
+fn offer_model(calendar: Calendar, max_shift: Duration) -> slow_offers.Model {
+  slow_offers.Model { calendar, max_minutes: max_shift.seconds() / 60, opens: 540, closes: 1020 }
+}
+
+// Who else is in the way is checked as each booking is made.
+fn check_offers_are_allowed(history: History, before: Calendar, max_shift: Duration) {
+  model = offer_model(Calendar { rooms: before.rooms, meetings: [] }, max_shift)
+  for _, hold in history.holds {
+    for move in hold.chain.filter(is_offer) {
+      expect hold.chain.size == 1 and before.stranded().has(move.meeting)
+      expect model.allows(move.meeting, move.new_slot())
+    }
+  }
+}
+
+fn check_no_time_is_left(printed: Printed, after: Calendar, history: History, max_shift: Duration) {
+  model = offer_model(after, max_shift)
+  for guest in after.stranded() {
+    if has_reason(printed, guest, "another time was refused") { continue }
+    expect history.expiries_for(guest.id) >= 3 or model.best_for(guest) is none
+  }
+}
+
+// Puts the meetings that got new times back in their closed rooms.
+fn without_new_times(before: Calendar, after: Calendar) -> Calendar {
+  var calendar = copy after
+  for at, guest in before.meetings {
+    if calendar.meetings[at].when != guest.when { calendar.meetings[at] = guest }
+  }
+
+  calendar
+}
+
 // No meeting without a place could have a free room, or a short chain that leaves alone those who
 // refused and what others booked. The report's refusals and reasons have been checked by now.
 fn check_nothing_is_left(printed: Printed, after: Calendar) {
@@ -119,9 +170,8 @@ fn check_nothing_is_left(printed: Printed, after: Calendar) {
     meetings.push(Meeting { ..meeting("other", slot.room, 1), when: slot.when })
   }
 
-  for row in printed.rows("Still without a place") {
-    if row[4] == "its holds kept expiring" { continue }
-    guest = after.meetings.first_where(it => it.id == row[0]) else panic("unknown meeting")
+  for guest in after.stranded() {
+    if has_reason(printed, guest, "its holds kept expiring") { continue }
     expect not model_can_rehouse(after.rooms, edit meetings, guest, fixed, policy.max_swaps)
   }
 }
@@ -277,7 +327,8 @@ test "an old room that the ledger won't give up is listed to check by hand" {
   }
 }
 
-type Campus = crowded | contested
+// Only the gappy one is run with offers of other times.
+type Campus = crowded | contested | gappy
 
 fn run_drawn(
   campus: Campus,
@@ -287,7 +338,12 @@ fn run_drawn(
   has_faults: Bool = false,
   delay: Duration = 20ms,
 ) -> Run {
-  before = if campus is :crowded { crowded_campus(seed) } else { contested_campus(seed) }
+  (before, max_shift) = match campus {
+    :crowded => (crowded_campus(seed), 0s)
+    :contested => (contested_campus(seed), 0s)
+    :gappy => (gappy_campus(seed), 4h)
+  }
+
   var rng = random.stream(seed, 1), scripts = Map<Text, Script>()
   for guest in before.meetings {
     answer = [Answer.agree, :agree, :agree, :decline, :silence][rng.below(5)]
@@ -295,11 +351,11 @@ fn run_drawn(
   }
 
   rivals = List.filled_by(4, _ => {
-    hour = rng.below(4)
-    Slot { room: "room{1 + rng.below(5)}", when: hours(hour, hour + 1) }
+    (hour, rooms) = if campus is :gappy { (9 + rng.below(8), 4) } else { (rng.below(4), 5) }
+    Slot { room: "room{1 + rng.below(rooms)}", when: hours(hour, hour + 1) }
   })
 
-  run_on(before, scripts, rivals, hold_time, deadline, has_faults, delay).0
+  run_on(before, scripts, rivals, hold_time, deadline, has_faults, delay, max_shift, rng.below(3)).0
 }
 
 test "the rules hold on a crowded campus where others keep booking" (seed: Int) {
@@ -361,4 +417,100 @@ test "two meetings and someone else race for two rooms" {
   // The second booking arrives at the same time as the holds.
   rivals = [Slot { room: "oak", when: hours(8, 9) }, Slot { room: "oak", when: hours(9, 10) }]
   _ = run_on(before, Map(), rivals, has_faults: true) catch NeverStarted(_) { return }
+}
+
+// The room is taken from 09:00 to 10:00, so a and z are offered the hours after it.
+fn one_busy_room() -> Calendar {
+  Calendar {
+    rooms: [flooded(), flooded("damp"), room("oak", 4)],
+    meetings: [meeting("a", "flooded", 4), meeting("z", "damp", 4), meeting("b", "oak", 4)],
+  }
+}
+
+test "offers are open at the same time" {
+  start = Clock.monotonic()
+  after = run_on(one_busy_room(), everyone(one_busy_room()), max_shift: 2h).1
+  expect after.meetings.map(it => it.when) == [hours(10, 11), hours(11, 12), hours(9, 10)]
+  expect Clock.monotonic() - start < 35s
+}
+
+test "a room that someone else takes first is offered at another time" {
+  var before = one_busy_room()
+  _ = before.meetings.remove(1)
+  (run, after) = run_on(before, everyone(before), max_shift: 2h, races_to_lose: 2)
+  expect run.progress.attempts.size == 3
+  expect after.meetings[0].slot() == Slot { room: "oak", when: minutes(630, 690) }
+}
+
+test "so is a room that someone else took at the meeting's own time" {
+  before = Calendar { rooms: [flooded(), room("oak", 4)], meetings: [meeting("a", "flooded", 2)] }
+  sim.set_max_delay(0ms)
+  rival = Slot { room: "oak", when: hours(9, 10) }
+  (run, after) = run_on(before, everyone(before), [rival], max_shift: 1h)
+  expect run.progress.attempts[0].outcome.ending is :taken(_)
+  expect after.meetings[0].slot() == Slot { room: "oak", when: hours(10, 11) }
+}
+
+test "the time that a meeting leaves is offered to its organizer's other meeting" {
+  var before = Calendar {
+    rooms: [flooded(), room("oak", 4)],
+    meetings: [
+      meeting("a", "flooded", 4, 9, 10),
+      meeting("z", "flooded", 2, 10, 11),
+      meeting("b", "oak", 4, 9, 10),
+    ],
+  }
+
+  // Only an outage keeps z out of oak at its own time.
+  before.rooms[1].equipment.push("video")
+  before.rooms[1].outages.push(Outage { equipment: "video", when: hours(10, 11) })
+  before.meetings[1].needs.push("video")
+  before.meetings[1].organizer = "a"
+  after = run_on(before, everyone(before), max_shift: 1h).1
+  expect after.meetings[..2].map(it => it.when) == [hours(10, 11), hours(11, 12)]
+}
+
+test "a meeting is given up when three of its holds have expired, for chains or for offers" {
+  before = each(staircase(), one_busy_room())
+  (run, after) = run_on(before, everyone(before), hold_time: 5ms, max_shift: 2h)
+  expect run.stop is :finished and after == before
+  expect run.progress.attempts.size == 3 * before.stranded().size
+}
+
+test "no more times are offered once the service stops answering" {
+  before = one_busy_room()
+  ledger = Ledger(before.rooms, before.meetings, 20s)
+  with Books = take ledger, Organizers = (ScriptedOrganizers { scripts: everyone(before) }) {
+    with Booking = (Service { delay: 20ms }) {
+      for _ in 0..max_calls { Booking.confirm.answer_next(:timed_out) }
+      run = rehouse_all(Policy { ..policy, leeway: Leeway { max_shift: 1h } })
+      expect run.stop is :service_down and run.progress.attempts.size == 1
+    }
+  }
+}
+
+test "the rules hold when calls are lost while one organizer's offers are open" {
+  var before = one_busy_room()
+  before.meetings[1].organizer = "a"
+  before.rooms.push(room("elm", 4))
+  before.meetings.push(meeting("c", "elm", 4))
+  _ = run_on(
+    before,
+    everyone(before),
+    has_faults: true,
+    max_shift: 2h,
+    races_to_lose: each(0, 1),
+  ) catch NeverStarted(_) {
+    return
+  }
+}
+
+test "the drawn runs have offers that are made, refused, beaten and cut short" {
+  endings = List
+    .filled_by(30, seed => run_drawn(:gappy, seed, deadline: 75s))
+    .flat_map(run => run.progress.attempts)
+    .filter(it => is_offer(it.chain[0]))
+    .map(it => it.outcome.ending)
+  expect endings.count(it => it is :completed) >= 5 and endings.count(it => it is :refused(_)) >= 5
+  expect endings.count(it => it is :taken(_)) >= 5 and endings.count(it => it is :interrupted) >= 5
 }
