@@ -65,7 +65,7 @@ pub fn choose_offers(
 type Rooms {
   calendar: read Calendar,
   by_name: Map<RoomName, Int>,
-  modest_first: List<Int>,
+  modest_first: List<Int>,  // only those that are open
   timelines: List<Timeline>,
 }
 
@@ -77,7 +77,7 @@ fn Rooms.new(calendar: Calendar) -> Rooms {
   Rooms {
     calendar,
     by_name,
-    modest_first: calendar.modest_rooms_first(),
+    modest_first: calendar.modest_rooms_first().filter(at => not calendar.rooms[at].closed),
     timelines: taken.map(spans => Timeline(spans)),
   }
 }
@@ -89,8 +89,7 @@ fn Rooms.pencil_in(edit self, offer: Move) { @timelines[@by_name[offer.to.name]]
 fn Rooms.candidates(self, meeting: Meeting, day: Span) -> List<Int> {
   @modest_first.filter(at => {
     room = @calendar.rooms[at]
-    not room.closed
-      and room.seats >= meeting.people
+    room.seats >= meeting.people
       and @timelines[at].has_gap(day, meeting.when.minutes())
       and meeting.needs.all(item => room.equipment.has(item))
   })

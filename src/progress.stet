@@ -50,19 +50,30 @@ pub fn Progress.plan(self, calendar: Calendar, max_swaps: Swaps) -> List<Chain> 
 }
 
 // Returns offers of other times that don't compete with each other, or with those that are open.
-pub fn Progress.plan_offers(self, calendar: Calendar, leeway: Leeway) -> List<Chain> {
+// `in_order` has the meetings that were waiting when offers began.
+pub fn Progress.plan_offers(
+  self,
+  calendar: Calendar,
+  in_order: [Meeting],
+  leeway: Leeway,
+) -> List<Chain> {
   open = @running.values().flat_map(chain => chain)
-  waiting = @waiting(calendar).filter(meeting => not @off_limits.meetings.has(meeting.id))
+  unserved = Set.of(@unserved(calendar).map(meeting => meeting.id))
+  waiting = in_order.filter(it => unserved.has(it.id) and not @off_limits.meetings.has(it.id))
   choose_offers(calendar, @off_limits, open, waiting, leeway).map(offer => [offer])
 }
 
 // Those with the fewest rooms to choose from at their own time go first.
-fn Progress.waiting(self, calendar: Calendar) -> List<Meeting> {
-  under_way = Set.of(@running.map((_, chain) => chain.rehoused().id))
-  var waiting = calendar.stranded()
-    .filter(meeting => not (under_way.has(meeting.id) or @has_given_up(meeting.id)))
+pub fn Progress.waiting(self, calendar: Calendar) -> List<Meeting> {
+  var waiting = @unserved(calendar)
   waiting.sort_by_int(meeting => calendar.rooms.count(room => room.suits(meeting)))
   waiting
+}
+
+fn Progress.unserved(self, calendar: Calendar) -> List<Meeting> {
+  under_way = Set.of(@running.map((_, chain) => chain.rehoused().id))
+  calendar.stranded()
+    .filter(meeting => not (under_way.has(meeting.id) or @has_given_up(meeting.id)))
 }
 
 pub fn Progress.start(edit self, chain: Chain) -> HoldId {

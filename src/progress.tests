@@ -171,9 +171,13 @@ fn check_offers_against_model(seed: Int, max_minutes: Int, opens: Int, closes: I
   var progress = Progress(), shifts = List<Int>()
   var model = slow_offers.Model { calendar: gappy_campus(seed), max_minutes, opens, closes }
   day = Hours { start: ClockTime { minute: opens }, end: ClockTime { minute: closes } }
+  in_order = progress.waiting(model.calendar)
   for _ in 0..2 {
-    chains =
-      progress.plan_offers(model.calendar, Leeway { max_shift: 1m * max_minutes, hours: day })
+    chains = progress.plan_offers(model.calendar, in_order, Leeway {
+      max_shift: 1m * max_minutes,
+      hours: day,
+    })
+
     expected = model.make_offers()
     expect chains.map(chain => (copy chain.rehoused(), chain[0].new_slot())) == expected
     for at, chain in chains {

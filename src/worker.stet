@@ -97,9 +97,13 @@ fn dispatch(edit progress: Progress, first: Calendar, policy: Policy) -> Stop {
 // house anyone at their own time, and the search for one needn't be repeated.
 fn offer_times(edit progress: Progress, first: Calendar, leeway: Leeway) -> Stop {
   if leeway.max_shift == 0s { return :finished }
+
+  // The order never changes, and there can be a round for every meeting.
+  in_order = cores.compute(() => progress.waiting(first)) else return :interrupted
   var calendar = copy first
   loop {
-    offers = cores.compute(() => progress.plan_offers(calendar, leeway)) else return :interrupted
+    offers =
+      cores.compute(() => progress.plan_offers(calendar, in_order, leeway)) else return :interrupted
     if not start_all(edit progress, offers) { return :interrupted }
     if progress.is_idle() { return :finished }
 

@@ -39,13 +39,19 @@ def save_long_calendars(rooms, days):
     save([room("wet", 8, closed=True), room("spare", 8)] + busy, meetings)
 
 
+def run_timed(*options):
+    """Returns the run and the processor time that it took, which leaves out waits for answers."""
+    before = resource.getrusage(resource.RUSAGE_CHILDREN)
+    run = subprocess.run([*COMMAND, *options], capture_output=True, text=True, timeout=40)
+    after = resource.getrusage(resource.RUSAGE_CHILDREN)
+    return run, after.ru_utime + after.ru_stime - before.ru_utime - before.ru_stime
+
+
 def cpu_seconds(rooms, days):
     save_long_calendars(rooms, days)
-    before = resource.getrusage(resource.RUSAGE_CHILDREN)
-    run = subprocess.run(COMMAND, capture_output=True, text=True, timeout=40)
-    after = resource.getrusage(resource.RUSAGE_CHILDREN)
+    run, seconds = run_timed()
     assert run.returncode == 0 and run.stdout.endswith("Rehoused 80 of 80 meetings.\n"), run
-    return after.ru_utime + after.ru_stime - before.ru_utime - before.ru_stime
+    return seconds
 
 
 def check_growth(small, large):
@@ -132,6 +138,21 @@ def check_search_delays_no_retry(campus):
     assert given_up and not missing, f"{len(missing)} of {len(given_up)} were still waiting"
 
 
+def check_finding_times_is_prompt(gaps, answer, expected):
+    """800 meetings want 09:00, and of 300 rooms only `gaps` are ever free, for the day's last hour.
+    When an organizer declines, the gap is offered to the next, so few gaps make for many rounds."""
+    rooms = [room(f"wet{n}", 8, closed=True) for n in range(800)] + [room(f"room{n}", 8) for n in range(300)]
+    meetings = [meeting(f"flooded{n}", f"wet{n}", 8, span(0, 0, 2)) | {"organizer": f"p{n}"} for n in range(800)]
+    for n in range(300):
+        slots = range(14 if n < gaps else 16)
+        meetings += [meeting(f"room{n}-{slot}", f"room{n}", 8, span(0, slot, 1)) for slot in slots]
+    save(rooms, meetings, delay_ms=0, organizers={f"p{n}": {"answer": answer} for n in range(800)})
+    run, seconds = run_timed("--max-swaps", "0", "--max-shift", "8h")
+    assert expected in run.stdout and seconds < 5, (seconds, run.stdout[-60:])
+
+
+check_finding_times_is_prompt(gaps=300, answer="agree", expected="Rehoused 300 of 800 meetings, 300 at a new")
+check_finding_times_is_prompt(gaps=4, answer="decline", expected="Declined times (800)")
 check_second_choices_dont_wait()
 check_making_way_is_prompt(pairs=400, stuck=0)
 check_making_way_is_prompt(pairs=150, stuck=500)
