@@ -1,5 +1,6 @@
 #!/usr/bin/env python3
 """Runs the built program on generated campuses, and checks its report against the input."""
+import datetime
 import functools
 import itertools
 import json
@@ -37,12 +38,22 @@ def suits(room, meeting):
     return not room["closed"] and room["seats"] >= meeting["people"] and has_equipment
 
 
+def other_times(meeting):
+    """Every time that --max-shift 8h allows in the usual hours."""
+    own = {key: datetime.datetime.fromisoformat(it) for key, it in meeting["when"].items()}
+    day = meeting["when"]["start"][:10]
+    for quarters in range(-32, 33):
+        when = {key: f"{it + datetime.timedelta(minutes=15 * quarters):%Y-%m-%d %H:%M}" for key, it in own.items()}
+        if quarters and f"{day} 09:00" <= when["start"] and when["end"] <= f"{day} 17:00":
+            yield when
+
+
 class Run:
     """One run's report, and the campus as that report leaves it."""
 
-    def __init__(self, campus):
+    def __init__(self, campus, *options):
         Path("campus.json").write_text(json.dumps(campus))
-        command = [os.environ["PROGRAM"], "campus.json", "--wait", f"{WAIT_MS}ms"]
+        command = [os.environ["PROGRAM"], "campus.json", "--wait", f"{WAIT_MS}ms", *options]
         run = subprocess.run(command, capture_output=True, text=True, timeout=120)
         self.report = run.stdout
         self.sections = read_sections(run.stdout)
@@ -56,8 +67,10 @@ class Run:
         self.stranded = self.in_closed_rooms()
         self.check_descriptions()
         self.apply_moves()
+        self.apply_new_times()
         self.check_calendars()
         self.check_declined_swaps()
+        self.check_declined_times()
         self.check_reasons()
 
     def in_closed_rooms(self):
@@ -85,6 +98,38 @@ class Run:
                 assert suits(new, meeting), name
                 meeting["room"] = new["name"]
 
+    def as_offered(self, name, move, at):
+        meeting = self.meetings[name]
+        old, new = move.split(" -> ")
+        day = meeting["when"]["start"][:10]
+        start, end = at.removeprefix("at ").split("-")
+        offered = meeting | {"room": new, "when": {"start": f"{day} {start}", "end": f"{day} {end}"}}
+        assert old == meeting["room"] and self.rooms[old]["closed"], name
+        assert offered["when"] in other_times(meeting) and suits(self.rooms[new], offered), name
+        return offered
+
+    def others_with_same(self, field, meeting):
+        """The other meetings at this one's time that have its room, or its organizer."""
+        return [
+            it["id"]
+            for it in self.meetings.values()
+            if it[field] == meeting[field] and it["id"] != meeting["id"] and overlap(it["when"], meeting["when"])
+        ]
+
+    def apply_new_times(self):
+        for name, _, organizer, move, at in self.sections["New times"]:
+            assert self.answer(organizer) == "agree", name
+            self.meetings[name] = self.as_offered(name, move, at)
+        for name, *_ in self.sections["New times"]:
+            assert not self.others_with_same("organizer", self.meetings[name]), name
+
+    def check_declined_times(self):
+        rows = self.sections["Declined times"]
+        assert len({row[0] for row in rows}) == len(rows), "a meeting got a second offer"
+        for name, _, organizer, move, at, reply in rows:
+            self.as_offered(name, move, at)
+            assert reply == REFUSALS.get(self.answer(organizer)), name
+
     def check_calendars(self):
         by_room = defaultdict(list)
         for meeting in self.meetings.values():
@@ -93,7 +138,9 @@ class Run:
 
         assert self.homeless == self.in_closed_rooms()
         rehoused = len(self.stranded) - len(self.homeless)
-        assert self.report.endswith(f"\nRehoused {rehoused} of {len(self.stranded)} meetings.\n")
+        retimed = len(self.sections["New times"])
+        ending = f", {retimed} at a new time." if retimed else "."
+        assert self.report.endswith(f"\nRehoused {rehoused} of {len(self.stranded)} meetings{ending}\n")
 
     def check_declined_swaps(self):
         rows = self.sections["Declined swaps"]
@@ -109,7 +156,9 @@ class Run:
         refused = {row[4] for row in self.sections["Declined swaps"]}
         for name, _, _, room, reason in self.sections["Still without a place"]:
             meeting = self.meetings[name]
-            if not any(suits(other, meeting) for other in self.rooms.values()):
+            if any(row[0] == name for row in self.sections["Declined times"]):
+                expected = "another time was refused"
+            elif not any(suits(other, meeting) for other in self.rooms.values()):
                 expected = "no open room has the seats and equipment"
             elif f"for {name}" in refused:
                 expected = "the swaps that would free a room were refused"
@@ -166,6 +215,7 @@ def check(campus, at_least):
     run = Run(campus)
     assert len(run.sections["New rooms"]) >= at_least, run.report
     assert run.sections["Moved by agreement"] and run.sections["Declined swaps"], run.report
+    assert not run.sections["New times"] and not run.sections["Declined times"], run.report
     return run
 
 
@@ -177,6 +227,21 @@ def check_nothing_is_left(campus, at_least):
     assert run.homeless
     for name in run.homeless:
         assert not search.can_place({name}, {}), f"{name} could have been rehoused"
+
+
+def check_new_times(campus, at_least):
+    """New times take nothing from anyone who could keep their own, and no gap is overlooked. Without
+    swaps or other people's bookings, timing can't change who gets a room at their own time."""
+    del campus["stand_in"]["others"]
+    run = Run(campus, "--max-swaps", "0", "--max-shift", "8h")
+    assert run.sections["New rooms"] == Run(campus, "--max-swaps", "0").sections["New rooms"]
+    assert len(run.sections["New times"]) >= at_least and run.sections["Declined times"], run.report
+    for name in set(run.homeless) - {row[0] for row in run.sections["Declined times"]}:
+        for when in other_times(run.meetings[name]):
+            for place, room in run.rooms.items():
+                moved = run.meetings[name] | {"room": place, "when": when}
+                if suits(room, moved) and not run.others_with_same("room", moved):
+                    assert run.others_with_same("organizer", moved), f"{name} could have had {place} {when}"
 
 
 def check_second_moves():
@@ -222,3 +287,7 @@ assert len(Run(make_campus(scale=10)).sections["New rooms"]) >= 750
 
 check_nothing_is_left(make_campus(), at_least=60)
 check_nothing_is_left(make_campus(busy=0.9, seed=2), at_least=25)
+
+check_new_times(make_campus(busy=0.8), at_least=5)
+check_new_times(make_campus(busy=0.85, seed=4), at_least=10)
+assert Run(make_campus(scale=10, busy=0.8), "--max-shift", "8h").sections["New times"]
