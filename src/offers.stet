@@ -11,8 +11,35 @@ const step_minutes = 15
 // How far a meeting's start may move, and the part of its day that it has to end up in.
 pub data Leeway { max_shift: Duration = 0s, hours: Hours = office_hours }
 
+// The start moves by quarters of an hour, and the whole meeting is within that same day's hours.
+pub spec fn Leeway.allows(self, own: Span, when: Span) -> Bool {
+  shift = when.start.minute - own.start.minute
+  midnight = own.start.minute.floor_div(24 * 60) * 24 * 60
+  0 < shift.abs() * 60_000_000 <= @max_shift.micros()
+    and shift % 15 == 0
+    and when.is_as_long_as(own)
+    and midnight + @hours.start.minute <= when.start.minute
+    and when.end.minute <= midnight + @hours.end.minute
+}
+
+// The offer doesn't ask its organizer to be in the other meeting too.
+pub spec fn is_clear_of(offer: Move, other: Meeting) -> Bool {
+  other.id == offer.meeting.id
+    or other.organizer != offer.meeting.organizer
+    or not other.when.overlaps(offer.when)
+}
+
+// It doesn't matter which of its two times the other offer's meeting ends up with.
+pub spec fn is_clear_of_both(offer: Move, other: Move) -> Bool {
+  is_clear_of(offer, other.meeting) and is_clear_of(offer, other.arrived())
+}
+
 // The nearest comes first, and later beats earlier.
 fn Leeway.other_times(self, own: Span) -> List<Span> {
+  claim every when in result {
+    @allows(own, when) and @hours.on_day_of(own.start).contains(when)
+  }
+
   day = @hours.on_day_of(own.start)
   var times = List<Span>()
   for minutes in step_minutes..minutes_per_day by step_minutes {
@@ -34,8 +61,32 @@ pub fn choose_offers(
   waiting: [Meeting],
   leeway: Leeway,
 ) -> List<Move> {
+  claim every offer in result {
+    waiting.has(offer.meeting)
+      and offer.is_between(calendar.rooms)
+      and leeway.allows(offer.meeting.when, offer.when)
+  }
+
+  // A new time never puts an organizer in two meetings at once.
+  claim every offer in result {
+    every other in calendar.meetings { is_clear_of(offer, other) }
+  }
+
+  claim every offer in result {
+    every other in open { is_clear_of_both(offer, other) }
+  }
+
+  claim every at, offer in result {
+    every earlier in result[..at] { is_clear_of(offer, earlier.arrived()) }
+  }
+
   var rooms = Rooms(calendar), diaries = Diaries(calendar.meetings)
-  for offer in open {
+  for at, offer in open {
+    invariant every other in calendar.meetings { diaries.has(other) }
+    invariant every other in open[..at] {
+      diaries.has(other.meeting) and diaries.has(other.arrived())
+    }
+
     rooms.pencil_in(offer)
 
     // The calendar has only one of its times, and which one depends on how far it has got.
@@ -45,6 +96,21 @@ pub fn choose_offers(
 
   var offers = List<Move>()
   for meeting in waiting {
+    invariant every other in calendar.meetings { diaries.has(other) }
+    invariant every other in open { diaries.has(other.meeting) and diaries.has(other.arrived()) }
+    invariant every earlier in offers { diaries.has(earlier.arrived()) }
+    invariant every offer in offers {
+      every other in calendar.meetings { is_clear_of(offer, other) }
+    }
+
+    invariant every offer in offers {
+      every other in open { is_clear_of_both(offer, other) }
+    }
+
+    invariant every at, offer in offers {
+      every earlier in offers[..at] { is_clear_of(offer, earlier.arrived()) }
+    }
+
     if meeting.fixed_time { continue }
     day = leeway.hours.on_day_of(meeting.when.start)
     candidates = rooms.candidates(meeting, day)
@@ -53,6 +119,10 @@ pub fn choose_offers(
     busy = diaries.other_meetings(meeting, day)
     times = leeway.other_times(meeting.when).filter(when => not busy.any(it => it.overlaps(when)))
     offer = rooms.first_free(meeting, times, candidates, off_limits) else continue
+    prove every other: Meeting {
+      if diaries.has(other) { is_clear_of(offer, other) }
+    }
+
     rooms.pencil_in(offer)
     diaries.add(offer.arrived())
     offers.push(offer)
@@ -68,6 +138,7 @@ type Rooms {
   modest_first: List<Int>,  // only those that are open
   timelines: List<Timeline>,
 }
+  claim every method { identical(@calendar, old @calendar) }
 
 fn Rooms.new(calendar: Calendar) -> Rooms {
   by_name = calendar.room_positions()
@@ -102,6 +173,10 @@ fn Rooms.first_free(
   candidates: [Int],
   off_limits: OffLimits,
 ) -> Move? {
+  claim if result is some(offer) {
+    offer.meeting == meeting and offer.is_between(@calendar.rooms) and times.has(offer.when)
+  }
+
   from = @calendar.rooms[@by_name[meeting.room]]
   for when in times {
     for at in candidates {

@@ -3,7 +3,7 @@ import ./attempt { Outcome }
 import ./booking { HoldId }
 import ./campus { Calendar, Meeting, MeetingId }
 import ./moves { Chain }
-import ./offers { Leeway, choose_offers }
+import ./offers { Leeway, choose_offers, is_clear_of, is_clear_of_both }
 import ./planner { OffLimits, Planner, Swaps }
 
 // A meeting is given up after this many of its holds have expired, or a slow service would have
@@ -57,6 +57,21 @@ pub fn Progress.plan_offers(
   in_order: [Meeting],
   leeway: Leeway,
 ) -> List<Chain> {
+  // The organizer has no other meeting at the new time, however the open offers end.
+  claim every chain in result {
+    chain.size == 1 and every other in calendar.meetings { is_clear_of(chain[0], other) }
+  }
+
+  claim every chain in result {
+    every _, under_way in @running {
+      every other in under_way { is_clear_of_both(chain[0], other) }
+    }
+  }
+
+  claim every at, chain in result {
+    every earlier in result[..at] { is_clear_of(chain[0], earlier[0].arrived()) }
+  }
+
   open = @running.values().flat_map(chain => chain)
   unserved = Set.of(@unserved(calendar).map(meeting => meeting.id))
   waiting = in_order.filter(it => unserved.has(it.id) and not @off_limits.meetings.has(it.id))
