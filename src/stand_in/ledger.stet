@@ -48,7 +48,7 @@ pub type Ledger {
     }
   }
 
-  // A move that's on hold has its meeting's real size and needs. `are_holds_exclusive` has its
+  // A move that's on hold has its meeting's real size and needs. `are_holds_current` covers its
   // time.
   claim every _, hold in @holds {
     every move in hold.chain {
@@ -72,6 +72,13 @@ pub type Ledger {
   claim every pub method except [hold, renew, confirm, book_for_other] {
     every now: MonotonicTime {
       if (old self).are_holds_exclusive(now) { @are_holds_exclusive(now) }
+    }
+  }
+
+  // They stay current too, in the same way.
+  claim every pub method except [hold, renew, confirm] {
+    every now: MonotonicTime {
+      if (old self).are_holds_current(now) { @are_holds_current(now) }
     }
   }
 
@@ -110,11 +117,39 @@ spec fn Ledger.are_holds_exclusive(self, now: MonotonicTime) -> Bool {
   }
 }
 
-// This carries the rule from one call to the next, since the clock never goes back.
+// While a move is on hold, it's the only one for its meeting, and nothing else changes that
+// meeting's time.
+spec fn Ledger.are_holds_current(self, now: MonotonicTime) -> Bool {
+  every id, hold in @holds {
+    now >= hold.expires
+      or every move in hold.chain { @has_time_of(move) and @is_only_move(id, move, now) }
+  }
+}
+
+spec fn Ledger.has_time_of(self, move: Move) -> Bool {
+  @meetings.get(move.meeting.id) is some(own)
+    and (own.when == move.meeting.when or own.when == move.when)
+}
+
+spec fn Ledger.is_only_move(self, id: HoldId, move: Move, now: MonotonicTime) -> Bool {
+  every other_id, hold in @holds {
+    now >= hold.expires or every other in hold.chain {
+      other.meeting.id != move.meeting.id or (other_id == id and other == move)
+    }
+  }
+}
+
+// These two carry the rules from one call to the next, since the clock never goes back.
 pub proof fn holds_stay_exclusive(ledger: Ledger, now: MonotonicTime, later: MonotonicTime) {
   require now <= later, ledger.are_holds_exclusive(now)
 
   claim ledger.are_holds_exclusive(later)
+}
+
+pub proof fn holds_stay_current(ledger: Ledger, now: MonotonicTime, later: MonotonicTime) {
+  require now <= later, ledger.are_holds_current(now)
+
+  claim ledger.are_holds_current(later)
 }
 
 pub data DoubleBooked { meeting: Meeting }
@@ -213,6 +248,7 @@ pub fn Ledger.calendar(self, now: MonotonicTime) -> Calendar {
 }
 
 pub fn Ledger.hold(edit self, id: HoldId, chain: Chain, now: MonotonicTime) -> Booking.hold {
+  claim if (old self).are_holds_current(now) { @are_holds_current(now) }
   claim if (old self).are_holds_exclusive(now) { @are_holds_exclusive(now) }
 
   // It holds the whole chain for the time that it says, or else changes nothing.
@@ -306,6 +342,7 @@ fn new_reservation(move: Move) -> Reservation {
 }
 
 pub fn Ledger.renew(edit self, id: HoldId, now: MonotonicTime) -> Booking.renew {
+  claim if (old self).are_holds_current(now) { @are_holds_current(now) }
   claim if (old self).are_holds_exclusive(now) { @are_holds_exclusive(now) }
   claim if (old @holds).get(id) is some(hold) and now < hold.expires {
     result is :renewed and @holds.get(id) == Hold { ..hold, expires: now + @hold_time }
@@ -352,6 +389,11 @@ pub fn Ledger.confirm(edit self, id: HoldId, move: Move, now: MonotonicTime) -> 
   claim if @reservations != old @reservations {
     @meetings.get(move.meeting.id)
       == Meeting { ..move.meeting, room: move.to.name, when: move.when }
+  }
+
+  // The move was right about the meeting's time, so one that keeps that time doesn't change it.
+  claim if (old self).are_holds_current(now) {
+    @are_holds_current(now) and (@reservations == old @reservations or (old self).has_time_of(move))
   }
 
   // From then on, that's the room whose closure decides whether its organizer is asked.
