@@ -57,6 +57,10 @@ pub fn Progress.plan_offers(
   in_order: [Meeting],
   leeway: Leeway,
 ) -> List<Chain> {
+  claim every chain in result {
+    chain[0].is_true_to(calendar) and leeway.allows(chain[0].meeting.when, chain[0].when)
+  }
+
   // The organizer has no other meeting at the new time, however the open offers end.
   claim every chain in result {
     chain.size == 1 and every other in calendar.meetings { is_clear_of(chain[0], other) }
@@ -73,8 +77,8 @@ pub fn Progress.plan_offers(
   }
 
   open = @running.values().flat_map(chain => chain)
-  unserved = Set.of(@unserved(calendar).map(meeting => meeting.id))
-  waiting = in_order.filter(it => unserved.has(it.id) and not @off_limits.meetings.has(it.id))
+  unserved = Set.of(@unserved(calendar))
+  waiting = in_order.filter(it => unserved.has(it) and not @off_limits.meetings.has(it.id))
   choose_offers(calendar, @off_limits, open, waiting, leeway).map(offer => [offer])
 }
 
