@@ -2,8 +2,9 @@
 
 Rehouses the meetings from closed conference rooms. Each gets a free room if one suits it. If none
 does, the mover finds the shortest chain of other meetings that could make way, holds the rooms, and
-asks those organizers. All chains run at once, while other people keep booking. The booking service,
-the organizers and those other people are stand-ins that the input file describes.
+asks those organizers. All chains run at once, while other people keep booking. With `--max-shift`,
+a meeting that's still left out is offered another time. The booking service, the organizers and
+those other people are stand-ins that the input file describes.
 
     stet build
     tmp/main examples/small.json --wait 2s
@@ -11,11 +12,13 @@ the organizers and those other people are stand-ins that the input file describe
     python3 examples/flood.py > tmp/flood.json    # eighty meetings to move, on a busy campus
     tmp/main tmp/flood.json --wait 1s
 
-The report lists new rooms, meetings moved by agreement, declined swaps, and meetings still without
-a place, with the reason. `--wait` is how long an organizer has to answer (30s by default), and
-`--max-swaps` is how many other meetings one chain may move (0 to 3, and 3 by default). Ctrl-C
-finishes the moves that have begun, releases the holds and prints the report, however long that
-takes, and so do SIGTERM and SIGHUP. A second Ctrl-C ends the program at once, with no report.
+The report lists new rooms and times, meetings moved by agreement, declined swaps and times, and
+meetings still without a place, with the reason. `--wait` is how long an organizer has to answer (30s
+by default), and `--max-swaps` is how many other meetings one chain may move (0 to 3, and 3 by
+default). `--max-shift` is the most that a meeting's start may move, either way (0s by default).
+
+Ctrl-C finishes the moves that have begun, releases the holds and prints the report, however long
+that takes, and so do SIGTERM and SIGHUP. A second Ctrl-C ends the program at once, with no report.
 
 On a campus with hundreds of rooms, the search for three swaps can be slow. `--max-swaps 2` is far
 quicker.
@@ -43,9 +46,47 @@ only the room that each meeting got. Once a meeting's new room is held or confir
 is a swap. A meeting that makes way never displaces a further one, so a cleverer arrangement may
 sometimes house more.
 
+## Offering another time
+    tmp/main examples/full.json --max-shift 2h
+
+    New times (1)
+      board  2027-01-11 10:00-11:00  ann  Atlantis -> Elm  at 08:30-09:30
+
+    Declined times (1)
+      retro  2027-01-11 14:00-15:00  bo  Atlantis -> Elm  at 13:00-14:00  said no
+
+    Still without a place (2)
+      retro  2027-01-11 14:00-15:00  bo  Atlantis  another time was refused
+      exam   2027-01-11 16:00-17:00  di  Atlantis  every room that suits it is taken
+
+    Rehoused 1 of 3 meetings, 1 at a new time.
+
+Offers begin once no chain is running, and no free room or allowed chain can house anyone at their own
+time. They go only to meetings that are still in closed rooms, and never to one that has
+`"fixed_time": true`, like the exam above, or that was given up when three of its holds expired.
+
+- The meeting keeps its length and its starting date, and its start moves by a multiple of 15 minutes.
+  It lies wholly within the file's `hours`, which limit only new times.
+- The room is free, and suits the meeting for all of the new time, outages included. Nobody is swapped
+  or makes way for a new time.
+- The new time overlaps none of the organizer's other meetings, even one without a place. While an
+  offer is open, both its times count. Back to back is fine, and so is overlapping its own old time.
+- The nearest time wins, and later beats earlier. Then comes the smallest, least equipped room, and
+  then the file's order.
+- Meetings with the fewest rooms that suit them at their own time choose first, and ties go as in the
+  file. Offers run at once, each avoiding those that are open. Whenever one ends, the meetings that
+  are still waiting are considered again.
+
+The room is held, and then the organizer is asked, with `--wait` to answer. After a yes, the new
+booking is confirmed, and then the old one is given up. That meeting is listed only under "New times",
+and counts as rehoused. A no, or silence, releases the hold, and the meeting gets no second offer. If
+someone else takes the room first, the next best is tried, which may be that room at another time.
+Renewals, expired holds, signals and a failing service work as for chains.
+
 ## The input
 ```json
 {
+  "hours": {"start": "09:00", "end": "17:00"},
   "rooms": [
     {"name": "Atlantis", "seats": 20, "closed": true},
     {"name": "Elm", "seats": 8, "equipment": ["video"],
@@ -54,7 +95,7 @@ sometimes house more.
   ],
   "meetings": [
     {"id": "board", "organizer": "ann", "room": "Atlantis", "people": 6, "needs": ["video"],
-     "when": {"start": "2027-01-11 09:00", "end": "2027-01-11 10:00"}}
+     "fixed_time": false, "when": {"start": "2027-01-11 09:00", "end": "2027-01-11 10:00"}}
   ],
   "stand_in": {
     "delay_ms": 20,
@@ -64,7 +105,9 @@ sometimes house more.
   }
 }
 ```
-`closed`, `equipment`, `outages`, `needs`, and `stand_in` or any of its four fields may be left out.
+`hours`, `closed`, `equipment`, `outages`, `needs`, `fixed_time`, and `stand_in` or any of its four
+fields may be left out.
+- `hours` must end after they start. Those above are the default.
 - `delay_ms` is how long a call to the service takes, and `hold_ms` is how long a hold lasts unless
   it's renewed. The values above are the defaults.
 - An `answer` is `agree`, `decline` or `silence`. An organizer who isn't listed stays silent.
@@ -108,9 +151,26 @@ the parts are wired together correctly.
 8. **Making way costs no place.** Proved: once a room is chosen for a meeting, making way never leaves
    it without one. It ends up with a room from its list, which is chosen for nobody else at that time.
    That room is checked as in 2. Someone else can still book it before it's held.
+9. **No new time without a yes.** Proved: the mover confirms no move to another time until the
+   organizer has said yes to that very time and room. 1, 2 and 5 hold for offers as they do for
+   chains. The service changes a meeting's time only by confirming a move that's on hold, and to the
+   time that the move names. As in 5, it's assumed that the times of the calls never go backward.
+10. **Never in two meetings at once.** Proved: an offer's time overlaps none of its organizer's other
+    meetings in the calendar that it's planned from, neither time of an offer that's open, and no
+    other offer that's planned with it. It's only tested that this calendar and the list of open
+    offers are up to date.
+11. **Own times come first.** Only tested: no offer is held until every chain has been released, and
+    with the new times undone, no meeting in a closed room has a free room or a short chain, with the
+    exceptions below.
+
+Also proved of each offer that's planned: its meeting is in a closed room and has no fixed time, keeps
+its length and its date, moves by a multiple of 15 minutes within `--max-shift`, and lies within the
+hours.
 
 Also only tested:
 - Which free room each meeting gets. That's compared with a slow model of the rule.
+- That a time is offered whenever one is free, and which time and room it is. That's compared with a
+  slow model too.
 - That a chain is found whenever a short one exists, and that it's the shortest. The search is
   compared with one that tries everything.
 - That a finished run leaves no meeting without a place while a free room or a short chain remains,
@@ -127,10 +187,11 @@ Whole runs are tested in three ways:
   consent to a rehoused meeting's second move on a campus that's built to need one.
 - test/large.py checks that the time for a run grows in step with the calendars, up to 200,000
   bookings, and that a long search for swaps doesn't delay the moves to free rooms, even after a lost
-  race or an expired hold. Nor does making way, with 800 meetings to move.
+  race or an expired hold. Nor does making way, with 800 meetings to move. It also checks that finding
+  times for 800 takes no more than a few seconds.
 
 ## The code
-src/sharing.stet shares out the free rooms, src/planner.stet searches for a chain, src/progress.stet
-decides which to try next, src/attempt.stet carries one out, and src/worker.stet runs them all. They
-reach the outside through two ports, `Booking` and `Organizers`, which src/stand_in/ provides.
-NOTES.md has the smaller rules.
+src/sharing.stet shares out the free rooms, src/planner.stet searches for a chain, src/offers.stet
+finds other times, src/progress.stet decides which to try next, src/attempt.stet carries one out, and
+src/worker.stet runs them all. They reach the outside through two ports, `Booking` and `Organizers`,
+which src/stand_in/ provides. NOTES.md has the smaller rules.

@@ -573,3 +573,29 @@ test "Ctrl-C withdraws an offer that's open, and blames nobody" with scenarios {
       """
   })
 }
+
+const full_example: [u8] = embed "../examples/full.json"
+
+test "the README's example has a new time, a no and a fixed time" with scenarios {
+  scenarios.run(main, autostart: false, files: [("in", full_example.utf8_lossy())], () => {
+    expect run_command("in --max-shift 2h") == CommandResult {
+      exit_code: 1,
+      stdout: """
+        New times (1)
+          board  2027-01-11 10:00-11:00  ann  Atlantis -> Elm  at 08:30-09:30
+
+        Declined times (1)
+          retro  2027-01-11 14:00-15:00  bo  Atlantis -> Elm  at 13:00-14:00  said no
+
+        Still without a place (2)
+          retro  2027-01-11 14:00-15:00  bo  Atlantis  another time was refused
+          exam   2027-01-11 16:00-17:00  di  Atlantis  every room that suits it is taken
+
+        Rehoused 1 of 3 meetings, 1 at a new time.
+
+        """,
+    }
+
+    expect run_command("in").stdout.ends_with("Rehoused 0 of 3 meetings.\n")
+  })
+}
