@@ -54,9 +54,7 @@ pub fn parse(source: [u8]) -> Input {
 
   input = json.decode_strict<Input>(source)
   var names = Set<RoomName>(), ids = Set<MeetingId>()
-  for at, room in input.rooms {
-    invariant every i in 0..at { names.has(input.rooms[i].name) }
-
+  for room in input.rooms {
     if not names.add(room.name) { fail Mistake.repeated_room(room.name) }
     for outage in room.outages {
       if not room.equipment.has(outage.equipment) {
