@@ -505,6 +505,14 @@ test "the rules hold when calls are lost while one organizer's offers are open" 
   }
 }
 
+// The answers come at once, which keeps the run short enough to try its tasks in many orders.
+test "two offers to one organizer race each other" {
+  var before = one_busy_room()
+  before.meetings[1].organizer = "a"
+  scripts: Map<Text, Script> = Map.of_pairs([("a", Script { answer: :agree })])
+  _ = run_on(before, scripts, has_faults: true, max_shift: 2h) catch NeverStarted(_) { return }
+}
+
 test "the drawn runs have offers that are made, refused, beaten and cut short" {
   endings = List
     .filled_by(30, seed => run_drawn(:gappy, seed, deadline: 75s))
