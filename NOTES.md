@@ -1,10 +1,12 @@
 # Notes
 
 ## Open questions about the spec
-- May `hours` end at "24:00"? It's refused for now, as it is in a meeting's time, so no new time ends
-  after 23:59.
-- What should the report say of a meeting that no room suits at its own time, if its offers expired or
-  were cut short? It keeps today's reason, "no open room has the seats and equipment".
+- May a later time in a meeting's own room overlap its old time? For now it may not, since the meeting
+  would either book the room twice (rule 4) or give it up first (rules 1 and 9). So if Wet reopens at
+  10:30, its 10:00-11:00 meeting is offered 11:00 there, and not 10:30.
+- Should a meeting that runs past its room's reopening get its offer before the others get theirs? For
+  now it takes its usual turn, and rule 11 goes by what could be had when an offer is made. So an offer
+  that's already open may take a room that another meeting could have used once that one had left.
 
 ## Rules that must always hold
 1. My meeting never gives up its room until its new one is confirmed.
@@ -22,6 +24,10 @@
    booking until the new one is confirmed.
 10. A new time never puts me in two meetings at once.
 11. Nobody's new time costs my meeting a room that it could have had at its own time.
+12. If my room has reopened by the time my meeting starts, I'm never reported as without a place.
+13. A file without `reopens` is handled just as it was before that field existed.
+
+In these rules, a room is closed or open for a meeting according to when that meeting starts.
 
 ## Other rules
 - The booking service, the organizers and the other people who book are stand-ins that run inside the
@@ -32,9 +38,17 @@
 - Two meetings never simply trade rooms, since one would have to give up its room first.
 - Free rooms never wait for the search for swaps. If a room is lost, a hold expires or a chain of swaps
   ends during the search, free rooms are handed out again, and the search starts over.
+- A meeting that runs past its room's reopening keeps all of its booking until it has moved, even if it
+  ends up without a place. While it's on its way to a free room, no swaps are planned.
+- Such a meeting may be moved, unasked, in another's chain. It counts as a swap there, and is reported
+  as rehoused. If that chain is refused, both can have the reason that the swaps were refused.
+- If such a meeting leaves for a new time, free rooms and chains are tried again at once. No more
+  offers are made until those, and the offers that are open, have ended.
 - The organizer of a meeting in a closed room is asked only about a new time. Once it's rehoused, it's
   like any other.
-- A no, or silence, keeps that meeting where it is for the rest of the run. Nobody asks about it again.
+- After a no, or silence, nobody asks about that meeting again, and it stays where it is. But one that
+  refused another time still gets a room that comes free at its own, and stays under "Declined times".
+- A meeting that has a new time and is then swapped is listed under "New times", with its last room.
 - One no ends a chain at once. Organizers who hadn't answered yet aren't listed as refusing. They, and
   those who had agreed, may be asked again for another chain.
 - What other people book during the run is never moved.
@@ -44,7 +58,8 @@
 - A meeting is given up when three of its holds have expired, even if others have moved for it. Holds
   for chains and for offers count together. No room is kept free for a meeting that's been given up.
 - An offer that's open isn't withdrawn when a nearer time comes free.
-- "Another time was refused" comes before any other reason, even in a run that ended early.
+- "Another time was refused" comes before any other reason, even in a run that ended early. Next comes
+  "no open room has the seats and equipment", even if the meeting's offers expired or were cut short.
 - If a hold expires partway through a chain, the moves that were made stay made, and are reported.
 - A call to the service is tried five times, for 5 s each. Once a chain has ended for want of an
   answer, no more are planned, and whatever is in doubt is listed under "To check by hand".
@@ -53,5 +68,5 @@
 - Names and equipment are compared exactly, including their case.
 - A file is refused if it has an unknown field, a repeated room or meeting, two meetings that overlap
   in one room, or a mention of a room, an outage's equipment or an organizer that it doesn't have.
-- `hours` needs both of its times, and is checked even without `--max-shift`. A negative `--max-shift`
-  is refused.
+- `hours` needs both of its times, can't end at "24:00", and is checked even without `--max-shift`. A
+  negative `--max-shift` is refused.
