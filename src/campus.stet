@@ -1,6 +1,6 @@
 // Rooms and meetings, and the rule for which rooms a meeting can use.
 import json { Json }
-import ./times { Span }
+import ./times { LocalTime, Span }
 
 pub type RoomName = Text where not it.is_blank(), "can't be blank"
 pub type MeetingId = Text where not it.is_blank(), "can't be blank"
@@ -15,6 +15,7 @@ pub data Room {
   equipment: List<Text> = [],
   outages: List<Outage> = [],
   closed: Bool = false,
+  reopens: LocalTime? = none,  // A closed room is open from this moment on.
 }
 
 pub data Meeting {
@@ -27,8 +28,19 @@ pub data Meeting {
   fixed_time: Bool = false,  // It's never offered another time.
 }
 
-pub Room is Json
+pub Room is Json { null_is_none = false }
 pub Meeting is Json
+
+pub spec fn Room.is_open_in(self, minute: Int) -> Bool {
+  not @closed or (@reopens is some(moment) and moment.minute <= minute)
+}
+
+// Only the start matters, since a room that has reopened stays open.
+pub fn Room.is_closed_for(self, when: Span) -> Bool {
+  claim result == not @is_open_in(when.start.minute)
+
+  @closed and when.start.minute < (@reopens else return true).minute
+}
 
 spec fn Room.has_working(self, item: Text, minute: Int) -> Bool {
   @equipment.has(item) and every outage in @outages {
@@ -39,11 +51,13 @@ spec fn Room.has_working(self, item: Text, minute: Int) -> Bool {
 // The room is open, everyone has a seat, and all that they need works in each minute of the
 // meeting.
 pub spec fn is_fit_for(room: Room, meeting: Meeting) -> Bool {
-  not room.closed and room.seats >= meeting.people and every item in meeting.needs {
-    every minute: Int {
-      if meeting.when.includes(minute) { room.has_working(item, minute) }
+  room.is_open_in(meeting.when.start.minute)
+    and room.seats >= meeting.people
+    and every item in meeting.needs {
+      every minute: Int {
+        if meeting.when.includes(minute) { room.has_working(item, minute) }
+      }
     }
-  }
 }
 
 // Says whether the meeting could be held here if the room were free.
@@ -56,7 +70,9 @@ pub fn Room.suits(self, meeting: Meeting) -> Bool {
 pub fn Room.suits_at(self, meeting: Meeting, when: Span) -> Bool {
   claim result == is_fit_for(self, Meeting { ..meeting, when })
 
-  not @closed and @seats >= meeting.people and meeting.needs.all(item => @offers(item, when))
+  not @is_closed_for(when)
+    and @seats >= meeting.people
+    and meeting.needs.all(item => @offers(item, when))
 }
 
 fn Room.offers(self, item: Text, when: Span) -> Bool {
@@ -89,10 +105,10 @@ pub data Calendar {
   blocked: List<Slot> = [],  // holds, and bookings that we can't move
 }
 
-// The meetings that are in closed rooms.
+// The meetings whose rooms are closed when they start.
 pub fn Calendar.stranded(self) -> List<Meeting> {
-  closed = Set.of(@rooms.filter(room => room.closed).map(room => room.name))
-  @meetings.filter(meeting => closed.has(meeting.room))
+  closed = Map.of(@rooms.filter(room => room.closed), room => (room.name, room))
+  @meetings.filter(it => closed.get(it.room) is some(room) and room.is_closed_for(it.when))
 }
 
 pub fn positions<T>(items: [T]) -> List<Int> { List.filled_by(items.size, at => at) }

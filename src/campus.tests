@@ -1,4 +1,4 @@
-import ./samples { flooded, hours, meeting, room }
+import ./samples { flooded, hours, meeting, minutes, reopening, room }
 
 test "a room has to be open and seat everyone" {
   expect room("oak", 6).suits(meeting("a", "flooded", 6))
@@ -21,5 +21,14 @@ test "equipment has to work for the entire meeting" {
     ("piano", hours(9, 12), true),
   ] {
     expect Room { ..studio, outages: [Outage { equipment, when }] }.suits(talk) == is_usable
+  }
+}
+
+test "a room is closed for a meeting that starts even a minute before it reopens" {
+  damp = reopening("damp", 4, 10)
+  for (start, is_open) in [(-5000, false), (540, false), (599, false), (600, true), (5000, true)] {
+    talk = Meeting { ..meeting("a", "damp", 2), when: minutes(start, start + 60) }
+    expect damp.suits(talk) == is_open
+    expect Calendar { rooms: [damp], meetings: [talk] }.stranded().is_empty() == is_open
   }
 }

@@ -18,7 +18,8 @@ type Reply = agreed | refused(RefusalKind) | withdrawn
 // A meeting in a closed room has to change rooms anyway. Any other move, and any change of time,
 // needs a yes to that very room and time.
 pub spec fn is_permitted(move: Move) -> Bool {
-  (move.from.closed and move.when == move.meeting.when) or Organizers.ask(move) returned :agreed
+  is_stranded = not move.from.is_open_in(move.meeting.when.start.minute)
+  (is_stranded and move.when == move.meeting.when) or Organizers.ask(move) returned :agreed
 }
 
 // Asks all of a chain's organizers at once, and gives them `patience` to answer.
@@ -40,7 +41,7 @@ pub fn ask_all(chain: Chain, patience: Duration) -> Consent {
 fn ask(move: Move, patience: Duration) -> Reply {
   claim if result is :agreed { is_permitted(move) }
 
-  if move.from.closed and not move.changes_time() { return :agreed }
+  if move.leaves_closed_room() and not move.changes_time() { return :agreed }
   match tasks.limit_waits(patience, () => Organizers.ask(move)) {
     :agreed => :agreed
     :declined => {

@@ -20,6 +20,7 @@ pub type Mistake =
   | unknown_room(MeetingId, RoomName)
   | unknown_equipment(RoomName, Text)
   | unknown_organizer(Text)
+  | never_closed(RoomName)
 
 pub Mistake is Shown {
   fn text(self) -> LogLine {
@@ -29,6 +30,7 @@ pub Mistake is Shown {
       :unknown_room(id, name) => "meeting {id} is in {name}, which isn't a room"
       :unknown_equipment(name, item) => "room {name} has an outage of {item}, which it doesn't list"
       :unknown_organizer(name) => "there is an answer for {name}, who organizes no meeting"
+      :never_closed(name) => "room {name} has a reopens time, but isn't closed"
     }
   }
 }
@@ -56,6 +58,7 @@ pub fn parse(source: [u8]) -> Input {
   var names = Set<RoomName>(), ids = Set<MeetingId>()
   for room in input.rooms {
     if not names.add(room.name) { fail Mistake.repeated_room(room.name) }
+    if room.reopens is not none and not room.closed { fail Mistake.never_closed(room.name) }
     for outage in room.outages {
       if not room.equipment.has(outage.equipment) {
         fail Mistake.unknown_equipment(room.name, outage.equipment)

@@ -599,3 +599,114 @@ test "the README's example has a new time, a no and a fixed time" with scenarios
     expect run_command("in").stdout.ends_with("Rehoused 0 of 3 meetings.\n")
   })
 }
+
+fn wet_until(name: Str, seats: Int, clock: Str, day: Int = 11) -> Room {
+  Room { ..wet(name, seats), reopens: between(clock, "23:59", day).start }
+}
+
+test "meetings that start once their room has reopened stay, and aren't counted" with scenarios {
+  scenarios.run(main, autostart: false, () => {
+    board = booked("board", "ann", "Wet", 6, "10:00", "11:00")
+    file = Input {
+      rooms: [wet_until("Wet", 12, "09:00", day: 12), room("Elm", 6)],
+      meetings: [
+        board,
+        booked("retro", "bo", "Wet", 6, "09:00", "10:00", day: 12),
+        booked("launch", "cy", "Wet", 12, "14:00", "15:00", day: 12),
+      ],
+    }
+
+    expect run_on(file, "--wait 1s") == CommandResult {
+      stdout: """
+        New rooms (1)
+          board  2027-01-11 10:00-11:00  ann  Wet -> Elm
+
+        Rehoused 1 of 1 meeting.
+
+        """,
+    }
+
+    expect run_on(Input { rooms: [wet_until("Wet", 12, "08:00")], meetings: [board] }, "--wait 1s")
+      == CommandResult { stdout: "Rehoused 0 of 0 meetings.\n" }
+  })
+}
+
+test "a room is free from the moment that it reopens, and takes its usual turn" with scenarios {
+  scenarios.run(main, autostart: false, () => {
+    file = Input {
+      rooms: [wet("Wet", 12), room("Oak", 8), wet_until("Damp", 6, "12:00")],
+      meetings: [
+        booked("board", "ann", "Wet", 6, "09:00", "10:00"),
+        booked("retro", "bo", "Wet", 6, "12:00", "13:00"),
+      ],
+    }
+
+    expect run_on(file, "--wait 1s") == CommandResult {
+      stdout: """
+        New rooms (2)
+          board  2027-01-11 09:00-10:00  ann  Wet -> Oak
+          retro  2027-01-11 12:00-13:00  bo   Wet -> Damp
+
+        Rehoused 2 of 2 meetings.
+
+        """,
+    }
+  })
+}
+
+test "a swap into or out of a room that has reopened needs a yes like any other" with scenarios {
+  scenarios.run(main, autostart: false, () => {
+    oak = each(room("Oak", 8), wet_until("Oak", 8, "10:00", day: 12))
+    var file = Input {
+      rooms: [wet("Wet", 12), oak, wet_until("Damp", 4, "09:00", day: 12)],
+      meetings: [
+        booked("board", "ann", "Wet", 8, "10:00", "11:00", day: 12),
+        booked("chat", "cy", "Oak", 2, "10:00", "11:00", day: 12),
+      ],
+    }
+
+    file.answer(:agree, ["cy"])
+    expect run_on(file, "--wait 1s") == CommandResult {
+      stdout: """
+        New rooms (1)
+          board  2027-01-12 10:00-11:00  ann  Wet -> Oak
+
+        Moved by agreement (1)
+          chat  2027-01-12 10:00-11:00  cy  Oak -> Damp
+
+        Rehoused 1 of 1 meeting.
+
+        """,
+    }
+
+    file.answer(:decline, ["cy"])
+    expect run_on(file, "--wait 1s") == CommandResult {
+      exit_code: 1,
+      stdout: """
+        Declined swaps (1)
+          chat  2027-01-12 10:00-11:00  cy  Oak -> Damp  for board  said no
+
+        Still without a place (1)
+          board  2027-01-12 10:00-11:00  ann  Wet  the swaps that would free a room were refused
+
+        Rehoused 0 of 1 meeting.
+
+        """,
+    }
+  })
+}
+
+test "a reopens that's malformed, or on a room that isn't closed, exits with 2" with scenarios {
+  with_example(() => {
+    for value in [`"2027-01-12"`, `"2027-01-12 24:00"`, `"2027-02-30 09:00"`, `""`, `9`, `null`] {
+      refused = run_changed(`"closed": true`, "\"closed\": true, \"reopens\": {value}")
+      expect refused.exit_code == 2 and refused.stdout == ""
+      expect refused.stderr.starts_with(`mover: "rooms[0].reopens": `)
+    }
+
+    for open in ["", `"closed": false, `] {
+      expect run_changed(`"closed": true`, "{open}\"reopens\": \"2027-01-12 09:00\"")
+        == refusal(2, "room Atlantis has a reopens time, but isn't closed")
+    }
+  })
+}

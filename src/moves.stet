@@ -13,7 +13,9 @@ pub type Move {
 
   // Only a meeting in a closed room gets a new time. It keeps its length, and a fixed time stays.
   claim @when == @meeting.when
-    or (@from.closed and not @meeting.fixed_time and @when.is_as_long_as(@meeting.when))
+    or (not @from.is_open_in(@meeting.when.start.minute)
+      and not @meeting.fixed_time
+      and @when.is_as_long_as(@meeting.when))
 
 // The meeting keeps its time.
 pub fn Move.of(meeting: Meeting, from: Room, to: Room) -> Move? {
@@ -33,7 +35,9 @@ pub fn Move.at(meeting: Meeting, from: Room, to: Room, when: Span) -> Move? {
   }
 
   may_have_time = when == meeting.when
-    or (from.closed and not meeting.fixed_time and when.minutes() == meeting.when.minutes())
+    or (from.is_closed_for(meeting.when)
+      and not meeting.fixed_time
+      and when.minutes() == meeting.when.minutes())
   is_elsewhere = from.name == meeting.room and to.name != meeting.room
   if may_have_time and is_elsewhere and to.suits_at(meeting, when) {
     Move { meeting, from, to, when }
@@ -43,6 +47,8 @@ pub fn Move.at(meeting: Meeting, from: Room, to: Room, when: Span) -> Move? {
 }
 
 pub fn Move.changes_time(self) -> Bool { @when != @meeting.when }
+
+pub fn Move.leaves_closed_room(self) -> Bool { @from.is_closed_for(@meeting.when) }
 
 // The meeting as it is after the move.
 pub fn Move.arrived(self) -> Meeting { Meeting { ..@meeting, room: @to.name, when: @when } }

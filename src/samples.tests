@@ -16,6 +16,10 @@ pub fn room(name: Str, seats: Int) -> Room { Room { name, seats } }
 // A closed room that any meeting fits in.
 pub fn flooded(name: Str = "flooded") -> Room { Room { name, seats: 100, closed: true } }
 
+pub fn reopening(name: Str, seats: Int, hour: Int) -> Room {
+  Room { name, seats, closed: true, reopens: LocalTime { minute: hour * 60 } }
+}
+
 // The organizer has the same name as the meeting.
 pub fn meeting(id: Str, place: Str, people: Int, start: Int = 9, end: Int = 10) -> Meeting {
   Meeting { id, organizer: id, room: place, when: hours(start, end), people }
