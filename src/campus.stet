@@ -42,6 +42,8 @@ pub fn Room.is_closed_for(self, when: Span) -> Bool {
   @closed and when.start.minute < (@reopens else return true).minute
 }
 
+pub fn Room.is_ever_open(self) -> Bool { not @closed or @reopens is not none }
+
 spec fn Room.has_working(self, item: Text, minute: Int) -> Bool {
   @equipment.has(item) and every outage in @outages {
     not (outage.equipment == item and outage.when.includes(minute))
@@ -97,6 +99,8 @@ pub fn Slot.clashes_with(self, other: Slot) -> Bool {
 }
 
 pub fn Meeting.slot(self) -> Slot { Slot { room: @room, when: @when } }
+
+pub fn Meeting.is_in(self, slot: Slot) -> Bool { @room == slot.room and @when == slot.when }
 
 // Every room's calendar at one moment.
 pub data Calendar {

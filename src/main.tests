@@ -710,3 +710,55 @@ test "a reopens that's malformed, or on a room that isn't closed, exits with 2" 
     }
   })
 }
+
+test "a new time may be in a room that has reopened by then" with scenarios {
+  scenarios.run(main, autostart: false, () => {
+    var file = Input {
+      rooms: [wet("Wet", 12), wet_until("Damp", 6, "11:00")],
+      meetings: [
+        booked("board", "ann", "Wet", 6, "09:00", "10:00"),
+        booked("sales", "cy", "Damp", 6, "11:00", "11:30"),
+      ],
+    }
+
+    file.answer(:agree, ["ann"])
+    expect run_on(file, "--wait 1s --max-shift 3h") == CommandResult {
+      stdout: """
+        New times (1)
+          board  2027-01-11 09:00-10:00  ann  Wet -> Damp  at 11:30-12:30
+
+        Rehoused 1 of 1 meeting, 1 at a new time.
+
+        """,
+    }
+  })
+}
+
+test "a meeting may get a later time in its own room, and reasons go by its own time"
+    with scenarios {
+  scenarios.run(main, autostart: false, () => {
+    var file = Input {
+      rooms: [wet_until("Wet", 12, "12:10"), room("Elm", 6)],
+      meetings: [
+        booked("exam", "di", "Wet", 12, "09:00", "10:00"),
+        booked("board", "ann", "Wet", 10, "10:00", "11:00"),
+      ],
+    }
+
+    file.meetings[0].fixed_time = true
+    file.answer(:agree, ["ann"])
+    expect run_on(file, "--wait 1s --max-shift 3h") == CommandResult {
+      exit_code: 1,
+      stdout: """
+        New times (1)
+          board  2027-01-11 10:00-11:00  ann  Wet -> Wet  at 12:15-13:15
+
+        Still without a place (1)
+          exam  2027-01-11 09:00-10:00  di  Wet  no open room has the seats and equipment
+
+        Rehoused 1 of 2 meetings, 1 at a new time.
+
+        """,
+    }
+  })
+}

@@ -9,7 +9,7 @@ pub type Move {
   pub readonly when: Span,  // its time in the new room
 }
   claim is_fit_for(@to, Meeting { ..@meeting, when: @when })
-  claim @from.name == @meeting.room and @to.name != @meeting.room
+  claim @from.name == @meeting.room and (@to.name != @meeting.room or @when != @meeting.when)
 
   // Only a meeting in a closed room gets a new time. It keeps its length, and a fixed time stays.
   claim @when == @meeting.when
@@ -38,8 +38,8 @@ pub fn Move.at(meeting: Meeting, from: Room, to: Room, when: Span) -> Move? {
     or (from.is_closed_for(meeting.when)
       and not meeting.fixed_time
       and when.minutes() == meeting.when.minutes())
-  is_elsewhere = from.name == meeting.room and to.name != meeting.room
-  if may_have_time and is_elsewhere and to.suits_at(meeting, when) {
+  is_change = from.name == meeting.room and (to.name != meeting.room or when != meeting.when)
+  if may_have_time and is_change and to.suits_at(meeting, when) {
     Move { meeting, from, to, when }
   } else {
     none

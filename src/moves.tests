@@ -1,5 +1,5 @@
 import ./campus { Outage }
-import ./samples { flooded, hours, meeting, room }
+import ./samples { flooded, hours, meeting, reopening, room }
 
 test "only a meeting in a closed room gets a new time, of the same length, unless its time is fixed" {
   talk = meeting("a", "flooded", 2)
@@ -19,4 +19,14 @@ test "the room has to suit the meeting at its new time, and not at its old one" 
   studio = Room { ..room("oak", 2), equipment: ["video"], outages }
   expect Move.at(call, flooded(), studio, hours(10, 11)) is not none
   expect Move.at(call, flooded(), studio, hours(11, 12)) is none
+}
+
+test "a meeting moves within its own room only if it starts before the room reopens" {
+  damp = reopening("damp", 2, 10)
+  early = meeting("a", "damp", 2, 9, 10)
+  expect Move.at(early, damp, damp, hours(10, 11)) is not none
+  expect Move.at(early, damp, damp, each(hours(8, 9), early.when)) is none
+
+  late = meeting("b", "damp", 2, 10, 11)
+  expect Move.at(late, damp, damp, each(hours(11, 12), late.when)) is none
 }

@@ -4,9 +4,10 @@ import ./diaries { Diaries }
 import ./moves { Move }
 import ./planner { OffLimits }
 import ./timeline { Timeline }
-import ./times { Hours, Span, minutes_per_day, office_hours }
+import ./times { Hours, LocalTime, Span, minutes_per_day, office_hours }
 
 const step_minutes = 15
+const long_ago = LocalTime { minute: Int.min_value() }
 
 // How far a meeting's start may move, and the part of its day that it has to end up in.
 pub data Leeway { max_shift: Duration = 0s, hours: Hours = office_hours }
@@ -131,11 +132,12 @@ pub fn choose_offers(
   offers
 }
 
-// When each room is taken. Rooms are known by their positions in the calendar.
+// When each room is taken, or has yet to reopen. Rooms are known by their positions in the
+// calendar.
 type Rooms {
   calendar: read Calendar,
   by_name: Map<RoomName, Int>,
-  modest_first: List<Int>,  // only those that are open
+  modest_first: List<Int>,  // only those that are open at some time
   timelines: List<Timeline>,
 }
   claim every method { identical(@calendar, old @calendar) }
@@ -145,10 +147,14 @@ fn Rooms.new(calendar: Calendar) -> Rooms {
   var taken = List.filled(calendar.rooms.size, List<Span>())
   for meeting in calendar.meetings { taken[by_name[meeting.room]].push(meeting.when) }
   for slot in calendar.blocked { taken[by_name[slot.room]].push(slot.when) }
+  for at, room in calendar.rooms {
+    if room.reopens is some(end) { taken[at].push(Span { start: long_ago, end }) }
+  }
+
   Rooms {
     calendar,
     by_name,
-    modest_first: calendar.modest_rooms_first().filter(at => not calendar.rooms[at].closed),
+    modest_first: calendar.modest_rooms_first().filter(at => calendar.rooms[at].is_ever_open()),
     timelines: taken.map(spans => Timeline(spans)),
   }
 }

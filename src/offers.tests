@@ -1,4 +1,4 @@
-import ./samples { flooded, hours, meeting, minutes, room }
+import ./samples { flooded, hours, meeting, minutes, reopening, room }
 
 fn times_offered(own: Span, max_shift: Duration) -> List<Int> {
   Leeway { max_shift }.other_times(own).map(when => when.start.minute - own.start.minute)
@@ -43,4 +43,13 @@ test "both times of an open offer count, whichever the calendar shows" {
   }
 
   expect hours_offered(calendar, [open]) == [hours(12, 13)]
+}
+
+test "in the meeting's own room, a new time doesn't overlap the booking that it still has" {
+  calendar = Calendar {
+    rooms: [reopening("damp", 4, 10)],
+    meetings: [meeting("a", "damp", 4, 9, 11)],
+  }
+
+  expect hours_offered(calendar) == [hours(11, 13)]
 }

@@ -38,7 +38,7 @@ pub fn of(run: Run) -> Report {
   var rehoused = List<Row>(), swapped = List<Row>(), homeless = List<Row>()
   var retimed = List<Row>(), declined_times = List<Row>()
   for meeting in run.before.meetings {
-    if last_moves.get(meeting.id) is some(move) and move.to.name != meeting.room {
+    if last_moves.get(meeting.id) is some(move) and not meeting.is_in(move.new_slot()) {
       if move.changes_time() {
         retimed.push(offer_row(move))
       } else {

@@ -236,7 +236,7 @@ pub fn Ledger.calendar(self, now: MonotonicTime) -> Calendar {
 
   var blocked = List<Slot>()
   for reservation in @reservations {
-    is_listed = reservation.meeting is some(id) and @meetings[id].room == reservation.slot.room
+    is_listed = reservation.meeting is some(id) and @meetings[id].is_in(reservation.slot)
     if not is_listed { blocked.push(reservation.slot) }
   }
 

@@ -1,5 +1,5 @@
 import ../samples {
-  hours, meeting, room, share_a_minute, staircase, staircase_chain, staircase_offer,
+  hours, meeting, reopening, room, share_a_minute, staircase, staircase_chain, staircase_offer,
 }
 
 const ours = HoldId(1)
@@ -134,4 +134,21 @@ test "a meeting has both of its times from when the new one is confirmed until i
   expect ledger.vacate(ours, move) == :vacated
   expect ledger.reservations.filter(it => it.meeting == "a").map(it => it.slot)
     == [Slot { room: "large", when: hours(10, 11) }]
+}
+
+test "the calendar shows both times of a meeting that's moving within its own room" {
+  damp = reopening("damp", 4, 10)
+  talk = meeting("a", "damp", 2, 9, 11)
+  var ledger = Ledger([damp], [talk], 10s)
+  now = Clock.monotonic()
+  overlapping = Move.at(talk, damp, damp, hours(10, 12)) else panic("it fits")
+  expect ledger.hold(theirs, [overlapping], now) == :taken(overlapping)
+
+  move = Move.at(talk, damp, damp, hours(11, 13)) else panic("it fits")
+  expect ledger.hold(ours, [move], now) is :held(_)
+  expect ledger.confirm(ours, move, now) == :confirmed
+  expect ledger.calendar(now).meetings == [move.arrived()]
+  expect ledger.calendar(now).blocked == [talk.slot(), move.new_slot()]
+  expect ledger.vacate(ours, move) == :vacated
+  expect ledger.reservations.map(it => it.slot) == [move.new_slot()]
 }
