@@ -4,7 +4,7 @@ import ./booking { Booking, HoldId }
 import ./campus { Calendar, Meeting, Slot }
 import ./consent { Organizers }
 import ./moves { Chain, Move }
-import ./samples { is_good_enough, minutes, share_a_minute }
+import ./samples { is_good_enough, minutes, needs_a_place, share_a_minute }
 import ./stand_in/ledger { Ledger }
 import ./stand_in/organizers { Script }
 import ./stand_in/service { Books }
@@ -132,18 +132,17 @@ fn Audited.check_turn(self, chain: Chain) {
 
 // Only the room that the meeting is leaving now can excuse it, and only if it keeps its time. A yes
 // counts for one move of one chain.
-fn Audited.check_consent(self, hold: HoldId, move: Move, leaving: [Text]) {
-  expect leaving == [move.from.name]
-  is_stranded = @before.rooms.any(it => it.name == leaving[0] and it.closed)
-  if is_stranded and not is_offer(move) { return }
+fn Audited.check_consent(self, hold: HoldId, move: Move, leaving: [Slot]) {
+  expect leaving == [Slot { room: move.from.name, when: move.meeting.when }]
+  if needs_a_place(@before.rooms, move.meeting) and not is_offer(move) { return }
   expect @history.questions().has(Question { hold, move, reply: :yes })
 
   script = @scripts[@as_in_file(move.meeting.id).organizer]
   expect script.answer is :agree and script.after_ms < patience
 }
 
-pub fn rooms_booked_for(ledger: Ledger, id: Text) -> List<Text> {
-  ledger.reservations.filter(it => it.meeting == id).map(it => it.slot.room)
+pub fn slots_booked_for(ledger: Ledger, id: Text) -> List<Slot> {
+  ledger.reservations.filter(it => it.meeting == id).map(it => it.slot)
 }
 
 pub Audited is Books {
@@ -177,10 +176,10 @@ pub Audited is Books {
   }
 
   fn confirm(edit self, id: HoldId, move: Move, now: MonotonicTime) -> Booking.confirm {
-    leaving = rooms_booked_for(@ledger, move.meeting.id)
+    leaving = slots_booked_for(@ledger, move.meeting.id)
     answer = @ledger.confirm(id, move, now)
     if answer is :not_held { @history.note_expiry(id) }
-    if rooms_booked_for(@ledger, move.meeting.id) != leaving { @check_consent(id, move, leaving) }
+    if slots_booked_for(@ledger, move.meeting.id) != leaving { @check_consent(id, move, leaving) }
     @check_reservations()
     answer
   }

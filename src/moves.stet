@@ -1,5 +1,5 @@
 // A move of one meeting, which can only be made to a room that suits it.
-import ./campus { Calendar, Meeting, Room, Slot, is_fit_for }
+import ./campus { Calendar, Meeting, MeetingId, Room, Slot, is_fit_for }
 import ./times { Span }
 
 pub type Move {
@@ -50,6 +50,12 @@ pub fn Move.changes_time(self) -> Bool { @when != @meeting.when }
 
 pub fn Move.leaves_closed_room(self) -> Bool { @from.is_closed_for(@meeting.when) }
 
+// The meeting runs past its room's reopening, so others can use the last part of what it gives up.
+pub fn Move.frees_reopened_room(self) -> Bool {
+  @from.reopens is some(moment)
+    and @meeting.when.start.minute < moment.minute < @meeting.when.end.minute
+}
+
 // The meeting as it is after the move.
 pub fn Move.arrived(self) -> Meeting { Meeting { ..@meeting, room: @to.name, when: @when } }
 
@@ -69,3 +75,5 @@ pub type Chain = List<Move> where it.size > 0
 
 // The meeting that the chain is for.
 pub fn Chain.rehoused(self) -> read Meeting { self[@size - 1].meeting }
+
+pub fn Chain.meeting_ids(self) -> List<MeetingId> { @map(move => move.meeting.id) }

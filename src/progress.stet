@@ -24,6 +24,13 @@ pub fn Progress.new() -> Progress { Progress {} }
 
 pub fn Progress.is_idle(self) -> Bool { @running.is_empty() }
 
+// A move that needs nobody's answer is about to free some time in a room that has reopened.
+pub fn Progress.expects_free_room(self) -> Bool {
+  @running.any((_, chain) => {
+    chain.size == 1 and chain[0].frees_reopened_room() and not chain[0].changes_time()
+  })
+}
+
 pub fn Progress.has_given_up(self, id: MeetingId) -> Bool {
   (@expiries.get(id) else 0) >= max_expiries
 }
@@ -39,10 +46,13 @@ pub fn Progress.plan(self, calendar: Calendar, max_swaps: Swaps) -> List<Chain> 
   waiting = @waiting(calendar)
   if max_swaps == 0 { return planner.hand_out_free_rooms(waiting) }
 
-  var chains = List<Chain>()
+  // A meeting that runs past its room's reopening may be rehoused by another's chain.
+  var chains = List<Chain>(), moving = Set<MeetingId>()
   for meeting in waiting {
+    if moving.has(meeting.id) { continue }
     chain = planner.find_chain(meeting.id, max_swaps) else continue
     planner.pencil_in(chain)
+    moving.extend(chain.meeting_ids())
     chains.push(chain)
   }
 
@@ -90,7 +100,8 @@ pub fn Progress.waiting(self, calendar: Calendar) -> List<Meeting> {
 }
 
 fn Progress.unserved(self, calendar: Calendar) -> List<Meeting> {
-  under_way = Set.of(@running.map((_, chain) => chain.rehoused().id))
+  var under_way = Set<MeetingId>()
+  for _, chain in @running { under_way.extend(chain.meeting_ids()) }
   calendar.stranded()
     .filter(meeting => not (under_way.has(meeting.id) or @has_given_up(meeting.id)))
 }

@@ -91,7 +91,7 @@ fn why_homeless(run: Run, meeting: Meeting) -> Reason {
   if run.progress.has_given_up(meeting.id) { return :expired }
   if run.stop is not :finished { return :ended_early }
   was_refused = run.progress.attempts.any(attempt => {
-    attempt.chain.rehoused().id == meeting.id and attempt.outcome.ending is :refused(_)
+    attempt.outcome.ending is :refused(_) and attempt.chain.any(it => it.meeting.id == meeting.id)
   })
 
   if was_refused { :refused } else { :all_taken }

@@ -2,7 +2,7 @@
 // saw. It never looks at the worker's own record of its attempts.
 import ./audit { History, Question, is_offer }
 import ./campus { Calendar, Meeting, Slot }
-import ./samples { is_good_enough }
+import ./samples { is_good_enough, needs_a_place }
 import ./stand_in/ledger { Ledger }
 import ./times { Span }
 
@@ -56,9 +56,9 @@ pub fn Printed.check_rooms(self, before: Calendar, ledger: Ledger) {
     slot =
       @sure_slot(guest, ledger.reservations.filter(it => it.meeting == guest.id).map(it => it.slot))
     place = slot.room
-    was_stranded = before.rooms.any(it => it.name == guest.room and it.closed)
+    was_stranded = needs_a_place(before.rooms, guest)
     moved = row_for(guest, ["{guest.room} -> {place}"])
-    match (was_stranded, place != guest.room) {
+    match (was_stranded, slot != guest.slot()) {
       (true, true) if slot.when != guest.when => retimed.push(moved + [at_time(slot.when)])
       (true, true) => rehoused.push(moved)
       (false, true) => swapped.push(moved)
@@ -136,7 +136,8 @@ pub fn Printed.check_declined_times(self, before: Calendar, history: History) {
 pub fn Printed.check_reasons(self, before: Calendar, history: History) {
   for row in @rows("Still without a place") {
     guest = before.meetings.first_where(it => it.id == row[0]) else panic("unknown meeting")
-    refusals = refusals_in(history).filter(it => history.beneficiary(it.hold) == guest.id)
+    refusals = refusals_in(history)
+      .filter(it => history.holds[it.hold].chain.any(move => move.meeting == guest))
 
     // The news of an expiry can be lost, so the worker may have counted fewer.
     if row[4] == "its holds kept expiring" {

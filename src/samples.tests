@@ -187,9 +187,19 @@ pub fn gappy_campus(seed: Int) -> Calendar {
   Calendar { rooms, meetings }
 }
 
+// The ticket's rule, with none of the program's own code.
+pub fn starts_while_closed(place: Room, guest: Meeting) -> Bool {
+  has_reopened = place.reopens is some(moment) and guest.when.start.minute >= moment.minute
+  place.closed and not has_reopened
+}
+
+pub fn needs_a_place(rooms: [Room], guest: Meeting) -> Bool {
+  rooms.any(place => place.name == guest.room and starts_while_closed(place, guest))
+}
+
 // The rule for a replacement room, minute by minute, with none of the program's own code.
 pub fn is_good_enough(place: Room, guest: Meeting) -> Bool {
-  if place.closed or place.seats < guest.people { return false }
+  if starts_while_closed(place, guest) or place.seats < guest.people { return false }
   for item in guest.needs {
     if not place.equipment.has(item) { return false }
     for outage in place.outages {

@@ -7,7 +7,8 @@ import ./consent { Organizers }
 import ./report
 import ./report_audit { Printed }
 import ./samples {
-  contested_campus, crowded_campus, flooded, gappy_campus, hours, meeting, minutes, room, staircase,
+  contested_campus, crowded_campus, flooded, gappy_campus, hours, meeting, minutes, reopening, room,
+  staircase,
 }
 import ./slow_offers
 import ./slow_search { model_can_rehouse }
@@ -521,4 +522,48 @@ test "the drawn runs have offers that are made, refused, beaten and cut short" {
     .map(it => it.outcome.ending)
   expect endings.count(it => it is :completed) >= 5 and endings.count(it => it is :refused(_)) >= 5
   expect endings.count(it => it is :taken(_)) >= 5 and endings.count(it => it is :interrupted) >= 5
+}
+
+// The meeting s runs an hour past its room's reopening, and a could have that room once it's gone.
+fn overhang() -> Calendar {
+  Calendar {
+    rooms: [flooded(), reopening("damp", 12, 11), room("oak", 4)],
+    meetings: [meeting("a", "flooded", 12, 11, 12), meeting("s", "damp", 4, 10, 12)],
+  }
+}
+
+test "the time that a meeting leaves in a reopened room is handed out before any swap" {
+  var before = overhang()
+  before.rooms += [room("hall", 12), room("nook", 2)]
+  before.meetings.push(meeting("b", "hall", 2, 11, 12))
+  expect rooms_of(run_on(before, everyone(before)).1) == ["damp", "oak", "hall"]
+}
+
+test "a meeting without a place keeps its booking after its room has reopened" {
+  var before = overhang()
+  before.meetings[1].people = 5
+  expect run_on(before, everyone(before)).1 == before
+}
+
+test "a stranded meeting that's in another's chain gets no chain of its own meanwhile" {
+  var before = overhang()
+  before.rooms += [room("elm", 4), room("nook", 2), room("den", 2)]
+  before.meetings += [meeting("b", "oak", 2, 10, 11), meeting("c", "elm", 2, 10, 11)]
+
+  // This one's move ends while the chain is running, so there's another round of planning.
+  before.meetings.push(meeting("z", "flooded", 2, 15, 16))
+  (run, after) =
+    run_on(before, Map.of(["b", "c"], name => (name, Script { answer: :agree, after_ms: 1s })))
+  expect rooms_of(after) == ["damp", "oak", "nook", "elm", "nook"]
+  expect run.progress.attempts.size == 2
+}
+
+test "a refused chain is the reason for both of the meetings that it would have rehoused" {
+  var before = overhang()
+  before.rooms.push(room("nook", 2))
+  before.meetings.push(meeting("b", "oak", 2, 10, 11))
+  printed = Printed.read(report.of(run_on(before, everyone(before, :decline)).0).text)
+  for guest in before.meetings[..2] {
+    expect has_reason(printed, guest, "the swaps that would free a room were refused")
+  }
 }
