@@ -109,7 +109,7 @@ fn Audited.check_reservations(self) {
 // The organizer said yes to this very time and room, and has no other meeting then.
 fn Audited.check_new_time(self, guest: Meeting, slot: Slot) {
   expect @history.questions().any(it => {
-    it.reply is :yes and it.move.meeting == guest and it.move.new_slot() == slot
+    it.reply is :yes and it.move.meeting.id == guest.id and it.move.new_slot() == slot
   })
 
   for other in @ledger.reservations {
@@ -119,15 +119,26 @@ fn Audited.check_new_time(self, guest: Meeting, slot: Slot) {
   }
 }
 
-// Offers and chains are never on hold together, and the chains come first.
+// No offer is made while a chain is on hold. A chain follows an offer only if a meeting has left a
+// reopened room for a new time.
 fn Audited.check_turn(self, chain: Chain) {
   for id, earlier in @history.holds {
     if is_offer(earlier.chain[0]) {
-      expect is_offer(chain[0])
+      expect is_offer(chain[0]) or @has_offer_freed_a_room()
     } else if is_offer(chain[0]) {
       expect @history.released.has(id)
     }
   }
+}
+
+fn Audited.has_offer_freed_a_room(self) -> Bool {
+  @history.holds.any((_, hold) => {
+    move = hold.chain[0]
+    is_offer(move)
+      and move.from.reopens is some(moment)
+      and move.meeting.when.end.minute > moment.minute
+      and not slots_booked_for(@ledger, move.meeting.id).has(move.meeting.slot())
+  })
 }
 
 // Only the room that the meeting is leaving now can excuse it, and only if it keeps its time. A yes

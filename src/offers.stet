@@ -159,7 +159,12 @@ fn Rooms.new(calendar: Calendar) -> Rooms {
   }
 }
 
-fn Rooms.pencil_in(edit self, offer: Move) { @timelines[@by_name[offer.to.name]].add(offer.when) }
+// The calendar may already show the old room as free. If it has reopened, meetings that could keep
+// their own time have the first claim to it.
+fn Rooms.pencil_in(edit self, offer: Move) {
+  @timelines[@by_name[offer.from.name]].add(offer.meeting.when)
+  @timelines[@by_name[offer.to.name]].add(offer.when)
+}
 
 // The rooms that might do at some time in the day, best first. A meeting that's still waiting is
 // considered again whenever an offer ends, so this saves trying every room at every time.

@@ -78,9 +78,8 @@ fn Planner.enter(edit self, name: RoomName, entry: Entry) {
 // Keeps later chains away from this one's rooms and meetings, however far it has got.
 pub fn Planner.pencil_in(edit self, chain: Chain) {
   for move in chain {
-    entry = Entry { when: move.meeting.when, meeting: none }
-    @enter(move.from.name, entry)
-    @enter(move.to.name, entry)
+    @enter(move.from.name, Entry { when: move.meeting.when, meeting: none })
+    @enter(move.to.name, Entry { when: move.when, meeting: none })
   }
 
   @known_candidates.clear()

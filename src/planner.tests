@@ -1,5 +1,5 @@
 import ./campus { Room }
-import ./samples { crowded_campus, flooded, hours, meeting, room, staircase }
+import ./samples { crowded_campus, flooded, hours, meeting, room, staircase, staircase_offer }
 import ./slow_search { can_go_now, model_can_rehouse }
 
 fn describe(chain: Chain?) -> Text {
@@ -68,6 +68,16 @@ test "a chain avoids what's off limits, blocked or penciled in" {
   var planner = Planner(calendar, off_limits)
   expect describe(planner.find_chain("z", 3)) == "z to small"
   planner.pencil_in(planner.find_chain("a", 3) else panic("there's a chain"))
+  expect planner.find_chain("z", 3) is none
+}
+
+test "an open offer keeps others out of its room at its new time, and not at its old one" {
+  var calendar = Calendar { rooms: [flooded(), flooded("damp"), room("large", 12)], meetings: [] }
+  calendar.meetings += [meeting("y", "damp", 9, 9, 10), meeting("z", "damp", 9, 10, 11)]
+  off_limits = OffLimits {}
+  var planner = Planner(calendar, off_limits)
+  planner.pencil_in([staircase_offer(10)])
+  expect describe(planner.find_chain("y", 3)) == "y to large"
   expect planner.find_chain("z", 3) is none
 }
 

@@ -12,6 +12,10 @@ pub const max_expiries = 3
 
 pub data Attempt { id: HoldId, chain: Chain, outcome: Outcome }
 
+pub fn Attempt.freed_reopened_room(self) -> Bool {
+  @outcome.moved.any(move => move.frees_reopened_room())
+}
+
 pub type Progress {
   running: Map<HoldId, Chain> = Map(),
   pub readonly attempts: List<Attempt> = [],  // in the order that they ended

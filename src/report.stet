@@ -38,15 +38,19 @@ pub fn of(run: Run) -> Report {
   var rehoused = List<Row>(), swapped = List<Row>(), homeless = List<Row>()
   var retimed = List<Row>(), declined_times = List<Row>()
   for meeting in run.before.meetings {
+    // A room may still have come free at its own time.
+    if refused_times.get(meeting.id) is some(refusal) {
+      declined_times.push(offer_row(meeting, refusal.move) + ["{describe(refusal.kind)}"])
+    }
+
     if last_moves.get(meeting.id) is some(move) and not meeting.is_in(move.new_slot()) {
-      if move.changes_time() {
-        retimed.push(offer_row(move))
+      if move.when != meeting.when {
+        retimed.push(offer_row(meeting, move))
       } else {
         edit rows = if stranded.has(meeting.id) { rehoused } else { swapped }
         rows.push(move_row(meeting, move.to.name))
       }
-    } else if refused_times.get(meeting.id) is some(refusal) {
-      declined_times.push(offer_row(refusal.move) + ["{describe(refusal.kind)}"])
+    } else if refused_times.has(meeting.id) {
       homeless.push(row(meeting, [meeting.room, Reason.time_refused.text]))
     } else if stranded.has(meeting.id) {
       homeless.push(row(meeting, [meeting.room, why_homeless(run, meeting).text]))
@@ -71,8 +75,7 @@ fn summarize(rehoused: Int, stranded: Int, retimed: Int) -> Text {
   if retimed == 0 { "{count}." } else { "{count}, {retimed.with_commas()} at a new time." }
 }
 
-// A meeting may move more than once, but only one chain at a time has it. A move to a new time is
-// its only one, since it starts in a closed room and no swaps are planned after it.
+// A meeting may move more than once, but only one chain at a time has it.
 fn latest_moves(attempts: [Attempt]) -> Map<MeetingId, Move> {
   Map.of(attempts.flat_map(it => it.outcome.moved), move => (move.meeting.id, move))
 }
@@ -127,8 +130,8 @@ fn destination(move: Move) -> Text {
   if move.changes_time() { "{move.to.name} at {move.when.clock_text()}" } else { move.to.name }
 }
 
-fn offer_row(move: Move) -> Row {
-  move_row(move.meeting, move.to.name) + ["at {move.when.clock_text()}"]
+fn offer_row(meeting: Meeting, move: Move) -> Row {
+  move_row(meeting, move.to.name) + ["at {move.when.clock_text()}"]
 }
 
 fn move_row(meeting: Meeting, to: RoomName) -> Row { row(meeting, ["{meeting.room} -> {to}"]) }

@@ -81,10 +81,12 @@ fn dispatch(edit progress: Progress, first: Calendar, policy: Policy) -> Stop {
       if swaps is none { return :interrupted }
 
       // Every chain ended before this calendar was read, so none of our holds hides a free room.
-      if progress.is_idle() { return offer_times(edit progress, calendar, policy.leeway) }
-
-      :ok(attempts) = queue.pop_many(ended, tasks.unlimited) else return :interrupted
-      for attempt in take attempts { progress.finish(attempt) }
+      if progress.is_idle() {
+        if offer_times(edit progress, calendar, policy.leeway) is some(stop) { return stop }
+      } else {
+        :ok(attempts) = queue.pop_many(ended, tasks.unlimited) else return :interrupted
+        for attempt in take attempts { progress.finish(attempt) }
+      }
     }
 
     if progress.is_service_down { return :service_down }
@@ -101,9 +103,9 @@ fn search_for_swaps(progress: Progress, calendar: Calendar, max_swaps: Swaps) ->
   cores.compute(() => progress.plan(calendar, max_swaps))
 }
 
-// An offer takes only time that's free, and gives up only a closed room. So it can't open a way to
-// house anyone at their own time, and the search for one needn't be repeated.
-fn offer_times(edit progress: Progress, first: Calendar, leeway: Leeway) -> Stop {
+// Returns none as soon as a meeting has left time in a reopened room, since that may house others
+// at their own time. No other offer can, so the search for chains isn't repeated after each one.
+fn offer_times(edit progress: Progress, first: Calendar, leeway: Leeway) -> Stop? {
   if leeway.max_shift == 0s { return :finished }
 
   // The order never changes, and there can be a round for every meeting.
@@ -116,7 +118,9 @@ fn offer_times(edit progress: Progress, first: Calendar, leeway: Leeway) -> Stop
     if progress.is_idle() { return :finished }
 
     :ok(attempts) = queue.pop_many(ended, tasks.unlimited) else return :interrupted
+    has_freed_room = attempts.any(it => it.freed_reopened_room())
     for attempt in take attempts { progress.finish(attempt) }
+    if has_freed_room { return none }
     if progress.is_service_down { return :service_down }
     calendar = read_calendar() else return without_calendar()
   }
@@ -136,12 +140,13 @@ fn start_all(edit progress: Progress, chains: [Chain]) -> Bool {
 }
 
 // Collects the attempts that end, until it's canceled or there may be free rooms to hand out again.
-// That's after anything but a move to a free room that went as planned.
+// That's after anything but a move to a free room that went as planned, and left nothing of use.
 fn collect_until_rooms_change() -> List<Attempt> {
   var attempts = List<Attempt>()
   while queue.pop_many(ended, tasks.unlimited) is :ok(batch) {
     attempts.extend(batch)
     if batch.any(it => it.chain.size > 1 or it.outcome.ending is not :completed) { break }
+    if batch.any(it => it.freed_reopened_room()) { break }
   }
 
   attempts

@@ -567,3 +567,61 @@ test "a refused chain is the reason for both of the meetings that it would have 
     expect has_reason(printed, guest, "the swaps that would free a room were refused")
   }
 }
+
+// Now s has no room at its own time, and is offered oak from 11:00.
+fn overhang_with_offer() -> Calendar {
+  var calendar = overhang()
+  calendar.meetings.push(meeting("b", "oak", 4, 9, 11))
+  calendar
+}
+
+fn says(answer: Answer, after_ms: Duration = 0s) -> Script { Script { answer, after_ms } }
+
+test "the time that an offer frees in a reopened room goes to a meeting that can keep its own" {
+  var before = overhang_with_offer()
+  before.meetings[0].fixed_time = true
+
+  // The only time that z could be offered is the hour that s leaves.
+  before.meetings.push(meeting("z", "flooded", 12, 10, 11))
+  scripts: Map<Text, Script> = Map.of(["s", "z"], name => (name, says(:agree)))
+  (run, after) = run_on(before, scripts, has_faults: true, max_shift: 1h) catch NeverStarted(_) {
+    return
+  }
+
+  expect after.meetings[3] == before.meetings[3] or run.progress.has_given_up("a")
+}
+
+test "a meeting that refuses another time still gets a room that has come free at its own" {
+  var before = overhang_with_offer()
+  before.meetings.push(meeting("z", "flooded", 12, 10, 11))
+  var scripts = everyone(before)
+  scripts["a"] = each(says(:decline), says(:decline, 40s), says(:silence))
+  (run, after) = run_on(before, scripts, max_shift: 1h)
+  expect rooms_of(after) == ["damp", "oak", "oak", "flooded"]
+  printed = Printed.read(report.of(run).text)
+  for title in ["New rooms", "Declined times"] {
+    expect printed.rows(title).map(row => row[0]) == ["a"]
+  }
+}
+
+test "a freed room doesn't wait for the offers that are still open" {
+  var before = overhang_with_offer()
+  before.meetings[0].fixed_time = true
+  before.meetings += [meeting("z", "flooded", 12, 15, 16), meeting("c", "damp", 12, 15, 16)]
+  scripts: Map<Text, Script> = Map.of_pairs([("s", says(:agree))])
+  (run, after) = run_on(before, scripts, deadline: 10s, max_shift: 1h)
+  expect run.stop is :interrupted and after.meetings[0].room == "damp"
+}
+
+test "a meeting that has a new time may then be swapped, and is still listed under new times" {
+  var before = Calendar {
+    rooms: [flooded(), reopening("damp", 12, 11), reopening("hall", 20, 13)],
+    meetings: [meeting("a", "flooded", 12, 11, 14), meeting("s", "damp", 12, 10, 13)],
+  }
+
+  // s moves to 13:00 in its own room, where it's still in a's way.
+  before.meetings[0].fixed_time = true
+  printed = Printed.read(report.of(run_on(before, everyone(before), max_shift: 3h).0).text)
+  expect printed.rows("New rooms").map(row => row[3]) == ["flooded -> damp"]
+  expect printed.rows("New times").map(row => row[3..].join(" ")) == ["damp -> hall at 13:00-16:00"]
+}
