@@ -17,10 +17,12 @@ pub fn Others.keep_booking(self, rooms: [Room], meetings: [Meeting]) {
   claim never uses Books except [Books.book_for_other]
 
   var rng = random.new(@seed)
-  open_rooms = rooms.filter(room => not room.closed).map(room => room.name)
+  open_rooms = rooms.filter(room => room.is_ever_open())
   times = meetings.map(meeting => meeting.when)
   while tasks.sleep(@every_ms) is :woke {
-    slot = Slot { room: rng.choice(open_rooms) else return, when: rng.choice(times) else return }
-    _ = Books.book_for_other(slot, Clock.monotonic())
+    room = rng.choice(open_rooms) else return
+    when = rng.choice(times) else return
+    if room.is_closed_for(when) { continue }
+    _ = Books.book_for_other(Slot { room: room.name, when }, Clock.monotonic())
   }
 }
