@@ -141,6 +141,21 @@ fn Audited.has_offer_freed_a_room(self) -> Bool {
   })
 }
 
+// Time that a meeting has left is offered only if nobody could have had it at their own time.
+fn Audited.check_own_times_came_first(self, offer: Move, now: MonotonicTime) {
+  was_booked =
+    @before.meetings.any(it => it.room == offer.to.name and share_a_minute(it.when, offer.when))
+  if not was_booked { return }
+  for guest in @ledger.calendar(now).meetings {
+    is_waiting = needs_a_place(@before.rooms, guest) and @history.expiries_for(guest.id) < 3
+    if is_waiting and is_good_enough(offer.to, guest) and share_a_minute(guest.when, offer.when) {
+      expect @ledger.reservations.any(
+        it => it.slot.room == offer.to.name and share_a_minute(it.slot.when, guest.when)
+      )
+    }
+  }
+}
+
 // Only the room that the meeting is leaving now can excuse it, and only if it keeps its time. A yes
 // counts for one move of one chain.
 fn Audited.check_consent(self, hold: HoldId, move: Move, leaving: [Slot]) {
@@ -174,6 +189,7 @@ pub Audited is Books {
     if answer is :expired { @history.note_expiry(id) }
     if answer is :held(_) and not @history.holds.has(id) {
       @check_turn(chain)
+      if is_offer(chain[0]) { @check_own_times_came_first(chain[0], now) }
       @history.holds[id] = GrantedHold { chain, questions_before: Organizers.ask.calls.size }
     }
 

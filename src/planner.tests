@@ -1,5 +1,7 @@
 import ./campus { Room }
-import ./samples { crowded_campus, flooded, hours, meeting, room, staircase, staircase_offer }
+import ./samples {
+  Closure, crowded_campus, flooded, hours, meeting, room, staircase, staircase_offer, with_closures,
+}
 import ./slow_search { can_go_now, model_can_rehouse }
 
 fn describe(chain: Chain?) -> Text {
@@ -107,7 +109,7 @@ fn check_against_model(calendar: Calendar) -> List<Int> {
 }
 
 test "every chain works move by move, and no shorter one exists" (seed: Int) {
-  _ = check_against_model(crowded_campus(seed))
+  _ = check_against_model(with_closures(crowded_campus(seed), each(Closure.all), seed))
 }
 
 test "the comparison with the model meets chains of every length" {

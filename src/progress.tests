@@ -2,7 +2,8 @@ import ./attempt { Ending }
 import ./campus { Slot }
 import ./consent { Refusal }
 import ./samples {
-  flooded, gappy_campus, hours, meeting, patchy_campus, room, staircase, staircase_chain,
+  Closure, flooded, gappy_campus, hours, meeting, patchy_campus, room, staircase, staircase_chain,
+  with_closures,
 }
 import ./slow_offers
 import ./slow_sharing { Model }
@@ -107,8 +108,9 @@ type Round = first | later
 
 // By a later round, one meeting's new room is on hold, another's is confirmed, a third has lost the
 // race for a room, and someone else has booked one.
-fn drawn_round(round: Round, seed: Int) -> (Progress, Calendar, Model) {
-  var progress = Progress(), calendar = patchy_campus(seed), model = Model { calendar }
+fn drawn_round(round: Round, closure: Closure, seed: Int) -> (Progress, Calendar, Model) {
+  var progress = Progress(), calendar = with_closures(patchy_campus(seed), closure, seed)
+  var model = Model { calendar }
   if round is :later and progress.plan(calendar, 0) is [held, confirmed, lost, ..] {
     for (chain, ending) in [(confirmed, Ending.completed), (lost, Ending.taken(lost[0]))] {
       id = progress.start(chain)
@@ -133,7 +135,7 @@ fn drawn_round(round: Round, seed: Int) -> (Progress, Calendar, Model) {
 }
 
 test "nobody is passed over for meetings that each had another free room" (seed: Int) {
-  (progress, calendar, before) = drawn_round(each(Round.all), seed)
+  (progress, calendar, before) = drawn_round(each(Round.all), each(Closure.all), seed)
   var after = copy before
   for chain in progress.plan(calendar, 0) {
     move = chain[0]
@@ -146,8 +148,8 @@ test "nobody is passed over for meetings that each had another free room" (seed:
 }
 
 // Returns how many made way for each meeting that needed it.
-fn check_against_model(round: Round, seed: Int) -> List<Int> {
-  (progress, calendar, before) = drawn_round(round, seed)
+fn check_against_model(round: Round, closure: Closure, seed: Int) -> List<Int> {
+  (progress, calendar, before) = drawn_round(round, closure, seed)
   var planned = copy before, model = copy before
   for chain in progress.plan(calendar, 0) { planned.choose(chain[0].meeting.id, chain[0].to.name) }
   counts = model.hand_out()
@@ -156,20 +158,28 @@ fn check_against_model(round: Round, seed: Int) -> List<Int> {
 }
 
 test "each meeting gets the free room that the model gives it" (seed: Int) {
-  _ = check_against_model(each(Round.all), seed)
+  _ = check_against_model(each(Round.all), each(Closure.all), seed)
 }
 
 test "the comparison with the model meets rooms that none, one and several meetings must leave" {
   round = each(Round.all)
-  counts = List.filled_by(500, seed => check_against_model(round, seed)).flat_map(it => it)
+  counts =
+    List.filled_by(500, seed => check_against_model(round, :lasting, seed)).flat_map(it => it)
   expect [0, 1, 2, 3].all(count => counts.has(count))
 }
 
 // Compares two rounds of offers with the model, and returns how far each moved its meeting. Between
 // the rounds, the offers take turns to be refused, lose a race, be made, or stay open.
-fn check_offers_against_model(seed: Int, max_minutes: Int, opens: Int, closes: Int) -> List<Int> {
+fn check_offers_against_model(
+  seed: Int,
+  max_minutes: Int,
+  opens: Int,
+  closes: Int,
+  closure: Closure = :lasting,
+) -> List<Int> {
   var progress = Progress(), shifts = List<Int>()
-  var model = slow_offers.Model { calendar: gappy_campus(seed), max_minutes, opens, closes }
+  calendar = with_closures(gappy_campus(seed), closure, seed)
+  var model = slow_offers.Model { calendar, max_minutes, opens, closes }
   day = Hours { start: ClockTime { minute: opens }, end: ClockTime { minute: closes } }
   in_order = progress.waiting(model.calendar)
   for _ in 0..2 {
@@ -221,7 +231,13 @@ test "each meeting is offered the time and room that the model gives it" (
   early: u8,
   late: u8,
 ) {
-  _ = check_offers_against_model(seed, 2 * Int(reach), 600 - Int(early), 900 + Int(late))
+  _ = check_offers_against_model(
+    seed,
+    2 * Int(reach),
+    600 - Int(early),
+    900 + Int(late),
+    each(Closure.all),
+  )
 }
 
 test "the comparison with the model meets near and far times, both earlier and later" {

@@ -187,6 +187,55 @@ pub fn gappy_campus(seed: Int) -> Calendar {
   Calendar { rooms, meetings }
 }
 
+// Three large rooms reopen, each in the middle of a small meeting. The flooded meetings often need
+// the time that those would leave, and the open rooms are busiest before then.
+pub fn drying_campus(seed: Int) -> Calendar {
+  var rng = random.new(seed), rooms = List<Room>(), meetings = List<Meeting>()
+  for number in 1..=3 {
+    rooms += [flooded("flooded{number}"), reopening("damp{number}", 5 + rng.below(2), 11)]
+    start = 11 + rng.below(2)
+    var late =
+      meeting("late{number}", "flooded{number}", 4 + rng.below(3), start, start + 1 + rng.below(2))
+    late.fixed_time = rng.chance(0.4)
+    if rng.chance(0.3) { late.organizer = "early1" }
+    meetings += [
+      late,
+      meeting("early{number}", "damp{number}", 2 + rng.below(2), 10, 12 + rng.below(2)),
+    ]
+  }
+
+  for seats in 1..=4 {
+    rooms.push(room("room{seats}", seats))
+    for hour in 9..14 {
+      if rng.chance(if hour == 10 and seats > 1 { 0.9 } else { 0.15 }) {
+        meetings.push(
+          meeting("m{meetings.size}", "room{seats}", 1 + rng.below(seats), hour, hour + 1)
+        )
+      }
+    }
+  }
+
+  Calendar { rooms, meetings }
+}
+
+pub type Closure = lasting | lifting
+
+// Closures that are lifting end as one of the room's meetings starts, or soon after. They affect
+// some of the rooms that were open, too.
+pub fn with_closures(take calendar: Calendar, closure: Closure, seed: Int) -> Calendar {
+  if closure is :lasting { return calendar }
+  var rng = random.stream(seed, 2)
+  for edit place in calendar.rooms {
+    if not rng.chance(if place.closed { 0.7 } else { 0.4 }) { continue }
+    starts = calendar.meetings.filter(it => it.room == place.name).map(it => it.when.start.minute)
+    start = rng.choice(starts) else continue
+    place.closed = true
+    place.reopens = LocalTime { minute: start + [0, 1, 15, 60][rng.below(4)] }
+  }
+
+  calendar
+}
+
 // The ticket's rule, with none of the program's own code.
 pub fn starts_while_closed(place: Room, guest: Meeting) -> Bool {
   has_reopened = place.reopens is some(moment) and guest.when.start.minute >= moment.minute

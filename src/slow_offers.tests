@@ -37,9 +37,9 @@ pub fn Model.allows(self, guest: Meeting, slot: Slot) -> Bool {
     })
 }
 
+// A meeting's own booking is in its way too, since it's kept until the new one is confirmed.
 fn stands_in_the_way(other: Meeting, guest: Meeting, slot: Slot) -> Bool {
-  other.id != guest.id
-    and (other.room == slot.room or other.organizer == guest.organizer)
+  (other.room == slot.room or (other.id != guest.id and other.organizer == guest.organizer))
     and share_a_minute(other.when, slot.when)
 }
 

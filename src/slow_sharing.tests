@@ -9,12 +9,11 @@ pub data Model {
   just_chosen: Set<MeetingId> = Set(),
 }
 
+// The meeting keeps its old booking for now, which matters if that room reopens.
 pub fn Model.choose(edit self, id: MeetingId, place: RoomName) {
-  for edit guest in @calendar.meetings {
-    if guest.id == id { guest.room = place }
-  }
-
-  _ = @just_chosen.add(id)
+  at = @calendar.meetings.find_where(guest => guest.id == id) else panic("unknown meeting")
+  if @just_chosen.add(id) { @calendar.blocked.push(@calendar.meetings[at].slot()) }
+  @calendar.meetings[at].room = place
 }
 
 pub fn Model.left_out(self) -> List<Meeting> {

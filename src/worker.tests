@@ -7,8 +7,8 @@ import ./consent { Organizers }
 import ./report
 import ./report_audit { Printed }
 import ./samples {
-  contested_campus, crowded_campus, flooded, gappy_campus, hours, meeting, minutes, reopening, room,
-  staircase,
+  Closure, contested_campus, crowded_campus, drying_campus, flooded, gappy_campus, hours, meeting,
+  minutes, reopening, room, staircase, with_closures,
 }
 import ./slow_offers
 import ./slow_search { model_can_rehouse }
@@ -148,11 +148,15 @@ fn check_no_time_is_left(printed: Printed, after: Calendar, history: History, ma
   }
 }
 
-// Puts the meetings that got new times back in their closed rooms.
+// Puts the meetings that got new times back in their closed rooms. That can't be done if one of
+// them ran past its room's reopening, since others may have used the time that it left.
 fn without_new_times(before: Calendar, after: Calendar) -> Calendar {
   var calendar = copy after
   for at, guest in before.meetings {
-    if calendar.meetings[at].when != guest.when { calendar.meetings[at] = guest }
+    if calendar.meetings[at].when == guest.when { continue }
+    reopens = before.rooms.first_where(it => it.name == guest.room)?.reopens
+    if reopens is some(moment) and moment.minute < guest.when.end.minute { return after }
+    calendar.meetings[at] = guest
   }
 
   calendar
@@ -162,8 +166,9 @@ fn without_new_times(before: Calendar, after: Calendar) -> Calendar {
 // refused and what others booked. The report's refusals and reasons have been checked by now.
 fn check_nothing_is_left(printed: Printed, after: Calendar) {
   var meetings = copy after.meetings, fixed = List<Int>()
+  refusals = printed.rows("Declined swaps") + printed.rows("Declined times")
   for at, guest in meetings {
-    if printed.rows("Declined swaps").any(row => row[0] == guest.id) { fixed.push(at) }
+    if refusals.any(row => row[0] == guest.id) { fixed.push(at) }
   }
 
   for slot in after.blocked {
@@ -328,8 +333,8 @@ test "an old room that the ledger won't give up is listed to check by hand" {
   }
 }
 
-// Only the gappy one is run with offers of other times.
-type Campus = crowded | contested | gappy
+// Only the last two are run with offers of other times.
+type Campus = crowded | contested | gappy | drying
 
 fn run_drawn(
   campus: Campus,
@@ -338,13 +343,16 @@ fn run_drawn(
   deadline: Duration = forever,
   has_faults: Bool = false,
   delay: Duration = 20ms,
+  closure: Closure = :lasting,
 ) -> Run {
-  (before, max_shift) = match campus {
+  (drawn, max_shift) = match campus {
     :crowded => (crowded_campus(seed), 0s)
     :contested => (contested_campus(seed), 0s)
     :gappy => (gappy_campus(seed), 4h)
+    :drying => (drying_campus(seed), 2h)
   }
 
+  before = with_closures(drawn, closure, seed)
   var rng = random.stream(seed, 1), scripts = Map<Text, Script>()
   for guest in before.meetings {
     answer = [Answer.agree, :agree, :agree, :decline, :silence][rng.below(5)]
@@ -352,7 +360,12 @@ fn run_drawn(
   }
 
   rivals = List.filled_by(4, _ => {
-    (hour, rooms) = if campus is :gappy { (9 + rng.below(8), 4) } else { (rng.below(4), 5) }
+    (hour, rooms) = if campus is :gappy | :drying {
+      (9 + rng.below(8), 4)
+    } else {
+      (rng.below(4), 5)
+    }
+
     Slot { room: "room{1 + rng.below(rooms)}", when: hours(hour, hour + 1) }
   })
 
@@ -624,4 +637,35 @@ test "a meeting that has a new time may then be swapped, and is still listed und
   printed = Printed.read(report.of(run_on(before, everyone(before), max_shift: 3h).0).text)
   expect printed.rows("New rooms").map(row => row[3]) == ["flooded -> damp"]
   expect printed.rows("New times").map(row => row[3..].join(" ")) == ["damp -> hall at 13:00-16:00"]
+}
+
+test "the rules hold when rooms reopen" (seed: Int) {
+  expect run_drawn(each(Campus.all), seed, closure: :lifting).stop is :finished
+}
+
+test "the rules hold when rooms reopen and holds barely outlast a call" (seed: Int, ms: u8) {
+  hold_time = 15ms + 1ms * Int(ms % 32)
+  expect run_drawn(each(Campus.all), seed, hold_time, closure: :lifting).stop is :finished
+}
+
+test "the rules hold when rooms reopen and the run is canceled" (seed: Int) {
+  _ = run_drawn(each(Campus.all), seed, deadline: each(150ms, 45s), closure: :lifting)
+}
+
+test "the drawn runs free time in reopened rooms in every way, and use it after an offer" {
+  var by_free_room = 0, by_others_chain = 0, by_offer = 0, after_offer = 0, in_own_room = 0
+  for seed in 0..200 {
+    var has_offered = false
+    for attempt in run_drawn(:drying, seed).progress.attempts {
+      for move in attempt.outcome.moved {
+        if is_offer(move) { has_offered = true } else if has_offered { after_offer += 1 }
+        if move.to == move.from { in_own_room += 1 }
+        if not move.frees_reopened_room() { continue }
+        if is_offer(move) { by_offer += 1 } else if attempt.chain.size == 1 { by_free_room += 1 }
+        if move.meeting != attempt.chain.rehoused() { by_others_chain += 1 }
+      }
+    }
+  }
+
+  expect [by_free_room, by_others_chain, by_offer, after_offer, in_own_room].all(it => it >= 5)
 }
