@@ -32,10 +32,14 @@ def overlap(a, b):
     return a["start"] < b["end"] and b["start"] < a["end"]
 
 
+def is_closed(room, meeting):
+    return room["closed"] and ("reopens" not in room or meeting["when"]["start"] < room["reopens"])
+
+
 def suits(room, meeting):
     out_of_order = {it["equipment"] for it in room["outages"] if overlap(it["when"], meeting["when"])}
     has_equipment = set(meeting["needs"]) <= set(room["equipment"]) - out_of_order
-    return not room["closed"] and room["seats"] >= meeting["people"] and has_equipment
+    return not is_closed(room, meeting) and room["seats"] >= meeting["people"] and has_equipment
 
 
 def other_times(meeting):
@@ -65,24 +69,26 @@ class Run:
         self.meetings = {meeting["id"]: dict(meeting) for meeting in campus["meetings"]}
         self.scripts = campus["stand_in"]["organizers"]
         self.stranded = self.in_closed_rooms()
-        self.check_descriptions()
+        # A time is declined before its meeting has moved, but a swap may be declined at a new time.
+        self.check_descriptions(self.sections.keys() - {"Declined swaps"})
+        self.check_declined_times()
         self.apply_moves()
         self.apply_new_times()
         self.check_calendars()
+        self.check_descriptions(["Declined swaps"])
         self.check_declined_swaps()
-        self.check_declined_times()
         self.check_reasons()
 
     def in_closed_rooms(self):
-        return [name for name, it in self.meetings.items() if self.rooms[it["room"]]["closed"]]
+        return [name for name, it in self.meetings.items() if is_closed(self.rooms[it["room"]], it)]
 
     def answer(self, organizer):
         script = self.scripts[organizer]
         return script["answer"] if script["after_ms"] < WAIT_MS else "silence"
 
-    def check_descriptions(self):
-        for rows in self.sections.values():
-            for name, when, organizer, *_ in rows:
+    def check_descriptions(self, titles):
+        for title in titles:
+            for name, when, organizer, *_ in self.sections[title]:
                 meeting = self.meetings[name]
                 assert when == f"{meeting['when']['start']}-{meeting['when']['end'][-5:]}", name
                 assert organizer == meeting["organizer"], name
@@ -92,9 +98,9 @@ class Run:
             for name, _, organizer, move in self.sections[title]:
                 meeting = self.meetings[name]
                 old, new = (self.rooms[room] for room in move.split(" -> "))
-                assert old["name"] == meeting["room"] and old["closed"] == (title == "New rooms"), name
+                assert old["name"] == meeting["room"] and is_closed(old, meeting) == (title == "New rooms"), name
                 # A row doesn't show a rehoused meeting's later moves. check_second_moves covers those.
-                assert old["closed"] or self.answer(organizer) == "agree", name
+                assert is_closed(old, meeting) or self.answer(organizer) == "agree", name
                 assert suits(new, meeting), name
                 meeting["room"] = new["name"]
 
@@ -104,7 +110,7 @@ class Run:
         day = meeting["when"]["start"][:10]
         start, end = at.removeprefix("at ").split("-")
         offered = meeting | {"room": new, "when": {"start": f"{day} {start}", "end": f"{day} {end}"}}
-        assert old == meeting["room"] and self.rooms[old]["closed"], name
+        assert old == meeting["room"] and is_closed(self.rooms[old], meeting), name
         assert offered["when"] in other_times(meeting) and suits(self.rooms[new], offered), name
         return offered
 
@@ -152,6 +158,11 @@ class Run:
             assert beneficiary in [f"for {other}" for other in self.stranded], name
             assert reply == REFUSALS.get(self.answer(organizer)), name
 
+    def may_be_in_refused_chain(self, meeting):
+        """A report doesn't list a refused chain's moves. One may have needed this meeting's room."""
+        room = self.rooms[meeting["room"]]
+        return self.sections["Declined swaps"] and "reopens" in room and room["reopens"] < meeting["when"]["end"]
+
     def check_reasons(self):
         refused = {row[4] for row in self.sections["Declined swaps"]}
         for name, _, _, room, reason in self.sections["Still without a place"]:
@@ -160,7 +171,7 @@ class Run:
                 expected = "another time was refused"
             elif not any(suits(other, meeting) for other in self.rooms.values()):
                 expected = "no open room has the seats and equipment"
-            elif f"for {name}" in refused:
+            elif f"for {name}" in refused or ("swaps" in reason and self.may_be_in_refused_chain(meeting)):
                 expected = "the swaps that would free a room were refused"
             else:
                 expected = "every room that suits it is taken"
@@ -170,9 +181,11 @@ class Run:
 class Search:
     """Looks for a chain in the campus that a run leaves. Whoever refused stays put."""
 
-    def __init__(self, run):
+    def __init__(self, run, max_swaps):
+        self.max_swaps = max_swaps
         self.meetings = run.meetings
         self.fixed = {row[0] for row in run.sections["Declined swaps"]}
+        self.fixed |= {row[0] for row in run.sections["Declined times"]} - set(run.homeless)
         by_room = defaultdict(list)
         for meeting in run.meetings.values():
             by_room[meeting["room"]].append(meeting)
@@ -190,7 +203,7 @@ class Search:
         return overlap(self.meetings[a]["when"], self.meetings[b]["when"])
 
     def can_place(self, waiting, moves):
-        if waiting & self.fixed or len(moves) + len(waiting) > 1 + MAX_SWAPS:
+        if waiting & self.fixed or len(moves) + len(waiting) > 1 + self.max_swaps:
             return False
         if not waiting:
             return any(map(self.works, itertools.permutations(moves.items())))
@@ -223,8 +236,12 @@ def check_nothing_is_left(campus, at_least):
     """Nobody else books in this run, since the report wouldn't show which rooms they took."""
     del campus["stand_in"]["others"]
     run = check(campus, at_least)
-    search = Search(run)
     assert run.homeless
+    check_no_chain_is_left(run)
+
+
+def check_no_chain_is_left(run, max_swaps=MAX_SWAPS):
+    search = Search(run, max_swaps)
     for name in run.homeless:
         assert not search.can_place({name}, {}), f"{name} could have been rehoused"
 
@@ -236,12 +253,31 @@ def check_new_times(campus, at_least):
     run = Run(campus, "--max-swaps", "0", "--max-shift", "8h")
     assert run.sections["New rooms"] == Run(campus, "--max-swaps", "0").sections["New rooms"]
     assert len(run.sections["New times"]) >= at_least and run.sections["Declined times"], run.report
+    check_no_time_is_left(run)
+
+
+def check_no_time_is_left(run):
+    taken = defaultdict(list)
+    for meeting in run.meetings.values():
+        taken[meeting["room"]].append(meeting["when"])
     for name in set(run.homeless) - {row[0] for row in run.sections["Declined times"]}:
         for when in other_times(run.meetings[name]):
             for place, room in run.rooms.items():
                 moved = run.meetings[name] | {"room": place, "when": when}
-                if suits(room, moved) and not run.others_with_same("room", moved):
+                if suits(room, moved) and not any(overlap(when, other) for other in taken[place]):
                     assert run.others_with_same("organizer", moved), f"{name} could have had {place} {when}"
+
+
+def check_reopening(campus, max_swaps=MAX_SWAPS):
+    """The closed rooms come back one by one, some of them in the middle of a meeting."""
+    del campus["stand_in"]["others"]
+    for n, room in enumerate(it for it in campus["rooms"] if it["closed"]):
+        room["reopens"] = span(1, 3 * n % 16, 1)["start"]
+    run = Run(campus, "--max-shift", "8h", "--max-swaps", str(max_swaps))
+    assert run.homeless and run.sections["New times"], run.report
+    assert any("-> wet" in row[3] for row in run.sections["New rooms"]), run.report
+    check_no_chain_is_left(run, max_swaps)
+    check_no_time_is_left(run)
 
 
 def check_second_moves():
@@ -291,3 +327,8 @@ check_nothing_is_left(make_campus(busy=0.9, seed=2), at_least=25)
 check_new_times(make_campus(busy=0.8), at_least=5)
 check_new_times(make_campus(busy=0.85, seed=4), at_least=10)
 assert Run(make_campus(scale=10, busy=0.8), "--max-shift", "8h").sections["New times"]
+
+check_reopening(make_campus(busy=0.85, seed=4))
+
+# This script's own search would take many minutes to rule out longer chains here.
+check_reopening(make_campus(scale=10, busy=0.9), max_swaps=1)

@@ -138,10 +138,11 @@ def check_search_delays_no_retry(campus):
     assert given_up and not missing, f"{len(missing)} of {len(given_up)} were still waiting"
 
 
-def check_finding_times_is_prompt(gaps, answer, expected):
+def check_finding_times_is_prompt(gaps, answer, expected, **closure):
     """800 meetings want 09:00, and of 300 rooms only `gaps` are ever free, for the day's last hour.
     When an organizer declines, the gap is offered to the next, so few gaps make for many rounds."""
-    rooms = [room(f"wet{n}", 8, closed=True) for n in range(800)] + [room(f"room{n}", 8) for n in range(300)]
+    rooms = [room(f"wet{n}", 8, closed=True) | closure for n in range(800)]
+    rooms += [room(f"room{n}", 8) for n in range(300)]
     meetings = [meeting(f"flooded{n}", f"wet{n}", 8, span(0, 0, 2)) | {"organizer": f"p{n}"} for n in range(800)]
     for n in range(300):
         slots = range(14 if n < gaps else 16)
@@ -153,6 +154,8 @@ def check_finding_times_is_prompt(gaps, answer, expected):
 
 check_finding_times_is_prompt(gaps=300, answer="agree", expected="Rehoused 300 of 800 meetings, 300 at a new")
 check_finding_times_is_prompt(gaps=4, answer="decline", expected="Declined times (800)")
+check_finding_times_is_prompt(gaps=4, answer="decline", expected="Declined times (800)", reopens="2027-01-11 16:30")
+check_finding_times_is_prompt(gaps=0, answer="agree", expected="800 at a new time", reopens="2027-01-11 09:30")
 check_second_choices_dont_wait()
 check_making_way_is_prompt(pairs=400, stuck=0)
 check_making_way_is_prompt(pairs=150, stuck=500)
