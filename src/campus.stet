@@ -38,6 +38,9 @@ pub spec fn Room.is_open_in(self, minute: Int) -> Bool {
 // Only the start matters, since a room that has reopened stays open.
 pub fn Room.is_closed_for(self, when: Span) -> Bool {
   claim result == not @is_open_in(when.start.minute)
+  claim result or every minute: Int {
+    if when.includes(minute) { @is_open_in(minute) }
+  }
 
   @closed and when.start.minute < (@reopens else return true).minute
 }
@@ -109,8 +112,16 @@ pub data Calendar {
   blocked: List<Slot> = [],  // holds, and bookings that we can't move
 }
 
-// The meetings whose rooms are closed when they start.
+// Its room is closed when it starts.
+spec fn Calendar.is_stranded(self, meeting: Meeting) -> Bool {
+  any room in @rooms {
+    room.name == meeting.room and not room.is_open_in(meeting.when.start.minute)
+  }
+}
+
 pub fn Calendar.stranded(self) -> List<Meeting> {
+  claim every meeting in result { @meetings.has(meeting) and @is_stranded(meeting) }
+
   closed = Map.of(@rooms.filter(room => room.closed), room => (room.name, room))
   @meetings.filter(it => closed.get(it.room) is some(room) and room.is_closed_for(it.when))
 }

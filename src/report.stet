@@ -1,6 +1,6 @@
 // Tells the user how a run went.
 import unicode
-import ./campus { Meeting, MeetingId, RoomName }
+import ./campus { Calendar, Meeting, MeetingId, RoomName }
 import ./consent { Refusal, RefusalKind }
 import ./moves { Move }
 import ./progress { Attempt }
@@ -35,7 +35,7 @@ pub fn of(run: Run) -> Report {
   last_moves = latest_moves(attempts)
   refused_times = time_refusals(attempts)
   stranded = Set.of(run.before.stranded().map(meeting => meeting.id))
-  var rehoused = List<Row>(), swapped = List<Row>(), homeless = List<Row>()
+  var rehoused = List<Row>(), swapped = List<Row>()
   var retimed = List<Row>(), declined_times = List<Row>()
   for meeting in run.before.meetings {
     // A room may still have come free at its own time.
@@ -50,12 +50,18 @@ pub fn of(run: Run) -> Report {
         edit rows = if stranded.has(meeting.id) { rehoused } else { swapped }
         rows.push(move_row(meeting, move.to.name))
       }
-    } else if refused_times.has(meeting.id) {
-      homeless.push(row(meeting, [meeting.room, Reason.time_refused.text]))
-    } else if stranded.has(meeting.id) {
-      homeless.push(row(meeting, [meeting.room, why_homeless(run, meeting).text]))
     }
   }
+
+  homeless = without_a_place(run.before, last_moves).map(meeting => {
+    reason: Reason = if refused_times.has(meeting.id) {
+      :time_refused
+    } else {
+      why_homeless(run, meeting)
+    }
+
+    row(meeting, [meeting.room, reason.text])
+  })
 
   sections = [
     section("New rooms", rehoused),
@@ -68,6 +74,18 @@ pub fn of(run: Run) -> Report {
   ]
   summary = summarize(rehoused.size + retimed.size, stranded.size, retimed.size)
   Report { text: "{sections.join("")}{preface(run.stop)}{summary}\n", homeless: homeless.size }
+}
+
+fn without_a_place(before: Calendar, last_moves: Map<MeetingId, Move>) -> List<Meeting> {
+  // Nobody is listed whose room has reopened by the time that their meeting starts.
+  claim every meeting in result {
+    before.meetings.has(meeting) and any room in before.rooms {
+      has_reopened = room.reopens is some(moment) and moment.minute <= meeting.when.start.minute
+      room.name == meeting.room and room.closed and not has_reopened
+    }
+  }
+
+  before.stranded().filter(meeting => not last_moves.has(meeting.id))
 }
 
 fn summarize(rehoused: Int, stranded: Int, retimed: Int) -> Text {
