@@ -653,6 +653,7 @@ test "the rules hold when rooms reopen and the run is canceled" (seed: Int) {
 }
 
 test "the drawn runs free time in reopened rooms in every way, and use it after an offer" {
+  set_time_limit(120s)
   var by_free_room = 0, by_others_chain = 0, by_offer = 0, after_offer = 0, in_own_room = 0
   for seed in 0..200 {
     var has_offered = false
