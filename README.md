@@ -70,7 +70,8 @@ time. They go only to meetings that are still in closed rooms, and never to one 
 - The room is free, and suits the meeting for all of the new time, outages included. Nobody is swapped
   or makes way for a new time.
 - The new time overlaps none of the organizer's other meetings, even one without a place. While an
-  offer is open, both its times count. Back to back is fine, and so is overlapping its own old time.
+  offer is open, both its times count. Back to back is fine, and so is overlapping its own old time in
+  another room.
 - The nearest time wins, and later beats earlier. Then comes the smallest, least equipped room, and
   then the file's order.
 - Meetings with the fewest rooms that suit them at their own time choose first, and ties go as in the
@@ -83,12 +84,28 @@ and counts as rehoused. A no, or silence, releases the hold, and the meeting get
 someone else takes the room first, the next best is tried, which may be that room at another time.
 Renewals, expired holds, signals and a failing service work as for chains.
 
+## When a closed room reopens
+A closed room may have `"reopens": "2027-01-12 09:00"`, written like a meeting's start. Without it,
+the room is closed on every date. A malformed `reopens` (even `null`), or one on a room that isn't
+closed, is refused. Throughout this page, a room is closed for a meeting that starts before that
+moment, and open for one that starts then or later.
+
+- Meetings that start before it need a new place, even if they end after it. The rest don't, and they
+  don't count in the summary or toward the exit code. Moving one of those is a swap, and needs a yes.
+- From that moment on, the room is given out like any other, in the usual order: as a free room, in a
+  chain, or for a new time. Other people can book it too.
+- A meeting may be offered a later time in its own room, shown as `Wet -> Wet  at 12:15-13:15`. That
+  time can't overlap its old one, since it keeps that booking until the new one is confirmed.
+- When a meeting that runs past the reopening moves, the time that it leaves is given out too. Meetings
+  that can keep their own time come first, even if offers have begun, so further offers wait for them.
+- The report's reasons go by the meeting's own time, so a room that reopens later doesn't count as open.
+
 ## The input
 ```json
 {
   "hours": {"start": "09:00", "end": "17:00"},
   "rooms": [
-    {"name": "Atlantis", "seats": 20, "closed": true},
+    {"name": "Atlantis", "seats": 20, "closed": true, "reopens": "2027-01-12 09:00"},
     {"name": "Elm", "seats": 8, "equipment": ["video"],
      "outages": [{"equipment": "video",
                   "when": {"start": "2027-01-11 11:30", "end": "2027-01-11 13:00"}}]}
@@ -105,8 +122,8 @@ Renewals, expired holds, signals and a failing service work as for chains.
   }
 }
 ```
-`hours`, `closed`, `equipment`, `outages`, `needs`, `fixed_time`, and `stand_in` or any of its four
-fields may be left out.
+`hours`, `closed`, `reopens`, `equipment`, `outages`, `needs`, `fixed_time`, and `stand_in` or any of
+its four fields may be left out.
 - `hours` must end after they start. Those above are the default.
 - `delay_ms` is how long a call to the service takes, and `hold_ms` is how long a hold lasts unless
   it's renewed. The values above are the defaults.
@@ -161,7 +178,13 @@ the parts are wired together correctly.
     offers are up to date.
 11. **Own times come first.** Only tested: no offer is held until every chain has been released, and
     with the new times undone, no meeting in a closed room has a free room or a short chain, with the
-    exceptions below.
+    exceptions below. If a new time has freed part of a reopened room, that's tested with the new
+    times in place instead, and also that the freed time isn't offered while a waiting meeting could
+    have it as a free room. NOTES.md has an open question about offers that were open by then.
+12. **A reopened room is a place.** Proved: each meeting that the report takes to be without a place is
+    in a closed room that hasn't reopened by its start. Writing those rows is only tested, and so is
+    that no meeting which needs a place is overlooked.
+13. **Nothing changes without `reopens`.** Only tested, by the cases and models from before that field.
 
 Also proved of each offer that's planned: its meeting is in a closed room and has no fixed time, keeps
 its length and its date, moves by a multiple of 15 minutes within `--max-shift`, and lies within the
