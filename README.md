@@ -132,9 +132,9 @@ its four fields may be left out.
 
 ## What's proved, and what's tested
 The numbers are those of the rules in NOTES.md. What's proved of the mover holds whatever the service
-and the organizers answer. What's proved of the service holds for each call that reaches the
-stand-in's ledger. No proof covers a whole run, so it's only tested that calls get there, and that
-the parts are wired together correctly.
+and the organizers answer. What's proved of the service holds for each call that reaches it, and for
+holds it assumes that time never goes backward. No proof covers a whole run. So it's only tested that
+the parts are wired together correctly, and that a run finishes and houses those that it can.
 
 1. **No room is given up early.** Proved: the mover never gives up a meeting's room until the service
    has confirmed the new one. A room that's confirmed is booked, and one that's held and empty is
@@ -142,45 +142,42 @@ the parts are wired together correctly.
    removes any. After a move, the mover has the service's word that the old room is given up, or else
    hands that move to the report as in doubt.
 2. **The new room suits.** Checked on every move, by a test that's proved to match the rule: the room
-   is open, seats everyone, and has each needed item working in every minute of the meeting. A move
-   can't be made without that test. Proved: a planned move's meeting and both of its rooms are the
-   calendar's own, no two rooms in an accepted file share a name, and the service's rooms never
-   change. The service also checks each move against its own records before it holds it, and so is
-   proved never to move a meeting to a room that doesn't suit it, going by its own record of both.
+   is open, seats everyone, and has each needed item working in every minute of the meeting. Proved:
+   no move skips that test, the mover goes by the calendar's own rooms and meetings, and the service
+   books no move that's unsuitable by its own records. Also proved: no two rooms in an accepted file
+   share a name, and the service's rooms never change.
 3. **Nobody is moved without a yes.** Proved: the mover confirms no move in a chain until, for each of
-   its meetings that isn't in a closed room, the organizer has said yes to that very move. As in 2,
-   that's the room that the calendar has the meeting in, so a rehoused meeting is asked like any
-   other. That a late yes counts as silence is only tested.
+   its meetings that isn't in a closed room, the organizer has said yes to that very move. That
+   includes a meeting that's already been rehoused. That a late yes counts as silence is only tested.
 4. **No double booking.** Proved: the service never has two bookings of one room that overlap.
 5. **No room is left on hold.** Proved: however a chain ends, the mover asks the service to release
    its hold, unless the program is killed or crashes. While a hold lasts, no other hold or booking
    gets its rooms. Once it's released or has expired, it's gone from the calendar, stands in nobody's
-   way and can't come back. This assumes that the times of the calls never go backward. It's only
-   tested that they're the clock's times, that a release arrives or is reported as in doubt, that each
-   chain has its own hold, and that holds are renewed in time, while organizers think and during the
-   moves.
-6. **The report is true.** Proved: the moves that a chain hands to the report are exactly those that
-   the service confirmed. Collecting them and writing the report are only tested.
-7. **Nobody is passed over.** Proved: when free rooms are shared out, no meeting is left out of one
-   that nobody was given, or that went to meetings which each still have another. Listing the
-   meetings that are waiting, and the rooms that are free for each, is only tested, and so is turning
-   the choices into moves.
-8. **Making way costs no place.** Proved: once a room is chosen for a meeting, making way never leaves
-   it without one. It ends up with a room from its list, which is chosen for nobody else at that time.
-   That room is checked as in 2. Someone else can still book it before it's held.
+   way and can't come back. It's only tested that a release arrives or is reported as in doubt, that
+   each chain has its own hold, and that holds are renewed in time.
+6. **The report is true.** Proved: a chain reports a move as made exactly when it heard the service
+   confirm it. If that answer never came, the service may have made the move anyway. It's only tested
+   that such a move is listed under "To check by hand". Collecting the moves and writing the report
+   are only tested too.
+7. **Nobody is passed over.** Proved, for each time that free rooms are shared out: a meeting isn't
+   left out while one of its free rooms is unused, or was just chosen for meetings that each have
+   another. That doesn't cover a room that comes free later. Finding the waiting meetings and their
+   free rooms is only tested, and so is turning the choices into moves.
+8. **Making way costs no place.** Proved: a meeting that makes way is given another of the free rooms
+   that were found for it, and nobody else is given that room for that time. It's checked as in 2.
+   Someone else can still book it before it's held.
 9. **No new time without a yes.** Proved: the mover confirms no move to another time until the
    organizer has said yes to that very time and room. 1, 2 and 5 hold for offers as they do for
-   chains. The service changes a meeting's time only by confirming a move that's on hold, and to the
-   time that the move names. As in 5, it's assumed that the times of the calls never go backward.
-10. **Never in two meetings at once.** Proved: an offer's time overlaps none of its organizer's other
-    meetings in the calendar that it's planned from, neither time of an offer that's open, and no
-    other offer that's planned with it. It's only tested that this calendar and the list of open
-    offers are up to date.
-11. **Own times come first.** Only tested: no offer is held until every chain has been released, and
-    with the new times undone, no meeting in a closed room has a free room or a short chain, with the
-    exceptions below. If a new time has freed part of a reopened room, that's tested with the new
-    times in place instead, and also that the freed time isn't offered while a waiting meeting could
-    have it as a free room. NOTES.md has an open question about offers that were open by then.
+   chains. The service books a meeting at a new time only by confirming a move that's on hold, and
+   only at the time that the move names.
+10. **A new time never puts an organizer in two meetings at once.** Proved: an offer's time overlaps
+    none of its organizer's other meetings in the calendar that it's planned from. Nor does it overlap
+    the old or new time of another offer to that organizer. It's only tested that this calendar and
+    the list of open offers are up to date.
+11. **Own times come first.** Only tested: offers wait until every chain has ended, and take no room
+    that a waiting meeting could have had at its own time, free or by a short chain. There's one known
+    gap. When a meeting leaves time in a reopened room, an offer that's already open may keep another
+    meeting from using that time. NOTES.md has this as an open question.
 12. **A reopened room is a place.** Proved: each meeting that the report takes to be without a place is
     in a closed room that hasn't reopened by its start. Writing those rows is only tested, and so is
     that no meeting which needs a place is overlooked.
@@ -208,10 +205,13 @@ Whole runs are tested in three ways:
   the input. A report shows neither other people's bookings nor the rooms that a meeting passed
   through. So the script looks for unused chains only in runs where nobody else books, and checks
   consent to a rehoused meeting's second move on a campus that's built to need one.
-- test/large.py checks that the time for a run grows in step with the calendars, up to 200,000
-  bookings, and that a long search for swaps doesn't delay the moves to free rooms, even after a lost
-  race or an expired hold. Nor does making way, with 800 meetings to move. It also checks that finding
-  times for 800 takes no more than a few seconds.
+- test/large.py checks that the time to move 80 meetings grows in step with the calendars, up to
+  200,000 bookings, and that a long search for swaps doesn't delay the moves to free rooms, even after
+  a lost race or an expired hold. Nor does making way, with 800 meetings to move. It also checks that
+  finding times for 800 takes no more than a few seconds.
+
+Moving thousands of meetings at once isn't tested. With long calendars, such a run can take minutes
+and leave meetings out although rooms are free. REVIEWS.md has an example.
 
 ## The code
 src/sharing.stet shares out the free rooms, src/planner.stet searches for a chain, src/offers.stet
