@@ -66,3 +66,50 @@ Rooms seat 8 and meetings have 4 people unless it says otherwise, and all are on
    This is NOTES.md's first open question.
 5. **Should the file's order decide between one long meeting and several short ones?** With one free
    room, a 09:00-13:00 meeting that's listed first takes it, and three one-hour meetings go without.
+
+## 2027-01-07, second review, of 4377810
+
+I found no new bug. The code hasn't changed since the review above, and I didn't run its bug again.
+
+### What I tried
+- 4,000 random crowded campuses with reopenings, checked by a separate script. Unlike the last one, it
+  tried every chain of up to three swaps, and looked for anyone asked again after a no. It flagged two.
+  In both, a meeting's new time in its own room keeps another out, as in question 7.
+- The ticket's "a file without `reopens` is handled just as it is today", against a build of 9340183.
+  1,000 random campuses gave the same reports and exit codes, and so did nulls and odd numbers in fields.
+- Who gets which free room, against a separate model of README.md's rule. All 40 campuses, each with
+  300 meetings to move and many ties, matched exactly.
+- Eighty meetings that need swaps, on 60 to 400 busy rooms, and with up to 70% of organizers declining
+  on up to 99 rooms. The slowest took 11 s, or 42 s with 195,000 bookings in the calendars.
+- Files reached through links, odd file names, the report piped back in, a closed or stalled output,
+  signals during a long search, `nohup`, and calls that take just under and exactly 5 s.
+
+### For the owner to decide
+README.md or NOTES.md allows each of these, and I ran them all. As above, rooms seat 8 and meetings have
+4 people unless it says otherwise. The numbers carry on from that list.
+
+6. **Should one long chain use up a room that would house three meetings by one swap each?** Hall (30
+   seats) and Oak (12) each have three one-hour meetings from 09:00, and Nook (4) is empty. Two closed
+   rooms have a 09:00-12:00 meeting of 30 people, and three one-hour meetings of 12 from 09:00. Everyone
+   agrees. The default houses 1 of 4, and `--max-swaps 1` houses 3 of 4. On 100 campuses from
+   examples/flood.py, with everyone agreeing and nobody else booking, the default never did worse.
+7. **Should a meeting's new time keep clear of the time that its own leaving frees?** Damp reopens at
+   10:15, with early 10:00-10:30. Wet is closed, with a fixed-time exam 10:15-10:45. With `--max-shift 1h`,
+   early agrees to Damp at 10:30, and the exam has no place. Offering 10:45 would have housed both.
+   README.md's gap in rule 11 reads as being about other meetings' offers, but here there's only one.
+8. **Should a meeting that can't take place block its organizer's other times?** Ann has sync 09:00-10:00
+   and a gala 10:00-17:00 in a closed room, and no open room seats the gala's 30. Elm is free from 10:00.
+   With `--max-shift 8h`, sync gets no offer, and is told "every room that suits it is taken".
+9. **Should making way go two deep?** Ash (4 seats) has video and a piano, Elm (6) video and a screen, and
+   Oak a screen. Three closed rooms have call (video), demo (screen) and choir (piano), in that order, all
+   10:00-11:00. All three are housed. Now add Hall (20), with a piano, which is full at that time. Choir
+   then chooses last and needs two swaps, so with silent organizers it has no place, while Oak is empty.
+10. **Should an open offer stand when the meeting's own time comes free?** Damp reopens at 10:00, with
+    early 09:45-11:00. Wet has board 10:00-11:00, and Oak (12 seats) is full until 11:00. With
+    `--max-shift 2h`, early agrees at once to 11:00. Board agrees 2 s later and moves to 11:00 too,
+    though by then Damp is free at its own time.
+11. **Should an easy swap wait for the hopeless searches again after every no?** Take `knot()` from
+    test/large.py, with 79 long meetings and 66 rooms of each size. On another day, add a meeting that
+    needs one swap, for which 20 organizers decline at once before one agrees (299 rooms in all). That
+    took 159 s, against 14 s with no refusals, and 2 s with `--max-swaps 2`. Each housed 1 of 80.
+    README.md warns of a slow search, but not that each refusal repeats it. This campus is contrived.
