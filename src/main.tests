@@ -762,3 +762,29 @@ test "a meeting may get a later time in its own room, and reasons go by its own 
     }
   })
 }
+
+test "the time that an overrunning meeting leaves is shared out with the other free rooms"
+    with scenarios {
+  scenarios.run(main, autostart: false, () => {
+    file = Input {
+      rooms: [wet("Wet"), wet("Gone"), wet_until("Damp", 8, "10:00"), room("Oak", 12)],
+      meetings: [
+        booked("early", "ann", "Damp", 4, "09:00", "10:30"),
+        booked("long", "bo", "Wet", 4, "10:00", "12:00"),
+        booked("short", "cy", "Gone", 4, "11:00", "12:00"),
+      ],
+    }
+
+    expect run_on(file, "--wait 1s") == CommandResult {
+      stdout: """
+        New rooms (3)
+          early  2027-01-11 09:00-10:30  ann  Damp -> Oak
+          long   2027-01-11 10:00-12:00  bo   Wet -> Damp
+          short  2027-01-11 11:00-12:00  cy   Gone -> Oak
+
+        Rehoused 3 of 3 meetings.
+
+        """,
+    }
+  })
+}
