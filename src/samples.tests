@@ -246,6 +246,15 @@ pub fn needs_a_place(rooms: [Room], guest: Meeting) -> Bool {
   rooms.any(place => place.name == guest.room and starts_while_closed(place, guest))
 }
 
+pub fn is_overrunning(rooms: [Room], guest: Meeting) -> Bool {
+  rooms.any(place => {
+    place.name == guest.room
+      and starts_while_closed(place, guest)
+      and place.reopens is some(moment)
+      and guest.when.end.minute > moment.minute
+  })
+}
+
 // The rule for a replacement room, minute by minute, with none of the program's own code.
 pub fn is_good_enough(place: Room, guest: Meeting) -> Bool {
   if starts_while_closed(place, guest) or place.seats < guest.people { return false }

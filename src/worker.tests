@@ -8,10 +8,11 @@ import ./report
 import ./report_audit { Printed }
 import ./samples {
   Closure, contested_campus, crowded_campus, drying_campus, flooded, gappy_campus, hours, meeting,
-  minutes, reopening, room, staircase, with_closures,
+  is_overrunning, minutes, patchy_campus, reopening, room, staircase, with_closures,
 }
 import ./slow_offers
 import ./slow_search { model_can_rehouse }
+import ./slow_sharing
 import ./stand_in/ledger { Ledger, Reservation }
 import ./stand_in/organizers { Answer, Script, ScriptedOrganizers }
 import ./stand_in/service { Books, Service }
@@ -669,4 +670,24 @@ test "the drawn runs free time in reopened rooms in every way, and use it after 
   }
 
   expect [by_free_room, by_others_chain, by_offer, after_offer, in_own_room].all(it => it >= 5)
+}
+
+// Only an overrunning meeting's new room may be settled before all of the free time is known.
+test "by the end of a run, nobody has been passed over for meetings that each have another room" {
+  seed = each(0..1000)  // Few campuses are tight enough to tell.
+  before = with_closures(patchy_campus(seed), :lifting, seed)
+  ledger = Ledger(before.rooms, before.meetings, 20s)
+  with Books = take ledger, Organizers = (ScriptedOrganizers { scripts: Map() }) {
+    with Booking = (Service { delay: 20ms }) {
+      expect rehouse_all(Policy { ..policy, max_swaps: 0 }).stop is :finished
+    }
+
+    others = before.stranded().filter(it => not is_overrunning(before.rooms, it))
+    after = slow_sharing.Model {
+      calendar: Books.calendar(Clock.monotonic()),
+      just_chosen: Set.of(others.map(it => it.id)),
+    }
+
+    for guest in after.left_out() { expect after.room_to_clear(guest) is none }
+  }
 }
