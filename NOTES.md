@@ -38,8 +38,8 @@ In these rules, a room is closed or open for a meeting according to when that me
 - Two meetings never simply trade rooms, since one would have to give up its room first.
 - Free rooms never wait for the search for swaps. If a room is lost, a hold expires or a chain of swaps
   ends during the search, free rooms are handed out again, and the search starts over.
-- A meeting that runs past its room's reopening keeps all of its booking until it has moved, even if it
-  ends up without a place. While it's on its way to a free room, no swaps are planned.
+- An overrunning meeting keeps all of its booking until it has moved, even if it ends up without a
+  place. While any is on its way to a free room, no other free rooms or swaps are planned.
 - Such a meeting may be moved, unasked, in another's chain. It counts as a swap there, and is reported
   as rehoused. If that chain is refused, both can have the reason that the swaps were refused.
 - If such a meeting leaves for a new time, free rooms and chains are tried again at once. No more

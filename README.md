@@ -96,9 +96,13 @@ moment, and open for one that starts then or later.
   chain, or for a new time. Other people can book it too.
 - A meeting may be offered a later time in its own room, shown as `Wet -> Wet  at 12:15-13:15`. That
   time can't overlap its old one, since it keeps that booking until the new one is confirmed.
-- When a meeting that runs past the reopening moves, the time that it leaves is given out too. Meetings
-  that can keep their own time come first, even if offers have begun, so further offers wait for them.
 - The report's reasons go by the meeting's own time, so a room that reopens later doesn't count as open.
+
+An *overrunning* meeting starts before its room reopens, and ends after. When it moves, the time that
+it leaves is given out too, and meetings that can keep their own time come first.
+
+- When free rooms are shared out and overrunning meetings get some, those move first. Everyone else's
+  rooms are then shared out afresh.
 
 ## The input
 ```json

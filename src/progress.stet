@@ -29,7 +29,7 @@ pub fn Progress.new() -> Progress { Progress {} }
 pub fn Progress.is_idle(self) -> Bool { @running.is_empty() }
 
 // A move that needs nobody's answer is about to free some time in a room that has reopened.
-pub fn Progress.expects_free_room(self) -> Bool {
+fn Progress.expects_free_room(self) -> Bool {
   @running.any((_, chain) => {
     chain.size == 1 and chain[0].frees_reopened_room() and not chain[0].changes_time()
   })
@@ -45,10 +45,18 @@ pub fn Progress.plan(self, calendar: Calendar, max_swaps: Swaps) -> List<Chain> 
     every move in chain { move.is_true_to(calendar) }
   }
 
+  // Nobody should get a second-best room, or be asked to move, while more time is about to be free.
+  if @expects_free_room() { return [] }
+
   var planner = Planner(calendar, @off_limits)
   for _, chain in @running { planner.pencil_in(chain) }
   waiting = @waiting(calendar)
-  if max_swaps == 0 { return planner.hand_out_free_rooms(waiting) }
+  if max_swaps == 0 {
+    // Overrunning meetings move first, and the rest are shared out afresh with the time they leave.
+    chosen = planner.hand_out_free_rooms(waiting)
+    overrunning = chosen.filter(chain => chain[0].frees_reopened_room())
+    return if overrunning.is_empty() { chosen } else { overrunning }
+  }
 
   // A meeting that runs past its room's reopening may be rehoused by another's chain.
   var chains = List<Chain>(), moving = Set<MeetingId>()

@@ -2,8 +2,8 @@ import ./attempt { Ending }
 import ./campus { Slot }
 import ./consent { Refusal }
 import ./samples {
-  Closure, flooded, gappy_campus, hours, meeting, patchy_campus, room, staircase, staircase_chain,
-  with_closures,
+  Closure, flooded, gappy_campus, hours, is_overrunning, meeting, patchy_campus, room, staircase,
+  staircase_chain, with_closures,
 }
 import ./slow_offers
 import ./slow_sharing { Model }
@@ -111,7 +111,9 @@ type Round = first | later
 fn drawn_round(round: Round, closure: Closure, seed: Int) -> (Progress, Calendar, Model) {
   var progress = Progress(), calendar = with_closures(patchy_campus(seed), closure, seed)
   var model = Model { calendar }
-  if round is :later and progress.plan(calendar, 0) is [held, confirmed, lost, ..] {
+  off_limits = OffLimits {}
+  chosen = Planner(calendar, off_limits).hand_out_free_rooms(progress.waiting(calendar))
+  if round is :later and chosen is [held, confirmed, lost, ..] {
     for (chain, ending) in [(confirmed, Ending.completed), (lost, Ending.taken(lost[0]))] {
       id = progress.start(chain)
       progress.finish(Attempt {
@@ -134,16 +136,23 @@ fn drawn_round(round: Round, closure: Closure, seed: Int) -> (Progress, Calendar
   (progress, calendar, model)
 }
 
+fn has_overrunning(calendar: Calendar, chains: [Chain]) -> Bool {
+  chains.any(chain => is_overrunning(calendar.rooms, chain.rehoused()))
+}
+
 test "nobody is passed over for meetings that each had another free room" (seed: Int) {
   (progress, calendar, before) = drawn_round(each(Round.all), each(Closure.all), seed)
   var after = copy before
-  for chain in progress.plan(calendar, 0) {
+  chains = progress.plan(calendar, 0)
+  for chain in chains {
     move = chain[0]
     expect chain.size == 1 and after.left_out().has(move.meeting)
     expect after.free_rooms(move.meeting).has(move.to.name)
     after.choose(move.meeting.id, move.to.name)
   }
 
+  // The rest have their turn in a later round, which worker.tests checks.
+  if has_overrunning(calendar, progress.running.values() + chains) { return }
   for guest in after.left_out() { expect after.room_to_clear(guest) is none }
 }
 
@@ -152,7 +161,12 @@ fn check_against_model(round: Round, closure: Closure, seed: Int) -> List<Int> {
   (progress, calendar, before) = drawn_round(round, closure, seed)
   var planned = copy before, model = copy before
   for chain in progress.plan(calendar, 0) { planned.choose(chain[0].meeting.id, chain[0].to.name) }
-  counts = model.hand_out()
+  counts = if has_overrunning(calendar, progress.running.values()) {
+    List<Int>()
+  } else {
+    model.hand_out()
+  }
+
   expect planned.calendar.meetings.map(it => it.room) == model.calendar.meetings.map(it => it.room)
   counts
 }

@@ -1,6 +1,6 @@
 // A slow, plain model of how free rooms are handed out, with none of the planner's code.
 import ./campus { Calendar, Meeting, MeetingId, RoomName }
-import ./samples { is_good_enough, share_a_minute }
+import ./samples { is_good_enough, is_overrunning, share_a_minute }
 
 // A room is chosen for a meeting by writing it in `calendar`.
 pub data Model {
@@ -53,12 +53,23 @@ pub fn Model.room_to_clear(self, guest: Meeting) -> RoomName? {
 
 // Returns how many made way for each meeting that was left out at first and then got a room.
 pub fn Model.hand_out(edit self) -> List<Int> {
+  var before = copy self
   for guest in @left_out() {
     if @free_rooms(guest).first() is some(place) { @choose(guest.id, place) }
   }
 
   var counts = List<Int>()
   while @serve_next() is some(count) { counts.push(count) }
+
+  // If overrunning meetings get some, only those move for now.
+  for at, guest in copy before.calendar.meetings {
+    place = @calendar.meetings[at].room
+    if is_overrunning(@calendar.rooms, guest) and place != guest.room {
+      before.choose(guest.id, place)
+    }
+  }
+
+  if not before.just_chosen.is_empty() { self = before }
   counts
 }
 

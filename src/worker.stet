@@ -70,8 +70,9 @@ fn dispatch(edit progress: Progress, first: Calendar, policy: Policy) -> Stop {
     free = cores.compute(() => progress.plan(calendar, 0)) else return :interrupted
     if not start_all(edit progress, free) { return :interrupted }
 
+    // A long search on this core would let holds expire, and make prompt answers look late.
     (swaps, ended_meanwhile) = tasks.race(
-      () => search_for_swaps(progress, calendar, policy.max_swaps),
+      () => cores.compute(() => progress.plan(calendar, policy.max_swaps)),
       () => collect_until_rooms_change(),
     )
     for attempt in ended_meanwhile { progress.finish(attempt) }
@@ -92,15 +93,6 @@ fn dispatch(edit progress: Progress, first: Calendar, policy: Policy) -> Stop {
     if progress.is_service_down { return :service_down }
     calendar = read_calendar() else return without_calendar()
   }
-}
-
-// Returns none if it's canceled.
-fn search_for_swaps(progress: Progress, calendar: Calendar, max_swaps: Swaps) -> List<Chain>? {
-  // Nobody should be asked to move for a meeting that's about to have a free room.
-  if progress.expects_free_room() { return [] }
-
-  // A long search on this core would let holds expire, and make prompt answers look late.
-  cores.compute(() => progress.plan(calendar, max_swaps))
 }
 
 // Returns none as soon as a meeting has left time in a reopened room, since that may house others
