@@ -788,3 +788,115 @@ test "the time that an overrunning meeting leaves is shared out with the other f
     }
   })
 }
+
+// Damp reopens in the middle of early, and is the only room that board or the exam could have.
+fn board_and_exam() -> Input {
+  var file = Input {
+    rooms: [wet("Wet"), wet_until("Damp", 8, "11:00"), room("Nook", 2)],
+    meetings: [
+      booked("board", "ann", "Wet", 4, "10:00", "11:00"),
+      Meeting { ..booked("exam", "bo", "Wet", 4, "11:00", "12:00"), fixed_time: true },
+      booked("early", "cy", "Damp", 2, "10:45", "11:30"),
+      booked("chat", "di", "Nook", 2, "10:30", "11:30"),
+    ],
+  }
+
+  file.answer(:agree, ["ann", "cy"])
+  file
+}
+
+test "no offer takes a room that an overrunning meeting is about to free for another"
+    with scenarios {
+  scenarios.run(main, autostart: false, () => {
+    expect run_on(board_and_exam(), "--wait 1s --max-shift 2h") == CommandResult {
+      stdout: """
+        New rooms (1)
+          exam  2027-01-11 11:00-12:00  bo  Wet -> Damp
+
+        New times (2)
+          board  2027-01-11 10:00-11:00  ann  Wet -> Damp   at 12:00-13:00
+          early  2027-01-11 10:45-11:30  cy   Damp -> Nook  at 11:30-12:15
+
+        Rehoused 3 of 3 meetings, 2 at a new time.
+
+        """,
+    }
+  })
+}
+
+test "once an overrunning meeting has declined, the time after it is offered to others"
+    with scenarios {
+  scenarios.run(main, autostart: false, () => {
+    var file = board_and_exam()
+    file.answer(:decline, ["cy"])
+    expect run_on(file, "--wait 1s --max-shift 2h") == CommandResult {
+      exit_code: 1,
+      stdout: """
+        New times (1)
+          board  2027-01-11 10:00-11:00  ann  Wet -> Damp  at 11:30-12:30
+
+        Declined times (1)
+          early  2027-01-11 10:45-11:30  cy  Damp -> Nook  at 11:30-12:15  said no
+
+        Still without a place (2)
+          exam   2027-01-11 11:00-12:00  bo  Wet   every room that suits it is taken
+          early  2027-01-11 10:45-11:30  cy  Damp  another time was refused
+
+        Rehoused 1 of 3 meetings, 1 at a new time.
+
+        """,
+    }
+  })
+}
+
+// Board can keep its time in Damp, once early has left.
+fn early_and_board(take first: Room) -> Input {
+  var file = Input {
+    rooms: [first, wet_until("Damp", 8, "10:00"), room("Oak", 12)],
+    meetings: [
+      booked("early", "ann", "Damp", 4, "09:45", "11:00"),
+      booked("board", "bo", "Wet", 4, "10:00", "11:00"),
+      booked("talk", "cy", "Oak", 12, "09:00", "11:00"),
+    ],
+  }
+
+  file.answer(:agree, ["ann", "bo"])
+  file
+}
+
+test "a meeting keeps its time if an overrunning meeting's yes frees a room for it" with scenarios {
+  scenarios.run(main, autostart: false, () => {
+    var file = early_and_board(wet("Wet"))
+    file.answer(:agree, ["bo"], 500ms)
+    expect run_on(file, "--wait 1s --max-shift 2h") == CommandResult {
+      stdout: """
+        New rooms (1)
+          board  2027-01-11 10:00-11:00  bo  Wet -> Damp
+
+        New times (1)
+          early  2027-01-11 09:45-11:00  ann  Damp -> Damp  at 11:00-12:15
+
+        Rehoused 2 of 2 meetings, 1 at a new time.
+
+        """,
+    }
+  })
+}
+
+test "so does one that's overrunning too, and comes later in the order" with scenarios {
+  scenarios.run(main, autostart: false, () => {
+    file = early_and_board(wet_until("Wet", 8, "10:30"))
+    expect run_on(file, "--wait 1s --max-shift 2h") == CommandResult {
+      stdout: """
+        New rooms (1)
+          board  2027-01-11 10:00-11:00  bo  Wet -> Damp
+
+        New times (1)
+          early  2027-01-11 09:45-11:00  ann  Damp -> Wet  at 11:00-12:15
+
+        Rehoused 2 of 2 meetings, 1 at a new time.
+
+        """,
+    }
+  })
+}
