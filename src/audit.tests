@@ -4,7 +4,7 @@ import ./booking { Booking, HoldId }
 import ./campus { Calendar, Meeting, Slot }
 import ./consent { Organizers }
 import ./moves { Chain, Move }
-import ./samples { is_good_enough, minutes, needs_a_place, share_a_minute }
+import ./samples { is_good_enough, is_overrunning, minutes, needs_a_place, share_a_minute }
 import ./stand_in/ledger { Ledger }
 import ./stand_in/organizers { Script }
 import ./stand_in/service { Books }
@@ -24,7 +24,8 @@ pub data Question { hold: HoldId, move: Move, reply: Reply }
 
 pub fn is_offer(move: Move) -> Bool { move.new_slot().when != move.meeting.when }
 
-pub data GrantedHold { chain: Chain, questions_before: Int }
+// The calendar is as it was just before the hold.
+pub data GrantedHold { chain: Chain, questions_before: Int, calendar: Calendar }
 
 pub data History {
   questions_before: Int,                    // A test's earlier runs asked these.
@@ -45,6 +46,11 @@ pub fn History.new() -> History {
 pub fn History.beneficiary(self, hold: HoldId) -> Text {
   @holds[hold].chain.last()?.meeting.id else panic("a chain has a move")
 }
+
+// The offers that were held, oldest first.
+pub fn History.offers(self) -> List<GrantedHold> { @holds.values().filter(it => is_offer(it.chain[0])) }
+
+pub fn GrantedHold.is_for_overrunning(self) -> Bool { is_overrunning(@calendar.rooms, @chain.rehoused()) }
 
 pub fn History.expiries_for(self, id: Text) -> Int {
   @expired.count(hold => @beneficiary(hold) == id)
@@ -119,13 +125,14 @@ fn Audited.check_new_time(self, guest: Meeting, slot: Slot) {
   }
 }
 
-// No offer is made while a chain is on hold. A chain follows an offer only if a meeting has left a
-// reopened room for a new time.
+// No offer is made while a chain or an overrunning meeting's offer is on hold. A chain follows an
+// offer only if a meeting has left a reopened room for a new time.
 fn Audited.check_turn(self, chain: Chain) {
   for id, earlier in @history.holds {
-    if is_offer(earlier.chain[0]) {
-      expect is_offer(chain[0]) or @has_offer_freed_a_room()
-    } else if is_offer(chain[0]) {
+    first = earlier.chain[0]
+    if not is_offer(chain[0]) {
+      expect not is_offer(first) or @has_offer_freed_a_room()
+    } else if not is_offer(first) or is_overrunning(@before.rooms, first.meeting) {
       expect @history.released.has(id)
     }
   }
@@ -185,12 +192,13 @@ pub Audited is Books {
       )
     }
 
+    calendar = @ledger.calendar(now)
     answer = @ledger.hold(id, chain, now)
     if answer is :expired { @history.note_expiry(id) }
     if answer is :held(_) and not @history.holds.has(id) {
       @check_turn(chain)
       if is_offer(chain[0]) { @check_own_times_came_first(chain[0], now) }
-      @history.holds[id] = GrantedHold { chain, questions_before: Organizers.ask.calls.size }
+      @history.holds[id] = GrantedHold { chain, questions_before: Organizers.ask.calls.size, calendar }
     }
 
     answer

@@ -52,7 +52,8 @@ fn run_on(
       check_refusals_are_final(Books.history)
       check_offers_are_allowed(Books.history, before, max_shift)
       if printed.is_finished() {
-        check_nothing_is_left(printed, without_new_times(before, after))
+        check_overrunning_went_first(Books.history, max_shift)
+        check_new_times_cost_nothing(printed, after, Books.history)
         check_no_time_is_left(printed, after, Books.history, max_shift)
       }
 
@@ -149,23 +150,52 @@ fn check_no_time_is_left(printed: Printed, after: Calendar, history: History, ma
   }
 }
 
-// Puts the meetings that got new times back in their closed rooms. That can't be done if one of
-// them ran past its room's reopening, since others may have used the time that it left.
-fn without_new_times(before: Calendar, after: Calendar) -> Calendar {
+// When others begin to get offers, no overrunning meeting could be made one.
+fn check_overrunning_went_first(history: History, max_shift: Duration) {
+  offers = history.offers()
+  first = offers.find_where(it => not it.is_for_overrunning()) else return
+  calendar = offers[first].calendar
+  for guest in calendar.stranded().filter(it => is_overrunning(calendar.rooms, it)) {
+    was_offered = offers[..first].any(it => it.chain.rehoused() == guest)
+    has_refused = history.questions().any(it => it.move.meeting == guest and it.reply is not :yes)
+    expect (was_offered and has_refused)
+      or history.expiries_for(guest.id) >= 3
+      or offer_model(calendar, max_shift).best_for(guest) is none
+  }
+}
+
+// Rule 11, within the limits that README.md gives. Taking back a new time houses nobody at their
+// own, and that includes the meeting that got it.
+fn check_new_times_cost_nothing(printed: Printed, after: Calendar, history: History) {
+  offers = history.offers()
+
+  // Others may have used the time that an overrunning meeting left, so it can't be put back. Its
+  // offer is judged by the calendar that it was made in, which has all of the earlier new times.
+  for offer in offers.filter(it => it.is_for_overrunning()) {
+    check_nothing_is_left(printed, offer.calendar, history)
+  }
+
   var calendar = copy after
-  for at, guest in before.meetings {
-    if calendar.meetings[at].when == guest.when { continue }
-    reopens = before.rooms.first_where(it => it.name == guest.room)?.reopens
-    if reopens is some(moment) and moment.minute < guest.when.end.minute { return after }
+  for _, offer in reverse offers {
+    guest = offer.chain.rehoused()
+    at = after.meetings.find_where(it => it.id == guest.id and it.when != guest.when) else continue
+    if offer.is_for_overrunning() { break }
     calendar.meetings[at] = guest
   }
 
-  calendar
+  check_nothing_is_left(printed, calendar, history)
+}
+
+// The report shows that it was given up, unless it has a reason that comes first, or has a place.
+fn was_given_up(printed: Printed, guest: Meeting, history: History) -> Bool {
+  history.expiries_for(guest.id) >= 3
+    and not has_reason(printed, guest, "every room that suits it is taken")
+    and not has_reason(printed, guest, "the swaps that would free a room were refused")
 }
 
 // No meeting without a place could have a free room, or a short chain that leaves alone those who
 // refused and what others booked. The report's refusals and reasons have been checked by now.
-fn check_nothing_is_left(printed: Printed, after: Calendar) {
+fn check_nothing_is_left(printed: Printed, after: Calendar, history: History) {
   var meetings = copy after.meetings, fixed = List<Int>()
   refusals = printed.rows("Declined swaps") + printed.rows("Declined times")
   for at, guest in meetings {
@@ -178,7 +208,7 @@ fn check_nothing_is_left(printed: Printed, after: Calendar) {
   }
 
   for guest in after.stranded() {
-    if has_reason(printed, guest, "its holds kept expiring") { continue }
+    if was_given_up(printed, guest, history) { continue }
     expect not model_can_rehouse(after.rooms, edit meetings, guest, fixed, policy.max_swaps)
   }
 }
