@@ -4,9 +4,6 @@
 - May a later time in a meeting's own room overlap its old time? For now it may not, since the meeting
   would either book the room twice (rule 4) or give it up first (rules 1 and 9). So if Wet reopens at
   10:30, its 10:00-11:00 meeting is offered 11:00 there, and not 10:30.
-- Should a meeting that runs past its room's reopening get its offer before the others get theirs? For
-  now it takes its usual turn, and rule 11 goes by what could be had when an offer is made. So an offer
-  that's already open may take a room that another meeting could have used once that one had left.
 
 ## Rules that must always hold
 1. My meeting never gives up its room until its new one is confirmed.

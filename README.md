@@ -75,8 +75,8 @@ time. They go only to meetings that are still in closed rooms, and never to one 
 - The nearest time wins, and later beats earlier. Then comes the smallest, least equipped room, and
   then the file's order.
 - Meetings with the fewest rooms that suit them at their own time choose first, and ties go as in the
-  file. Offers run at once, each avoiding those that are open. Whenever one ends, the meetings that
-  are still waiting are considered again.
+  file. Offers run at once, each avoiding those that are open, except for overrunning meetings (see
+  below). Whenever one ends, the meetings that are still waiting are considered again.
 
 The room is held, and then the organizer is asked, with `--wait` to answer. After a yes, the new
 booking is confirmed, and then the old one is given up. That meeting is listed only under "New times",
@@ -103,6 +103,9 @@ it leaves is given out too, and meetings that can keep their own time come first
 
 - When free rooms are shared out and overrunning meetings get some, those move first. Everyone else's
   rooms are then shared out afresh.
+- Overrunning meetings get their offers first, one at a time, in the usual order. After each yes, free
+  rooms and chains are tried again. Other offers are made only when no overrunning meeting has an offer
+  open or can be made one. So each silent organizer among them adds a whole `--wait` to the run.
 
 ## The input
 ```json

@@ -48,9 +48,13 @@ pub fn History.beneficiary(self, hold: HoldId) -> Text {
 }
 
 // The offers that were held, oldest first.
-pub fn History.offers(self) -> List<GrantedHold> { @holds.values().filter(it => is_offer(it.chain[0])) }
+pub fn History.offers(self) -> List<GrantedHold> {
+  @holds.values().filter(it => is_offer(it.chain[0]))
+}
 
-pub fn GrantedHold.is_for_overrunning(self) -> Bool { is_overrunning(@calendar.rooms, @chain.rehoused()) }
+pub fn GrantedHold.is_for_overrunning(self) -> Bool {
+  is_overrunning(@calendar.rooms, @chain.rehoused())
+}
 
 pub fn History.expiries_for(self, id: Text) -> Int {
   @expired.count(hold => @beneficiary(hold) == id)
@@ -198,7 +202,11 @@ pub Audited is Books {
     if answer is :held(_) and not @history.holds.has(id) {
       @check_turn(chain)
       if is_offer(chain[0]) { @check_own_times_came_first(chain[0], now) }
-      @history.holds[id] = GrantedHold { chain, questions_before: Organizers.ask.calls.size, calendar }
+      @history.holds[id] = GrantedHold {
+        chain,
+        questions_before: Organizers.ask.calls.size,
+        calendar,
+      }
     }
 
     answer

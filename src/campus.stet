@@ -45,6 +45,11 @@ pub fn Room.is_closed_for(self, when: Span) -> Bool {
   @closed and when.start.minute < (@reopens else return true).minute
 }
 
+// A meeting here at this time is overrunning: it starts before the room reopens, and ends after.
+pub fn Room.reopens_during(self, when: Span) -> Bool {
+  @reopens is some(moment) and when.start.minute < moment.minute < when.end.minute
+}
+
 pub fn Room.is_ever_open(self) -> Bool { not @closed or @reopens is not none }
 
 spec fn Room.has_working(self, item: Text, minute: Int) -> Bool {

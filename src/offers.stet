@@ -54,7 +54,8 @@ fn Leeway.other_times(self, own: Span) -> List<Span> {
 }
 
 // Returns an offer for each meeting that can have one. Earlier ones choose first, and each avoids
-// the offers before it and those that are `open`.
+// the offers before it and those that are `open`. But overrunning meetings go first, and one at a
+// time, since the time that each leaves may let others keep their own.
 pub fn choose_offers(
   calendar: Calendar,
   off_limits: OffLimits,
@@ -81,6 +82,11 @@ pub fn choose_offers(
     every earlier in result[..at] { is_clear_of(offer, earlier.arrived()) }
   }
 
+  // While an overrunning meeting's offer is open, no other is made.
+  claim result.is_empty() or every other in open { not other.frees_reopened_room() }
+  claim result.size == 1 or every offer in result { not offer.frees_reopened_room() }
+
+  if open.any(offer => offer.frees_reopened_room()) { return [] }
   var rooms = Rooms(calendar), diaries = Diaries(calendar.meetings)
   for at, offer in open {
     invariant every other in calendar.meetings { diaries.has(other) }
@@ -93,6 +99,11 @@ pub fn choose_offers(
     // The calendar has only one of its times, and which one depends on how far it has got.
     diaries.add(offer.meeting)
     diaries.add(offer.arrived())
+  }
+
+  for meeting in waiting {
+    if not rooms.is_overrunning(meeting) { continue }
+    if rooms.best_offer(meeting, diaries, off_limits, leeway) is some(offer) { return [offer] }
   }
 
   var offers = List<Move>()
@@ -112,18 +123,8 @@ pub fn choose_offers(
       every earlier in offers[..at] { is_clear_of(offer, earlier.arrived()) }
     }
 
-    if meeting.fixed_time { continue }
-    day = leeway.hours.on_day_of(meeting.when.start)
-    candidates = rooms.candidates(meeting, day)
-    if candidates.is_empty() { continue }
-
-    busy = diaries.other_meetings(meeting, day)
-    times = leeway.other_times(meeting.when).filter(when => not busy.any(it => it.overlaps(when)))
-    offer = rooms.first_free(meeting, times, candidates, off_limits) else continue
-    prove every other: Meeting {
-      if diaries.has(other) { is_clear_of(offer, other) }
-    }
-
+    if rooms.is_overrunning(meeting) { continue }
+    offer = rooms.best_offer(meeting, diaries, off_limits, leeway) else continue
     rooms.pencil_in(offer)
     diaries.add(offer.arrived())
     offers.push(offer)
@@ -159,11 +160,37 @@ fn Rooms.new(calendar: Calendar) -> Rooms {
   }
 }
 
-// The calendar may already show the old room as free. If it has reopened, meetings that could keep
-// their own time have the first claim to it.
-fn Rooms.pencil_in(edit self, offer: Move) {
-  @timelines[@by_name[offer.from.name]].add(offer.meeting.when)
-  @timelines[@by_name[offer.to.name]].add(offer.when)
+fn Rooms.pencil_in(edit self, offer: Move) { @timelines[@by_name[offer.to.name]].add(offer.when) }
+
+fn Rooms.is_overrunning(self, meeting: Meeting) -> Bool {
+  @calendar.rooms[@by_name[meeting.room]].reopens_during(meeting.when)
+}
+
+fn Rooms.best_offer(
+  self,
+  meeting: Meeting,
+  diaries: Diaries,
+  off_limits: OffLimits,
+  leeway: Leeway,
+) -> Move? {
+  claim if result is some(offer) {
+    offer.meeting == meeting
+      and offer.is_between(@calendar.rooms)
+      and offer.frees_reopened_room() == @is_overrunning(meeting)
+      and leeway.allows(meeting.when, offer.when)
+      and every other: Meeting {
+        if diaries.has(other) { is_clear_of(offer, other) }
+      }
+  }
+
+  if meeting.fixed_time { return none }
+  day = leeway.hours.on_day_of(meeting.when.start)
+  candidates = @candidates(meeting, day)
+  if candidates.is_empty() { return none }
+
+  busy = diaries.other_meetings(meeting, day)
+  times = leeway.other_times(meeting.when).filter(when => not busy.any(it => it.overlaps(when)))
+  @first_free(meeting, times, candidates, off_limits)
 }
 
 // The rooms that might do at some time in the day, best first. A meeting that's still waiting is
@@ -185,7 +212,10 @@ fn Rooms.first_free(
   off_limits: OffLimits,
 ) -> Move? {
   claim if result is some(offer) {
-    offer.meeting == meeting and offer.is_between(@calendar.rooms) and times.has(offer.when)
+    offer.meeting == meeting
+      and offer.is_between(@calendar.rooms)
+      and offer.frees_reopened_room() == @is_overrunning(meeting)
+      and times.has(offer.when)
   }
 
   from = @calendar.rooms[@by_name[meeting.room]]

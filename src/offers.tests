@@ -54,7 +54,7 @@ test "in the meeting's own room, a new time doesn't overlap the booking that it 
   expect hours_offered(calendar) == [hours(11, 13)]
 }
 
-test "the room that an open offer leaves isn't offered, whichever time the calendar shows" {
+test "nothing is offered while an overrunning meeting's offer is open, whichever time the calendar shows" {
   damp = reopening("damp", 4, 10)
   other = meeting("s", "damp", 2, 9, 11)
   open = Move.at(other, damp, room("nook", 2), hours(12, 14)) else panic("it fits")
@@ -63,5 +63,5 @@ test "the room that an open offer leaves isn't offered, whichever time the calen
     meetings: [meeting("a", "flooded", 4), each(other, open.arrived())],
   }
 
-  expect hours_offered(calendar, [open]) == [hours(11, 12)]
+  expect hours_offered(calendar, [open]).is_empty()
 }

@@ -182,8 +182,8 @@ test "the comparison with the model meets rooms that none, one and several meeti
   expect [0, 1, 2, 3].all(count => counts.has(count))
 }
 
-// Compares two rounds of offers with the model, and returns how far each moved its meeting. Between
-// the rounds, the offers take turns to be refused, lose a race, be made, or stay open.
+// Compares a few rounds of offers with the model, and returns how far each moved its meeting.
+// Between the rounds, the offers take turns to be refused, lose a race, be made, or stay open.
 fn check_offers_against_model(
   seed: Int,
   max_minutes: Int,
@@ -196,7 +196,7 @@ fn check_offers_against_model(
   var model = slow_offers.Model { calendar, max_minutes, opens, closes }
   day = Hours { start: ClockTime { minute: opens }, end: ClockTime { minute: closes } }
   in_order = progress.waiting(model.calendar)
-  for _ in 0..2 {
+  for round in 0..6 {
     chains = progress.plan_offers(model.calendar, in_order, Leeway {
       max_shift: 1m * max_minutes,
       hours: day,
@@ -208,7 +208,7 @@ fn check_offers_against_model(
       offer = chain[0]
       shifts.push(offer.when.start.minute - offer.meeting.when.start.minute)
       id = progress.start(chain)
-      ending: Ending = match (at + seed.floor_mod(4)) % 4 {
+      ending: Ending = match (at + round + seed.floor_mod(4)) % 4 {
         0 => {
           model.refused.push(offer.meeting.id)
           :refused([Refusal { move: offer, kind: :declined }])

@@ -1,6 +1,6 @@
 // A slow, plain model of which time a meeting is offered, with none of the finder's code.
 import ./campus { Calendar, Meeting, MeetingId, Slot }
-import ./samples { is_good_enough, share_a_minute }
+import ./samples { is_good_enough, is_overrunning, share_a_minute }
 import ./times { LocalTime, Span }
 
 pub data Model {
@@ -64,11 +64,20 @@ pub fn Model.best_for(self, guest: Meeting) -> Slot? {
 
 // Returns the offers that it opens.
 pub fn Model.make_offers(edit self) -> List<(Meeting, Slot)> {
+  if @open_offers.any(it => is_overrunning(@calendar.rooms, it.0)) { return [] }
   already_open = @open_offers.size
   in_order =
     @calendar.stranded().sorted_by(guest => @calendar.rooms.count(it => is_good_enough(it, guest)))
-  for guest in in_order {
-    if @refused.has(guest.id) or @open_offers.any(it => it.0.id == guest.id) { continue }
+  waiting = in_order.filter(
+    guest => not (@refused.has(guest.id) or @open_offers.any(it => it.0.id == guest.id))
+  )
+  for guest in waiting.filter(it => is_overrunning(@calendar.rooms, it)) {
+    slot = @best_for(guest) else continue
+    @open_offers.push((guest, slot))
+    return [(guest, slot)]
+  }
+
+  for guest in waiting {
     if @best_for(guest) is some(slot) { @open_offers.push((guest, slot)) }
   }
 

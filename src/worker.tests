@@ -638,6 +638,9 @@ test "the time that an offer frees in a reopened room goes to a meeting that can
 test "a meeting that refuses another time still gets a room that has come free at its own" {
   var before = overhang_with_offer()
   before.meetings.push(meeting("z", "flooded", 12, 10, 11))
+
+  // Now a is overrunning too, so it's asked before s.
+  before.rooms[0].reopens = minutes(690, 720).start
   var scripts = everyone(before)
   scripts["a"] = each(says(:decline), says(:decline, 40s), says(:silence))
   (run, after) = run_on(before, scripts, max_shift: 1h)
@@ -652,8 +655,17 @@ test "a freed room doesn't wait for the offers that are still open" {
   var before = overhang_with_offer()
   before.meetings[0].fixed_time = true
   before.meetings += [meeting("z", "flooded", 12, 15, 16), meeting("c", "damp", 12, 15, 16)]
+
+  // s can't be made an offer until its organizer's y has moved. By then, z's offer is open.
+  before.rooms.push(reopening("hall", 20, 13))
+  before.meetings += [
+    Meeting { ..meeting("y", "flooded", 20, 12, 13), organizer: "s" },
+    meeting("d", "hall", 20, 15, 16),
+  ]
+
   scripts: Map<Text, Script> = Map.of_pairs([("s", says(:agree))])
   (run, after) = run_on(before, scripts, deadline: 10s, max_shift: 1h)
+  expect run.progress.attempts.map(it => it.chain.rehoused().id) == ["y", "s", "a", "z"]
   expect run.stop is :interrupted and after.meetings[0].room == "damp"
 }
 
