@@ -900,3 +900,74 @@ test "so does one that's overrunning too, and comes later in the order" with sce
     }
   })
 }
+
+test "an overrunning meeting's new time keeps clear of the time that it frees, if it can"
+    with scenarios {
+  scenarios.run(main, autostart: false, () => {
+    var file = Input {
+      rooms: [wet("Wet"), wet_until("Damp", 8, "10:15")],
+      meetings: [
+        booked("early", "ann", "Damp", 4, "10:00", "10:30"),
+        Meeting { ..booked("exam", "bo", "Wet", 4, "10:15", "10:45"), fixed_time: true },
+      ],
+    }
+
+    file.answer(:agree, ["ann"])
+    expect run_on(file, "--wait 1s --max-shift 30m") == CommandResult {
+      exit_code: 1,
+      stdout: """
+        New times (1)
+          early  2027-01-11 10:00-10:30  ann  Damp -> Damp  at 10:30-11:00
+
+        Still without a place (1)
+          exam  2027-01-11 10:15-10:45  bo  Wet  every room that suits it is taken
+
+        Rehoused 1 of 2 meetings, 1 at a new time.
+
+        """,
+    }
+
+    expect run_on(file, "--wait 1s --max-shift 1h") == CommandResult {
+      stdout: """
+        New rooms (1)
+          exam  2027-01-11 10:15-10:45  bo  Wet -> Damp
+
+        New times (1)
+          early  2027-01-11 10:00-10:30  ann  Damp -> Damp  at 10:45-11:15
+
+        Rehoused 2 of 2 meetings, 1 at a new time.
+
+        """,
+    }
+  })
+}
+
+test "it keeps clear of the time that another overrunning meeting may free, too" with scenarios {
+  scenarios.run(main, autostart: false, () => {
+    damp = Room { ..wet_until("Damp", 6, "10:15"), equipment: ["screen"] }
+    exam = booked("exam", "bo", "Gone", 4, "10:15", "10:45")
+    var file = Input {
+      rooms: [wet("Gone"), wet_until("Wet", 8, "10:15"), damp],
+      meetings: [
+        booked("sync", "ann", "Wet", 4, "10:00", "10:30"),
+        booked("early", "cy", "Damp", 4, "10:00", "10:30"),
+        Meeting { ..exam, needs: ["screen"], fixed_time: true },
+      ],
+    }
+
+    file.answer(:agree, ["ann", "cy"])
+    expect run_on(file, "--wait 1s --max-shift 1h") == CommandResult {
+      stdout: """
+        New rooms (1)
+          exam  2027-01-11 10:15-10:45  bo  Gone -> Damp
+
+        New times (2)
+          sync   2027-01-11 10:00-10:30  ann  Wet -> Wet    at 10:30-11:00
+          early  2027-01-11 10:00-10:30  cy   Damp -> Damp  at 10:45-11:15
+
+        Rehoused 3 of 3 meetings, 2 at a new time.
+
+        """,
+    }
+  })
+}
