@@ -218,6 +218,36 @@ pub fn drying_campus(seed: Int) -> Calendar {
   Calendar { rooms, meetings }
 }
 
+// Three rooms reopen around 10:00, in the middle of a meeting, and there's little else until noon.
+// So an overrunning meeting's nearest time is often in the way of a flooded meeting.
+pub fn overrun_campus(seed: Int) -> Calendar {
+  var rng = random.new(seed), rooms = List<Room>(), meetings = List<Meeting>()
+  for number in 1..=3 {
+    reopens = 600 + 15 * rng.below(3)
+    start = reopens + 15 * rng.below(3)
+    rooms += [
+      flooded("flooded{number}"),
+      Room { ..reopening("room{number}", 3 + rng.below(2), 0), reopens: LocalTime { minute: reopens } },
+    ]
+
+    for (name, place, when) in [
+      ("early", "room", minutes(reopens - 15 - 15 * rng.below(2), reopens + 15 + 15 * rng.below(3))),
+      ("late", "flooded", minutes(start, start + 30 + 30 * rng.below(4))),
+    ] {
+      var booked = Meeting { ..meeting("{name}{number}", "{place}{number}", 2 + rng.below(3)), when }
+      booked.fixed_time = rng.chance(if name == "late" { 0.5 } else { 0.1 })
+      if rng.chance(0.3) { booked.organizer = "boss" }
+      meetings.push(booked)
+    }
+
+    if rng.chance(0.3) { meetings.push(meeting("m{number}", "room{number}", 2, 12, 13)) }
+  }
+
+  rooms.push(room("room4", 2 + rng.below(3)))
+  meetings.push(meeting("m4", "room4", 2, 9, 11 + rng.below(2)))
+  Calendar { rooms, meetings }
+}
+
 pub type Closure = lasting | lifting
 
 // Closures that are lifting end as one of the room's meetings starts, or soon after. They affect

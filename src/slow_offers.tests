@@ -1,6 +1,6 @@
 // A slow, plain model of which time a meeting is offered, with none of the finder's code.
 import ./campus { Calendar, Meeting, MeetingId, Slot }
-import ./samples { is_good_enough, is_overrunning, share_a_minute }
+import ./samples { is_good_enough, is_overrunning, needs_a_place, share_a_minute }
 import ./times { LocalTime, Span }
 
 pub data Model {
@@ -43,7 +43,27 @@ fn stands_in_the_way(other: Meeting, guest: Meeting, slot: Slot) -> Bool {
     and share_a_minute(other.when, slot.when)
 }
 
-pub fn Model.best_for(self, guest: Meeting) -> Slot? {
+// Another waiting meeting could have some of the slot at its own time, were it not for an
+// overrunning meeting's booking.
+pub fn Model.is_wanted(self, guest: Meeting, slot: Slot) -> Bool {
+  @calendar.meetings.any(other => {
+    if other.id == guest.id or not share_a_minute(other.when, slot.when) { return false }
+    own = Slot { room: slot.room, when: other.when }
+    in_the_way = @calendar.meetings.filter(it => it.slot().clashes_with(own))
+    needs_a_place(@calendar.rooms, other)
+      and @calendar.rooms.any(place => place.name == slot.room and is_good_enough(place, other))
+      and in_the_way.size > 0
+      and in_the_way.all(it => is_overrunning(@calendar.rooms, it))
+      and not @lost_races.has((other.id, own))
+      and not @calendar.blocked.any(it => it.clashes_with(own))
+      and not @open_offers.any(it => it.1.clashes_with(own))
+  })
+}
+
+pub fn Model.best_for(self, guest: Meeting) -> Slot? { copy @choices_for(guest).first() }
+
+// The best comes first.
+pub fn Model.choices_for(self, guest: Meeting) -> List<Slot> {
   var choices = List<((Int, Int, Int, Int, Int), Slot)>()
   for quarters in -96..=96 {
     when = Span {
@@ -59,7 +79,7 @@ pub fn Model.best_for(self, guest: Meeting) -> Slot? {
     }
   }
 
-  choices.min_by(it => it.0).map(it => it.1)
+  choices.sorted_by(it => it.0).map(it => it.1)
 }
 
 // Returns the offers that it opens.

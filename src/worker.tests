@@ -8,7 +8,8 @@ import ./report
 import ./report_audit { Printed }
 import ./samples {
   Closure, contested_campus, crowded_campus, drying_campus, flooded, gappy_campus, hours, meeting,
-  is_overrunning, minutes, patchy_campus, reopening, room, staircase, with_closures,
+  is_overrunning, minutes, needs_a_place, overrun_campus, patchy_campus, reopening, room, staircase,
+  with_closures,
 }
 import ./slow_offers
 import ./slow_search { model_can_rehouse }
@@ -54,6 +55,7 @@ fn run_on(
       if printed.is_finished() {
         check_overrunning_went_first(Books.history, max_shift)
         check_new_times_cost_nothing(printed, after, Books.history)
+        check_freed_time_is_not_blocked(printed, after, Books.history, max_shift)
         check_no_time_is_left(printed, after, Books.history, max_shift)
       }
 
@@ -186,6 +188,37 @@ fn check_new_times_cost_nothing(printed: Printed, after: Calendar, history: Hist
   check_nothing_is_left(printed, calendar, history)
 }
 
+// With neither its old booking nor its new one, an overrunning meeting leaves no free room for
+// anyone who has no place. README.md lets off a meeting that had only such choices, one whose turn
+// came late, and a room that it took a swap to clear.
+fn check_freed_time_is_not_blocked(
+  printed: Printed,
+  after: Calendar,
+  history: History,
+  max_shift: Duration,
+) {
+  var calendar = copy after
+  for offer in history.offers() {
+    if not offer.is_for_overrunning() { break }
+    move = offer.chain[0]
+
+    // The worker may not have seen the latest of other people's bookings.
+    as_seen = offer_model(Calendar { ..offer.calendar, blocked: [] }, max_shift)
+    choices = offer_model(offer.calendar, max_shift).choices_for(move.meeting)
+    if choices.all(slot => as_seen.is_wanted(move.meeting, slot)) { continue }
+    calendar.meetings.retain(it => it != move.arrived())
+  }
+
+  var has_offered = false
+  for _, hold in history.holds {
+    if is_offer(hold.chain[0]) { has_offered = true }
+    swapped = hold.chain.filter(it => has_offered and not needs_a_place(after.rooms, it.meeting))
+    calendar.blocked += swapped.map(it => it.meeting.slot())
+  }
+
+  check_nothing_is_left(printed, calendar, history, swaps: 0)
+}
+
 // The report shows that it was given up, unless it has a reason that comes first, or has a place.
 fn was_given_up(printed: Printed, guest: Meeting, history: History) -> Bool {
   history.expiries_for(guest.id) >= 3
@@ -195,7 +228,12 @@ fn was_given_up(printed: Printed, guest: Meeting, history: History) -> Bool {
 
 // No meeting without a place could have a free room, or a short chain that leaves alone those who
 // refused and what others booked. The report's refusals and reasons have been checked by now.
-fn check_nothing_is_left(printed: Printed, after: Calendar, history: History) {
+fn check_nothing_is_left(
+  printed: Printed,
+  after: Calendar,
+  history: History,
+  swaps: Swaps = policy.max_swaps,
+) {
   var meetings = copy after.meetings, fixed = List<Int>()
   refusals = printed.rows("Declined swaps") + printed.rows("Declined times")
   for at, guest in meetings {
@@ -209,7 +247,7 @@ fn check_nothing_is_left(printed: Printed, after: Calendar, history: History) {
 
   for guest in after.stranded() {
     if was_given_up(printed, guest, history) { continue }
-    expect not model_can_rehouse(after.rooms, edit meetings, guest, fixed, policy.max_swaps)
+    expect not model_can_rehouse(after.rooms, edit meetings, guest, fixed, swaps)
   }
 }
 
@@ -364,8 +402,8 @@ test "an old room that the ledger won't give up is listed to check by hand" {
   }
 }
 
-// Only the last two are run with offers of other times.
-type Campus = crowded | contested | gappy | drying
+// Only the last three are run with offers of other times.
+type Campus = crowded | contested | gappy | drying | overrun
 
 fn run_drawn(
   campus: Campus,
@@ -381,6 +419,7 @@ fn run_drawn(
     :contested => (contested_campus(seed), 0s)
     :gappy => (gappy_campus(seed), 4h)
     :drying => (drying_campus(seed), 2h)
+    :overrun => (overrun_campus(seed), 90m)
   }
 
   before = with_closures(drawn, closure, seed)
@@ -391,7 +430,7 @@ fn run_drawn(
   }
 
   rivals = List.filled_by(4, _ => {
-    (hour, rooms) = if campus is :gappy | :drying {
+    (hour, rooms) = if campus is :gappy | :drying | :overrun {
       (9 + rng.below(8), 4)
     } else {
       (rng.below(4), 5)
@@ -732,4 +771,8 @@ test "by the end of a run, nobody has been passed over for meetings that each ha
 
     for guest in after.left_out() { expect after.room_to_clear(guest) is none }
   }
+}
+
+test "the rules hold where overrunning meetings' nearest times are in others' way" {
+  expect run_drawn(:overrun, each(0..500)).stop is :finished
 }
