@@ -4,6 +4,8 @@
 - May a later time in a meeting's own room overlap its old time? For now it may not, since the meeting
   would either book the room twice (rule 4) or give it up first (rules 1 and 9). So if Wet reopens at
   10:30, its 10:00-11:00 meeting is offered 11:00 there, and not 10:30.
+- Should an overrunning meeting's offer also avoid the rooms that another meeting could have by swaps?
+  For now, "could have at its own time" means that nothing else is in the way in that room.
 
 ## Rules that must always hold
 1. My meeting never gives up its room until its new one is confirmed.
@@ -20,7 +22,8 @@
 9. My meeting's time never changes without my yes to that very time and room, and it keeps its old
    booking until the new one is confirmed.
 10. A new time never puts me in two meetings at once.
-11. Nobody's new time costs my meeting a room that it could have had at its own time.
+11. Nobody's new time costs my meeting a room that it could have had at its own time, within the
+    three limits that README.md gives under "When a closed room reopens".
 12. If my room has reopened by the time my meeting starts, I'm never reported as without a place.
 13. A file without `reopens` is handled just as it was before that field existed.
 
@@ -41,6 +44,9 @@ In these rules, a room is closed or open for a meeting according to when that me
   as rehoused. If that chain is refused, both can have the reason that the swaps were refused.
 - If such a meeting leaves for a new time, free rooms and chains are tried again at once. No more
   offers are made until those, and the offers that are open, have ended.
+- Its offer spares time for any meeting that has no place yet, even one that refused another time, and
+  even behind an overrunning meeting that won't leave. Whether it has only such choices is judged afresh
+  before each offer.
 - The organizer of a meeting in a closed room is asked only about a new time. Once it's rehoused, it's
   like any other.
 - After a no, or silence, nobody asks about that meeting again, and it stays where it is. But one that

@@ -106,6 +106,18 @@ it leaves is given out too, and meetings that can keep their own time come first
 - Overrunning meetings get their offers first, one at a time, in the usual order. After each yes, free
   rooms and chains are tried again. Other offers are made only when no overrunning meeting has an offer
   open or can be made one. So each silent organizer among them adds a whole `--wait` to the run.
+- An overrunning meeting's offer avoids any room and time that another waiting meeting could have at
+  its own time, were it not for an overrunning meeting's booking. If it has only such choices, it goes
+  after the other overrunning meetings, and is then offered the best of them.
+
+That leaves three ways in which a new time can keep a meeting out of a room at its own time. In each,
+the meeting could have had that room only once an overrunning meeting had left.
+
+- An overrunning meeting has only such choices, as above.
+- The meeting needs a swap as well. An overrunning meeting's offer spares the rooms that would be free,
+  and not those that a chain would use.
+- An overrunning meeting can't be made an offer until another of its organizer's meetings has moved to
+  a new time. The offers that were made in the meantime stand.
 
 ## The input
 ```json
@@ -181,10 +193,10 @@ the parts are wired together correctly, and that a run finishes and houses those
     none of its organizer's other meetings in the calendar that it's planned from. Nor does it overlap
     the old or new time of another offer to that organizer. It's only tested that this calendar and
     the list of open offers are up to date.
-11. **Own times come first.** Only tested: offers wait until every chain has ended, and take no room
-    that a waiting meeting could have had at its own time, free or by a short chain. There's one known
-    gap. When a meeting leaves time in a reopened room, an offer that's already open may keep another
-    meeting from using that time. NOTES.md has this as an open question.
+11. **Own times come first.** Proved: an overrunning meeting's offer is planned by itself, and no offer
+    is planned while one is among the open offers. Only tested: offers wait until every chain has
+    ended, and take no room that a waiting meeting could have had at its own time, free or by a short
+    chain. That has the three limits given under "When a closed room reopens".
 12. **A reopened room is a place.** Proved: each meeting that the report takes to be without a place is
     in a closed room that hasn't reopened by its start. Writing those rows is only tested, and so is
     that no meeting which needs a place is overlooked.

@@ -55,12 +55,13 @@ fn Leeway.other_times(self, own: Span) -> List<Span> {
 
 // Returns an offer for each meeting that can have one. Earlier ones choose first, and each avoids
 // the offers before it and those that are `open`. But overrunning meetings go first, and one at a
-// time, since the time that each leaves may let others keep their own.
+// time, since the time that each leaves may let one of the `unhoused` keep its own.
 pub fn choose_offers(
   calendar: Calendar,
   off_limits: OffLimits,
   open: [Move],
   waiting: [Meeting],
+  unhoused: [Meeting],
   leeway: Leeway,
 ) -> List<Move> {
   claim every offer in result {
@@ -101,9 +102,14 @@ pub fn choose_offers(
     diaries.add(offer.arrived())
   }
 
-  for meeting in waiting {
-    if not rooms.is_overrunning(meeting) { continue }
-    if rooms.best_offer(meeting, diaries, off_limits, leeway) is some(offer) { return [offer] }
+  // Only if each of them would be in the way of someone's own time may the first take that time.
+  overrunning = waiting.filter(meeting => rooms.is_overrunning(meeting))
+  for spared in [unhoused, []] {
+    for meeting in overrunning {
+      if rooms.best_offer(meeting, diaries, off_limits, leeway, spared) is some(offer) {
+        return [offer]
+      }
+    }
   }
 
   var offers = List<Move>()
@@ -124,7 +130,7 @@ pub fn choose_offers(
     }
 
     if rooms.is_overrunning(meeting) { continue }
-    offer = rooms.best_offer(meeting, diaries, off_limits, leeway) else continue
+    offer = rooms.best_offer(meeting, diaries, off_limits, leeway, []) else continue
     rooms.pencil_in(offer)
     diaries.add(offer.arrived())
     offers.push(offer)
@@ -140,13 +146,20 @@ type Rooms {
   by_name: Map<RoomName, Int>,
   modest_first: List<Int>,  // only those that are open at some time
   timelines: List<Timeline>,
+  overruns: Map<Int, Span>,  // the booking of each room's overrunning meeting, if it has one
 }
   claim every method { identical(@calendar, old @calendar) }
 
 fn Rooms.new(calendar: Calendar) -> Rooms {
   by_name = calendar.room_positions()
   var taken = List.filled(calendar.rooms.size, List<Span>())
-  for meeting in calendar.meetings { taken[by_name[meeting.room]].push(meeting.when) }
+  var overruns = Map<Int, Span>()
+  for meeting in calendar.meetings {
+    at = by_name[meeting.room]
+    taken[at].push(meeting.when)
+    if calendar.rooms[at].reopens_during(meeting.when) { overruns[at] = meeting.when }
+  }
+
   for slot in calendar.blocked { taken[by_name[slot.room]].push(slot.when) }
   for at, room in calendar.rooms {
     if room.reopens is some(end) { taken[at].push(Span { start: long_ago, end }) }
@@ -157,6 +170,7 @@ fn Rooms.new(calendar: Calendar) -> Rooms {
     by_name,
     modest_first: calendar.modest_rooms_first().filter(at => calendar.rooms[at].is_ever_open()),
     timelines: taken.map(spans => Timeline(spans)),
+    overruns,
   }
 }
 
@@ -166,12 +180,14 @@ fn Rooms.is_overrunning(self, meeting: Meeting) -> Bool {
   @calendar.rooms[@by_name[meeting.room]].reopens_during(meeting.when)
 }
 
+// It takes no time that one of the `spared` could have as its own, but for an overrunning meeting.
 fn Rooms.best_offer(
   self,
   meeting: Meeting,
   diaries: Diaries,
   off_limits: OffLimits,
   leeway: Leeway,
+  spared: [Meeting],
 ) -> Move? {
   claim if result is some(offer) {
     offer.meeting == meeting
@@ -190,7 +206,7 @@ fn Rooms.best_offer(
 
   busy = diaries.other_meetings(meeting, day)
   times = leeway.other_times(meeting.when).filter(when => not busy.any(it => it.overlaps(when)))
-  @first_free(meeting, times, candidates, off_limits)
+  @first_free(meeting, times, candidates, off_limits, spared)
 }
 
 // The rooms that might do at some time in the day, best first. A meeting that's still waiting is
@@ -210,6 +226,7 @@ fn Rooms.first_free(
   times: [Span],
   candidates: [Int],
   off_limits: OffLimits,
+  spared: [Meeting],
 ) -> Move? {
   claim if result is some(offer) {
     offer.meeting == meeting
@@ -224,9 +241,28 @@ fn Rooms.first_free(
       to = @calendar.rooms[at]
       if not (@timelines[at].is_free(when) and to.suits_at(meeting, when)) { continue }
       if off_limits.moves.has((meeting.id, Slot { room: to.name, when })) { continue }
+      is_wanted = spared.any(other => {
+        other.when.overlaps(when)
+          and other.id != meeting.id
+          and @only_overrun_blocks(other, at, off_limits)
+      })
+
+      if is_wanted { continue }
       return Move.at(meeting, from, to, when) else panic("a stranded meeting may go where it suits")
     }
   }
 
   none
+}
+
+// The meeting could have this room at its own time, were it not for an overrunning meeting's
+// booking.
+fn Rooms.only_overrun_blocks(self, meeting: Meeting, at: Int, off_limits: OffLimits) -> Bool {
+  overrun = @overruns.get(at) else return false
+  room = @calendar.rooms[at]
+  (start, end) = (overrun.end, meeting.when.end)
+  overrun.overlaps(meeting.when)
+    and room.suits(meeting)
+    and (end.minute <= start.minute or @timelines[at].is_free(Span { start, end }))
+    and not off_limits.moves.has((meeting.id, Slot { room: room.name, when: meeting.when }))
 }

@@ -18,7 +18,8 @@ test "a new time lies within the hours of the day that the meeting starts on" {
 
 fn hours_offered(calendar: Calendar, open: [Move] = []) -> List<Span> {
   waiting = calendar.meetings.filter(it => it.id == "a")
-  choose_offers(calendar, OffLimits {}, open, waiting, Leeway { max_shift: 8h }).map(it => it.when)
+  choose_offers(calendar, OffLimits {}, open, waiting, [], Leeway { max_shift: 8h })
+    .map(it => it.when)
 }
 
 test "a new time may overlap the old one, and touch the organizer's other meetings" {

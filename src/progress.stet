@@ -101,7 +101,8 @@ pub fn Progress.plan_offers(
   open = @running.values().flat_map(chain => chain)
   unserved = Set.of(@unserved(calendar))
   waiting = in_order.filter(it => unserved.has(it) and not @off_limits.meetings.has(it.id))
-  choose_offers(calendar, @off_limits, open, waiting, leeway).map(offer => [offer])
+  choose_offers(calendar, @off_limits, open, waiting, @unhoused(calendar), leeway)
+    .map(offer => [offer])
 }
 
 // Those with the fewest rooms to choose from at their own time go first.
@@ -114,8 +115,12 @@ pub fn Progress.waiting(self, calendar: Calendar) -> List<Meeting> {
 fn Progress.unserved(self, calendar: Calendar) -> List<Meeting> {
   var under_way = Set<MeetingId>()
   for _, chain in @running { under_way.extend(chain.meeting_ids()) }
-  calendar.stranded()
-    .filter(meeting => not (under_way.has(meeting.id) or @has_given_up(meeting.id)))
+  @unhoused(calendar).filter(meeting => not under_way.has(meeting.id))
+}
+
+// These would get a room that came free at their own time, even after refusing another time.
+fn Progress.unhoused(self, calendar: Calendar) -> List<Meeting> {
+  calendar.stranded().filter(meeting => not @has_given_up(meeting.id))
 }
 
 pub fn Progress.start(edit self, chain: Chain) -> HoldId {

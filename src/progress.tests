@@ -2,8 +2,8 @@ import ./attempt { Ending }
 import ./campus { Slot }
 import ./consent { Refusal }
 import ./samples {
-  Closure, flooded, gappy_campus, hours, is_overrunning, meeting, patchy_campus, room, staircase,
-  staircase_chain, with_closures,
+  Closure, flooded, gappy_campus, hours, is_overrunning, meeting, overrun_campus, patchy_campus,
+  reopening, room, staircase, staircase_chain, with_closures,
 }
 import ./slow_offers
 import ./slow_sharing { Model }
@@ -185,14 +185,13 @@ test "the comparison with the model meets rooms that none, one and several meeti
 // Compares a few rounds of offers with the model, and returns how far each moved its meeting.
 // Between the rounds, the offers take turns to be refused, lose a race, be made, or stay open.
 fn check_offers_against_model(
+  calendar: Calendar,
   seed: Int,
   max_minutes: Int,
   opens: Int,
   closes: Int,
-  closure: Closure = :lasting,
 ) -> List<Int> {
   var progress = Progress(), shifts = List<Int>()
-  calendar = with_closures(gappy_campus(seed), closure, seed)
   var model = slow_offers.Model { calendar, max_minutes, opens, closes }
   day = Hours { start: ClockTime { minute: opens }, end: ClockTime { minute: closes } }
   in_order = progress.waiting(model.calendar)
@@ -245,17 +244,40 @@ test "each meeting is offered the time and room that the model gives it" (
   early: u8,
   late: u8,
 ) {
-  _ = check_offers_against_model(
-    seed,
-    2 * Int(reach),
-    600 - Int(early),
-    900 + Int(late),
-    each(Closure.all),
-  )
+  calendar = with_closures(gappy_campus(seed), each(Closure.all), seed)
+  _ = check_offers_against_model(calendar, seed, 2 * Int(reach), 600 - Int(early), 900 + Int(late))
+}
+
+test "so is each overrunning meeting, whether or not it can keep out of others' way" {
+  seed = each(0..500)
+  _ = check_offers_against_model(overrun_campus(seed), seed, each(45, 120), 540, 1020)
 }
 
 test "the comparison with the model meets near and far times, both earlier and later" {
-  shifts =
-    List.filled_by(40, seed => check_offers_against_model(seed, 240, 540, 1020)).flat_map(it => it)
+  shifts = List
+    .filled_by(40, seed => check_offers_against_model(gappy_campus(seed), seed, 240, 540, 1020))
+    .flat_map(it => it)
   expect [-240, -60, -15, 15, 60, 240].all(shift => shifts.has(shift))
+}
+
+test "time is kept clear for a meeting that refused another, but not for one that's been given up" {
+  calendar = Calendar {
+    rooms: [flooded(), reopening("damp", 4, 10)],
+    meetings: [meeting("s", "damp", 4, 9, 11), meeting("a", "flooded", 4, 10, 12)],
+  }
+
+  (progress, hour) = each(
+    (Progress { off_limits: OffLimits { meetings: Set.of(["a"]) } }, 12),
+    (Progress { expiries: Map.of_pairs([("a", max_expiries)]) }, 11),
+    (
+      Progress {
+        off_limits: OffLimits {
+          moves: Set.of([("a", Slot { room: "damp", when: hours(10, 12) })]),
+        },
+      },
+      11,
+    ),
+  )
+  offers = progress.plan_offers(calendar, progress.waiting(calendar), Leeway { max_shift: 8h })
+  expect offers.map(chain => chain[0].when) == [hours(hour, hour + 2)]
 }

@@ -227,20 +227,33 @@ pub fn overrun_campus(seed: Int) -> Calendar {
     start = reopens + 15 * rng.below(3)
     rooms += [
       flooded("flooded{number}"),
-      Room { ..reopening("room{number}", 3 + rng.below(2), 0), reopens: LocalTime { minute: reopens } },
+      Room {
+        ..reopening("room{number}", 3 + rng.below(2), 0),
+        reopens: LocalTime { minute: reopens },
+      },
     ]
 
     for (name, place, when) in [
-      ("early", "room", minutes(reopens - 15 - 15 * rng.below(2), reopens + 15 + 15 * rng.below(3))),
+      (
+        "early",
+        "room",
+        minutes(reopens - 15 - 15 * rng.below(2), reopens + 15 + 15 * rng.below(3)),
+      ),
       ("late", "flooded", minutes(start, start + 30 + 30 * rng.below(4))),
     ] {
-      var booked = Meeting { ..meeting("{name}{number}", "{place}{number}", 2 + rng.below(3)), when }
+      var booked = Meeting {
+        ..meeting("{name}{number}", "{place}{number}", 2 + rng.below(3)),
+        when,
+      }
+
       booked.fixed_time = rng.chance(if name == "late" { 0.5 } else { 0.1 })
       if rng.chance(0.3) { booked.organizer = "boss" }
       meetings.push(booked)
     }
 
-    if rng.chance(0.3) { meetings.push(meeting("m{number}", "room{number}", 2, 12, 13)) }
+    if rng.chance(0.3) {
+      meetings.push(meeting("m{number}", "room{number}", 2, 12, 13))
+    }
   }
 
   rooms.push(room("room4", 2 + rng.below(3)))

@@ -91,10 +91,12 @@ pub fn Model.make_offers(edit self) -> List<(Meeting, Slot)> {
   waiting = in_order.filter(
     guest => not (@refused.has(guest.id) or @open_offers.any(it => it.0.id == guest.id))
   )
-  for guest in waiting.filter(it => is_overrunning(@calendar.rooms, it)) {
-    slot = @best_for(guest) else continue
-    @open_offers.push((guest, slot))
-    return [(guest, slot)]
+  choices = waiting
+    .filter(it => is_overrunning(@calendar.rooms, it))
+    .flat_map(guest => @choices_for(guest).map(slot => (copy guest, copy slot)))
+  if (choices.first_where(it => not @is_wanted(it.0, it.1)) else choices.first()) is some(choice) {
+    @open_offers.push(choice)
+    return [choice]
   }
 
   for guest in waiting {

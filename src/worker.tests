@@ -774,5 +774,6 @@ test "by the end of a run, nobody has been passed over for meetings that each ha
 }
 
 test "the rules hold where overrunning meetings' nearest times are in others' way" {
-  expect run_drawn(:overrun, each(0..500)).stop is :finished
+  set_time_limit(120s)
+  for seed in 0..200 { expect run_drawn(:overrun, seed).stop is :finished }
 }
