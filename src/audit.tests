@@ -4,7 +4,9 @@ import ./booking { Booking, HoldId }
 import ./campus { Calendar, Meeting, Slot }
 import ./consent { Organizers }
 import ./moves { Chain, Move }
-import ./samples { is_good_enough, is_overrunning, minutes, needs_a_place, share_a_minute }
+import ./samples {
+  all_booked, is_good_enough, is_overrunning, minutes, needs_a_place, share_a_minute,
+}
 import ./stand_in/ledger { Ledger }
 import ./stand_in/organizers { Script }
 import ./stand_in/service { Books }
@@ -100,7 +102,7 @@ fn Audited.as_in_file(self, id: Text) -> Meeting {
 }
 
 fn Audited.check_reservations(self) {
-  all = @ledger.reservations
+  all = all_booked(@ledger)
   for guest in @before.meetings { expect all.any(it => it.meeting == guest.id) }
   for at, one in all {
     expect all[..at].all(other => {
@@ -122,7 +124,7 @@ fn Audited.check_new_time(self, guest: Meeting, slot: Slot) {
     it.reply is :yes and it.move.meeting.id == guest.id and it.move.new_slot() == slot
   })
 
-  for other in @ledger.reservations {
+  for other in all_booked(@ledger) {
     id = other.meeting else continue
     if id == guest.id or not share_a_minute(other.slot.when, slot.when) { continue }
     expect @as_in_file(id).organizer != guest.organizer
@@ -160,9 +162,8 @@ fn Audited.check_own_times_came_first(self, offer: Move, now: MonotonicTime) {
   for guest in @ledger.calendar(now).meetings {
     is_waiting = needs_a_place(@before.rooms, guest) and @history.expiries_for(guest.id) < 3
     if is_waiting and is_good_enough(offer.to, guest) and share_a_minute(guest.when, offer.when) {
-      expect @ledger.reservations.any(
-        it => it.slot.room == offer.to.name and share_a_minute(it.slot.when, guest.when)
-      )
+      expect all_booked(@ledger)
+        .any(it => it.slot.room == offer.to.name and share_a_minute(it.slot.when, guest.when))
     }
   }
 }
@@ -179,7 +180,7 @@ fn Audited.check_consent(self, hold: HoldId, move: Move, leaving: [Slot]) {
 }
 
 pub fn slots_booked_for(ledger: Ledger, id: Text) -> List<Slot> {
-  ledger.reservations.filter(it => it.meeting == id).map(it => it.slot)
+  all_booked(ledger).filter(it => it.meeting == id).map(it => it.slot)
 }
 
 pub Audited is Books {

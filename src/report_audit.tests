@@ -2,7 +2,7 @@
 // saw. It never looks at the worker's own record of its attempts.
 import ./audit { History, Question, is_offer }
 import ./campus { Calendar, Meeting, Slot }
-import ./samples { is_good_enough, needs_a_place }
+import ./samples { all_booked, is_good_enough, needs_a_place }
 import ./stand_in/ledger { Ledger }
 import ./times { Span }
 
@@ -54,7 +54,7 @@ pub fn Printed.check_rooms(self, before: Calendar, ledger: Ledger) {
   var retimed = List<Row>()
   for guest in before.meetings {
     slot =
-      @sure_slot(guest, ledger.reservations.filter(it => it.meeting == guest.id).map(it => it.slot))
+      @sure_slot(guest, all_booked(ledger).filter(it => it.meeting == guest.id).map(it => it.slot))
     place = slot.room
     was_stranded = needs_a_place(before.rooms, guest)
     moved = row_for(guest, ["{guest.room} -> {place}"])

@@ -3,6 +3,8 @@ import random
 import ./campus { Calendar, Meeting, Outage, Room }
 import ./moves { Chain, Move }
 import ./planner { OffLimits, Planner }
+import ./stand_in/ledger { Ledger }
+import ./stand_in/reservations { Reservation }
 import ./times { LocalTime, Span }
 
 pub fn minutes(start: Int, end: Int) -> Span {
@@ -313,4 +315,8 @@ pub fn is_good_enough(place: Room, guest: Meeting) -> Bool {
 
 pub fn share_a_minute(a: Span, b: Span) -> Bool {
   max(a.start.minute, b.start.minute) < min(a.end.minute, b.end.minute)
+}
+
+pub fn all_booked(ledger: Ledger) -> List<Reservation> {
+  ledger.reservations.by_room.values().flat_map(booked => booked)
 }

@@ -7,15 +7,16 @@ import ./consent { Organizers }
 import ./report
 import ./report_audit { Printed }
 import ./samples {
-  Closure, contested_campus, crowded_campus, drying_campus, flooded, gappy_campus, hours, meeting,
-  is_overrunning, minutes, needs_a_place, overrun_campus, patchy_campus, reopening, room, staircase,
-  with_closures,
+  Closure, all_booked, contested_campus, crowded_campus, drying_campus, flooded, gappy_campus,
+  hours, meeting, is_overrunning, minutes, needs_a_place, overrun_campus, patchy_campus, reopening,
+  room, staircase, with_closures,
 }
 import ./slow_offers
 import ./slow_search { model_can_rehouse }
 import ./slow_sharing
-import ./stand_in/ledger { Ledger, Reservation }
+import ./stand_in/ledger { Ledger }
 import ./stand_in/organizers { Answer, Script, ScriptedOrganizers }
+import ./stand_in/reservations { Reservation }
 import ./stand_in/service { Books, Service }
 
 const policy = Policy { max_swaps: 3, patience }
@@ -46,7 +47,7 @@ fn run_on(
       }
 
       after = Books.calendar(Clock.monotonic())
-      check_ending(run, after, Books.ledger.reservations)
+      check_ending(run, after, all_booked(Books.ledger))
       printed = check_report(run, before, Books.ledger, Books.history)
       expect has_faults or printed.rows("To check by hand").is_empty()
       expect has_faults or hold_time < delay + slack or Books.history.expired.is_empty()

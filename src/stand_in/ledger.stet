@@ -2,19 +2,7 @@
 import ../booking { Booking, HoldId }
 import ../campus { Calendar, Meeting, MeetingId, Room, RoomName, Slot, is_fit_for }
 import ../moves { Chain, Move }
-
-// It has no meeting if someone else made it during the run.
-pub data Reservation { slot: Slot, meeting: MeetingId? }
-
-spec fn Reservation.is_for(self, meeting: Meeting, room: RoomName) -> Bool {
-  @meeting == meeting.id and @slot.room == room and @slot.when == meeting.when
-}
-
-spec fn never_clash(reservations: [Reservation]) -> Bool {
-  every i in 0..reservations.size {
-    every j in 0..i { not reservations[j].slot.clashes_with(reservations[i].slot) }
-  }
-}
+import ./reservations { Reservation, Reservations, reservation_of }
 
 data Hold { chain: Chain, expires: MonotonicTime }
 
@@ -26,12 +14,14 @@ pub type Ledger {
   rooms: List<Room>,
   hold_time: Duration,
   meetings: Map<MeetingId, Meeting> = Map(),  // each has the room and time that were confirmed last
-  pub readonly reservations: List<Reservation> = [],
+  pub readonly reservations: Reservations,
   holds: Map<HoldId, Hold> = Map(),
   released: Set<HoldId> = Set(),
 }
   // No room is booked twice for the same time.
-  claim never_clash(@reservations)
+  claim every a: Reservation, b: Reservation {
+    if @reservations.has(a) and @reservations.has(b) and a.slot.clashes_with(b.slot) { a == b }
+  }
 
   // The rooms never change, and only moves between them are held.
   claim every method { @rooms == old @rooms }
@@ -65,7 +55,9 @@ pub type Ledger {
 
   // Only `vacate` gives up a booking.
   claim every method except [vacate] {
-    every reservation in old @reservations { @reservations.has(reservation) }
+    every it: Reservation {
+      if (old @reservations).has(it) { @reservations.has(it) }
+    }
   }
 
   // Holds stay exclusive. The methods that book or hold a room claim this for the time of the call.
@@ -83,11 +75,11 @@ pub type Ledger {
   }
 
 spec fn Ledger.has_booked(self, meeting: Meeting, room: RoomName) -> Bool {
-  any reservation in @reservations { reservation.is_for(meeting, room) }
+  @reservations.has(Reservation { slot: Slot { room, when: meeting.when }, meeting: meeting.id })
 }
 
 spec fn Ledger.is_booked(self, slot: Slot) -> Bool {
-  any reservation in @reservations { reservation.slot.clashes_with(slot) }
+  any it: Reservation { @reservations.has(it) and it.slot.clashes_with(slot) }
 }
 
 // Some of the slot is under a hold that has neither expired nor been released.
@@ -109,8 +101,8 @@ spec fn Ledger.are_holds_exclusive(self, now: MonotonicTime) -> Bool {
     is_shared = now < hold.expires
       and any move in hold.chain { @is_held_by_another(id, move.new_slot(), now) }
 
-    not is_shared and every reservation in @reservations {
-      if hold.covers(reservation.slot, now) {
+    not is_shared and every reservation: Reservation {
+      if @reservations.has(reservation) and hold.covers(reservation.slot, now) {
         any move in hold.chain { reservation.meeting == move.meeting.id }
       }
     }
@@ -175,36 +167,21 @@ pub fn Ledger.new(rooms: [Room], meetings: [Meeting], hold_time: Duration) -> Le
   ledger
 }
 
-// Goes through the meetings in order of time, so each is compared with just one other.
-fn book_all(meetings: [Meeting]) -> List<Reservation> {
-  claim if succeeds { never_clash(result) }
+// Goes through the meetings in order of time, so each is added at the end of its room's bookings.
+fn book_all(meetings: [Meeting]) -> Reservations {
   claim if succeeds {
     every meeting in meetings { result.has(reservation_of(meeting)) }
   }
 
-  var by_start = copy meetings, booked = List<Reservation>(), free_from = Map<RoomName, Int>()
+  var by_start = copy meetings, booked = Reservations()
   by_start.sort_by_int(meeting => meeting.when.start.minute)
   for at, meeting in by_start {
     invariant every i in 0..at { booked.has(reservation_of(by_start[i])) }
-    invariant every it in booked {
-      free_from.get(it.slot.room) is some(minute) and it.slot.when.end.minute <= minute
-    }
 
-    if free_from.get(meeting.room) is some(minute) and meeting.when.start.minute < minute {
-      fail DoubleBooked { meeting }
-    }
-
-    free_from[meeting.room] = meeting.when.end.minute
-    booked.push(reservation_of(meeting))
+    if not booked.add(reservation_of(meeting)) { fail DoubleBooked { meeting } }
   }
 
   booked
-}
-
-fn Ledger.reserve(edit self, slot: Slot, meeting: MeetingId?) -> Bool {
-  if @reservations.any(other => other.slot.clashes_with(slot)) { return false }
-  @reservations.push(Reservation { slot, meeting })
-  true
 }
 
 fn Ledger.is_live(self, id: HoldId, now: MonotonicTime) -> Bool {
@@ -219,8 +196,8 @@ pub fn Ledger.calendar(self, now: MonotonicTime) -> Calendar {
   claim result.rooms == @rooms and result.meetings == @meetings.values()
 
   // It shows what other people have booked.
-  claim every reservation in @reservations {
-    reservation.meeting is not none or result.blocked.has(reservation.slot)
+  claim every it: Reservation {
+    if @reservations.has(it) and it.meeting is none { result.blocked.has(it.slot) }
   }
 
   // It shows every live hold, and none that has expired or been released.
@@ -229,15 +206,21 @@ pub fn Ledger.calendar(self, now: MonotonicTime) -> Calendar {
   }
 
   claim every slot in result.blocked {
-    @reservations.any(it => it.slot == slot) or any _, hold in @holds {
+    (any it: Reservation { @reservations.has(it) and it.slot == slot }) or any _, hold in @holds {
       now < hold.expires and any move in hold.chain { move.new_slot() == slot }
     }
   }
 
   var blocked = List<Slot>()
-  for reservation in @reservations {
-    is_listed = reservation.meeting is some(id) and @meetings[id].is_in(reservation.slot)
-    if not is_listed { blocked.push(reservation.slot) }
+  for _, booked in @reservations.by_room {
+    for reservation in booked {
+      is_listed = reservation.meeting is some(id) and @meetings[id].is_in(reservation.slot)
+      if not is_listed { blocked.push(reservation.slot) }
+    }
+  }
+
+  prove every _, booked in @reservations.by_room {
+    every it in booked { it.meeting is not none or blocked.has(it.slot) }
   }
 
   for id, hold in @holds {
@@ -301,8 +284,8 @@ spec fn Ledger.is_open_to(self, move: Move, earlier: [Move], now: MonotonicTime)
     other.meeting.id == move.meeting.id or other.new_slot().clashes_with(wanted)
   }
 
-  will_be_empty = every reservation in @reservations {
-    if reservation.slot.clashes_with(wanted) {
+  will_be_empty = every reservation: Reservation {
+    if @reservations.has(reservation) and reservation.slot.clashes_with(wanted) {
       any other in earlier { reservation.is_for(other.meeting, other.from.name) }
     }
   }
@@ -323,18 +306,12 @@ fn Ledger.can_hold(self, move: Move, earlier: [Move], now: MonotonicTime) -> Boo
     and @rooms.has(move.to)
     and not earlier.any(other => compete(move, other))
     and not @is_any_held(now, other => compete(move, other))
-    and @reservations.all(reservation => {
-      not reservation.slot.clashes_with(wanted)
-        or earlier.any(other => reservation_of(other.meeting) == reservation)
-    })
+    and @reservations.clashing(wanted)
+      .all(it => earlier.any(other => reservation_of(other.meeting) == it))
 }
 
 fn compete(a: Move, b: Move) -> Bool {
   a.meeting.id == b.meeting.id or a.new_slot().clashes_with(b.new_slot())
-}
-
-fn reservation_of(meeting: Meeting) -> Reservation {
-  Reservation { slot: meeting.slot(), meeting: meeting.id }
 }
 
 fn new_reservation(move: Move) -> Reservation {
@@ -361,7 +338,9 @@ pub fn Ledger.renew(edit self, id: HoldId, now: MonotonicTime) -> Booking.renew 
 pub fn Ledger.confirm(edit self, id: HoldId, move: Move, now: MonotonicTime) -> Booking.confirm {
   claim if result is :confirmed { @reservations.has(new_reservation(move)) }
   claim if result is :confirmed { @has_booked(move.arrived(), move.to.name) }
-  claim every reservation in old @reservations { @reservations.has(reservation) }
+  claim every it: Reservation {
+    if (old @reservations).has(it) { @reservations.has(it) }
+  }
 
   // A room that's held and empty is never refused.
   claim if (old @holds).get(id) is some(hold) and now < hold.expires and hold.chain.has(move) {
@@ -370,8 +349,10 @@ pub fn Ledger.confirm(edit self, id: HoldId, move: Move, now: MonotonicTime) -> 
 
   // Nothing else is booked.
   claim if result is not :confirmed { identical(self, old self) }
-  claim every reservation in @reservations {
-    (old @reservations).has(reservation) or reservation.is_for(move.arrived(), move.to.name)
+  claim every it: Reservation {
+    if @reservations.has(it) {
+      (old @reservations).has(it) or it.is_for(move.arrived(), move.to.name)
+    }
   }
 
   // A new booking is of a move that's on hold, and by the ledger's own records the room suits the
@@ -409,9 +390,9 @@ pub fn Ledger.confirm(edit self, id: HoldId, move: Move, now: MonotonicTime) -> 
   claim if (old self).are_holds_exclusive(now) { @are_holds_exclusive(now) }
 
   wanted = new_reservation(move)
-  if @reservations.has(wanted) { return :confirmed }
+  if @reservations.clashing(wanted.slot).has(wanted) { return :confirmed }
   if not (@is_live(id, now) and @holds[id].chain.has(move)) { return :not_held }
-  if not @reserve(wanted.slot, wanted.meeting) { return :not_held }
+  if not @reservations.add(wanted) { return :not_held }
   edit meeting = @meetings[move.meeting.id]
   meeting.room = move.to.name
   meeting.when = move.when
@@ -426,11 +407,16 @@ pub fn Ledger.vacate(edit self, id: HoldId, move: Move) -> Booking.vacate {
 
   // The meeting's booking of its old room goes, and nothing else changes.
   claim if result is :vacated { not @has_booked(move.meeting, move.from.name) }
-  claim every reservation in old @reservations {
-    @reservations.has(reservation) or reservation.is_for(move.meeting, move.from.name)
+  claim every it: Reservation {
+    if (old @reservations).has(it) {
+      @reservations.has(it) or it.is_for(move.meeting, move.from.name)
+    }
   }
 
-  claim every reservation in @reservations { (old @reservations).has(reservation) }
+  claim every it: Reservation {
+    if @reservations.has(it) { (old @reservations).has(it) }
+  }
+
   claim identical(self, Ledger { ..old self, reservations: @reservations })
 
   // A meeting whose new room was confirmed isn't left without one.
@@ -439,8 +425,7 @@ pub fn Ledger.vacate(edit self, id: HoldId, move: Move) -> Booking.vacate {
   }
 
   if @released.has(id) { return :expired }
-  leaving = reservation_of(move.meeting)
-  @reservations.retain(reservation => reservation != leaving)
+  @reservations.remove(reservation_of(move.meeting))
   :vacated
 }
 
@@ -465,12 +450,11 @@ pub fn Ledger.book_for_other(edit self, slot: Slot, now: MonotonicTime) -> Bool 
   claim if (old self).are_holds_exclusive(now) { @are_holds_exclusive(now) }
   claim identical(self, Ledger { ..old self, reservations: @reservations })
 
-  claim @reservations
-    == if result {
-      old @reservations + [Reservation { slot, meeting: none }]
-    } else {
-      old @reservations
-    }
+  claim every it: Reservation {
+    @reservations.has(it)
+      == ((old @reservations).has(it) or (result and it == Reservation { slot, meeting: none }))
+  }
 
-  not @is_any_held(now, move => move.new_slot().clashes_with(slot)) and @reserve(slot, none)
+  not @is_any_held(now, move => move.new_slot().clashes_with(slot))
+    and @reservations.add(Reservation { slot, meeting: none })
 }

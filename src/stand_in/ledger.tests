@@ -1,5 +1,6 @@
 import ../samples {
-  hours, meeting, reopening, room, share_a_minute, staircase, staircase_chain, staircase_offer,
+  all_booked, hours, meeting, reopening, room, share_a_minute, staircase, staircase_chain,
+  staircase_offer,
 }
 
 const ours = HoldId(1)
@@ -42,7 +43,7 @@ test "meetings in any order are refused exactly when two overlap in one room" (
 
   calendar = ledger.calendar(Clock.monotonic())
   expect not has_overlap and calendar.meetings == meetings and calendar.blocked.is_empty()
-  expect ledger.reservations.size == meetings.size
+  expect all_booked(ledger).size == meetings.size
 }
 
 test "a hold keeps others out until it expires" {
@@ -63,7 +64,7 @@ test "a hold keeps others out until it expires" {
   expect ledger.confirm(ours, chain[0], start + 19s) == :not_held
   expect ledger.book_for_other(small_at(8, 10), start + 19s)
   expect ledger.hold(theirs, chain, start + 19s) == :taken(chain[0])
-  expect ledger.calendar(start + 19s).blocked == [small_at(10, 11), small_at(8, 10)]
+  expect ledger.calendar(start + 19s).blocked == [small_at(8, 10), small_at(10, 11)]
 }
 
 test "an occupied room is held only behind the move that empties it" {
@@ -96,7 +97,7 @@ test "calls that arrive after a release change nothing" {
   expect ledger.hold(ours, chain, now) == :expired and ledger.renew(ours, now) == :expired
   expect ledger.confirm(ours, chain[0], now) == :not_held
   expect ledger.vacate(ours, chain[0]) == :expired
-  expect ledger.calendar(now) == staircase() and ledger.reservations.size == 3
+  expect ledger.calendar(now) == staircase() and all_booked(ledger).size == 3
 }
 
 test "a live hold's id can't be used to take another chain's rooms" {
@@ -129,10 +130,10 @@ test "a meeting has both of its times from when the new one is confirmed until i
   expect ledger.confirm(ours, staircase_offer(11), now) == :not_held
 
   expect ledger.confirm(ours, move, now) == :confirmed
-  expect ledger.reservations.filter(it => it.meeting == "a").map(it => it.slot)
+  expect all_booked(ledger).filter(it => it.meeting == "a").map(it => it.slot)
     == [move.meeting.slot(), Slot { room: "large", when: hours(10, 11) }]
   expect ledger.vacate(ours, move) == :vacated
-  expect ledger.reservations.filter(it => it.meeting == "a").map(it => it.slot)
+  expect all_booked(ledger).filter(it => it.meeting == "a").map(it => it.slot)
     == [Slot { room: "large", when: hours(10, 11) }]
 }
 
@@ -150,5 +151,5 @@ test "the calendar shows both times of a meeting that's moving within its own ro
   expect ledger.calendar(now).meetings == [move.arrived()]
   expect ledger.calendar(now).blocked == [talk.slot(), move.new_slot()]
   expect ledger.vacate(ours, move) == :vacated
-  expect ledger.reservations.map(it => it.slot) == [move.new_slot()]
+  expect all_booked(ledger).map(it => it.slot) == [move.new_slot()]
 }
