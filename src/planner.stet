@@ -5,6 +5,7 @@
 import ./campus { Calendar, Meeting, MeetingId, RoomName, Slot, positions }
 import ./moves { Chain, Move }
 import ./sharing { Request, share_out }
+import ./timeline { Timeline }
 import ./times { Span }
 
 // How many other meetings a chain moves. The search grows exponentially with this.
@@ -18,8 +19,10 @@ pub data OffLimits {
 
 // From here on, rooms and meetings are known by their positions in the calendar's lists.
 
-// A booking in one room. It has no meeting if it can't be moved.
-data Entry { when: Span, meeting: Int? }
+data Entry { when: Span, meeting: Int }
+
+// One room's bookings. Its meetings are in order of time, and never overlap.
+data Schedule { entries: List<Entry>, immovable: Timeline }
 
 // A room that a meeting could have, once the meetings that are in the way have left it.
 data Candidate { room: Int, in_the_way: List<Int> }
@@ -32,9 +35,9 @@ pub type Planner {
   room_by_name: Map<RoomName, Int>,
   meeting_by_id: Map<MeetingId, Int>,
   modest_rooms_first: List<Int>,
-  entries_by_room: List<List<Entry>>,
+  schedules: List<Schedule>,
 
-  // These two remember answers until the entries change.
+  // These two remember answers until the schedules change.
   known_candidates: Map<Int, Frozen<List<Candidate>>> = Map(),
   known_hopes: Map<(Int, Int), Bool> = Map(),
 }
@@ -47,18 +50,20 @@ pub fn Planner.new(calendar: Calendar, off_limits: OffLimits) -> Planner {
     room_by_name: calendar.room_positions(),
     meeting_by_id: Map.of(positions(calendar.meetings), at => (calendar.meetings[at].id, at)),
     modest_rooms_first: calendar.modest_rooms_first(),
-    entries_by_room: List.filled(calendar.rooms.size, List<Entry>()),
+    schedules: List.filled(calendar.rooms.size, Schedule { entries: [], immovable: Timeline([]) }),
   }
 
   for at, meeting in calendar.meetings {
-    movable: Int? = if off_limits.meetings.has(meeting.id) { none } else { at }
-    planner.enter(meeting.room, Entry { when: meeting.when, meeting: movable })
+    room = planner.room_named(meeting.room)
+    planner.schedules[room].entries.push(Entry { when: meeting.when, meeting: at })
+    if off_limits.meetings.has(meeting.id) { planner.block(meeting.room, meeting.when) }
   }
 
-  for slot in calendar.blocked {
-    planner.enter(slot.room, Entry { when: slot.when, meeting: none })
+  for edit schedule in planner.schedules {
+    schedule.entries.sort_by_int(it => it.when.start.minute)
   }
 
+  for slot in calendar.blocked { planner.block(slot.room, slot.when) }
   planner
 }
 
@@ -70,16 +75,16 @@ fn Planner.meeting_with(self, id: MeetingId) -> Int {
   @meeting_by_id.get(id) else panic("only the calendar's meetings are rehoused")
 }
 
-fn Planner.enter(edit self, name: RoomName, entry: Entry) {
+fn Planner.block(edit self, name: RoomName, when: Span) {
   at = @room_named(name)
-  @entries_by_room[at].push(entry)
+  @schedules[at].immovable.add(when)
 }
 
 // Keeps later chains away from this one's rooms and meetings, however far it has got.
 pub fn Planner.pencil_in(edit self, chain: Chain) {
   for move in chain {
-    @enter(move.from.name, Entry { when: move.meeting.when, meeting: none })
-    @enter(move.to.name, Entry { when: move.when, meeting: none })
+    @block(move.from.name, move.meeting.when)
+    @block(move.to.name, move.when)
   }
 
   @known_candidates.clear()
@@ -195,10 +200,13 @@ fn Planner.candidate(self, meeting: Meeting, at: Int) -> Candidate? {
     return none
   }
 
-  var in_the_way = List<Int>()
-  for entry in @entries_by_room[at] {
-    if entry.when.overlaps(meeting.when) { in_the_way.push(try entry.meeting) }
-  }
+  Schedule { entries, immovable } = @schedules[at]
+  if not immovable.is_free(meeting.when) { return none }
+  first = entries.partition_point(it => it.when.end.minute <= meeting.when.start.minute)
+  last = entries.partition_point(it => it.when.start.minute < meeting.when.end.minute)
 
+  // The search tries them in the file's order.
+  var in_the_way = entries[first..last].map(entry => entry.meeting)
+  in_the_way.sort()
   Candidate { room: at, in_the_way }
 }
