@@ -2,6 +2,7 @@
 import ../booking { Booking, HoldId }
 import ../campus { Calendar, Meeting, MeetingId, Room, RoomName, Slot, is_fit_for }
 import ../moves { Chain, Move }
+import ./hold_index { HoldIndex }
 import ./reservations { Reservation, Reservations, reservation_of }
 
 data Hold { chain: Chain, expires: MonotonicTime }
@@ -16,6 +17,7 @@ pub type Ledger {
   meetings: Map<MeetingId, Meeting> = Map(),  // each has the room and time that were confirmed last
   pub readonly reservations: Reservations,
   holds: Map<HoldId, Hold> = Map(),
+  index: HoldIndex = HoldIndex(),
   released: Set<HoldId> = Set(),
 }
   // No room is booked twice for the same time.
@@ -45,6 +47,10 @@ pub type Ledger {
       @meetings.get(move.meeting.id) is some(own)
         and own == Meeting { ..move.meeting, room: own.room, when: own.when }
     }
+  }
+
+  claim every id, hold in @holds {
+    every move in hold.chain { @index.lists(id, move) }
   }
 
   // A release is final.
@@ -188,8 +194,18 @@ fn Ledger.is_live(self, id: HoldId, now: MonotonicTime) -> Bool {
   @holds.get(id) is some(hold) and now < hold.expires
 }
 
-fn Ledger.is_any_held(self, now: MonotonicTime, test: fn(Move) -> Bool) -> Bool {
-  @holds.any((id, hold) => @is_live(id, now) and hold.chain.any(test))
+fn Ledger.is_any_held(self, ids: [HoldId], now: MonotonicTime, test: fn(Move) -> Bool) -> Bool {
+  ids.any(id => @is_live(id, now) and @holds[id].chain.any(test))
+}
+
+fn Ledger.has_hold_on(self, slot: Slot, now: MonotonicTime) -> Bool {
+  claim result == @is_held(slot, now)
+
+  @is_any_held(
+    @index.near(slot) else @holds.keys(),
+    now,
+    move => move.new_slot().clashes_with(slot),
+  )
 }
 
 pub fn Ledger.calendar(self, now: MonotonicTime) -> Calendar {
@@ -242,7 +258,7 @@ pub fn Ledger.hold(edit self, id: HoldId, chain: Chain, now: MonotonicTime) -> B
   }
 
   claim every other: HoldId { other == id or @holds.get(other) == (old @holds).get(other) }
-  claim identical(self, Ledger { ..old self, holds: @holds })
+  claim identical(self, Ledger { ..old self, holds: @holds, index: @index })
 
   // A hold that was released or has expired never comes back.
   claim if (old self).is_over(id, now) { result is :expired }
@@ -268,6 +284,7 @@ pub fn Ledger.hold(edit self, id: HoldId, chain: Chain, now: MonotonicTime) -> B
     }
   }
 
+  @index.add(id, chain)
   @holds[id] = Hold { chain, expires: now + @hold_time }
   :held(@hold_time)
 }
@@ -299,13 +316,15 @@ spec fn Ledger.is_open_to(self, move: Move, earlier: [Move], now: MonotonicTime)
 fn Ledger.can_hold(self, move: Move, earlier: [Move], now: MonotonicTime) -> Bool {
   claim result == @is_open_to(move, earlier, now)
 
-  is_up_to_date = @meetings.get(move.meeting.id) is some(meeting) and meeting == move.meeting
+  id = move.meeting.id
+  is_up_to_date = @meetings.get(id) is some(meeting) and meeting == move.meeting
   wanted = move.new_slot()
   is_up_to_date
     and @rooms.has(move.from)
     and @rooms.has(move.to)
     and not earlier.any(other => compete(move, other))
-    and not @is_any_held(now, other => compete(move, other))
+    and not @is_any_held(@index.for_meeting(id), now, other => other.meeting.id == id)
+    and not @has_hold_on(wanted, now)
     and @reservations.clashing(wanted)
       .all(it => earlier.any(other => reservation_of(other.meeting) == it))
 }
@@ -455,6 +474,5 @@ pub fn Ledger.book_for_other(edit self, slot: Slot, now: MonotonicTime) -> Bool 
       == ((old @reservations).has(it) or (result and it == Reservation { slot, meeting: none }))
   }
 
-  not @is_any_held(now, move => move.new_slot().clashes_with(slot))
-    and @reservations.add(Reservation { slot, meeting: none })
+  not @has_hold_on(slot, now) and @reservations.add(Reservation { slot, meeting: none })
 }

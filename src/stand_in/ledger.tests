@@ -1,5 +1,5 @@
 import ../samples {
-  all_booked, hours, meeting, reopening, room, share_a_minute, staircase, staircase_chain,
+  all_booked, flooded, hours, meeting, reopening, room, share_a_minute, staircase, staircase_chain,
   staircase_offer,
 }
 
@@ -152,4 +152,16 @@ test "the calendar shows both times of a meeting that's moving within its own ro
   expect ledger.calendar(now).blocked == [talk.slot(), move.new_slot()]
   expect ledger.vacate(ours, move) == :vacated
   expect all_booked(ledger).map(it => it.slot) == [move.new_slot()]
+}
+
+test "a hold keeps others out on each of the days that it touches" {
+  (start, end) = each((22, 24), (23, 25), (24, 26), (-30, 50))
+  party = meeting("a", "flooded", 2, start, end)
+  var ledger = Ledger([flooded(), room("small", 4)], [party], 10s)
+  now = Clock.monotonic()
+  move = Move.of(party, flooded(), room("small", 4)) else panic("it fits")
+  expect ledger.hold(ours, [move], now) is :held(_)
+
+  slot = each(small_at(23, 24), small_at(24, 25), small_at(23, 25), small_at(25, 50))
+  expect ledger.book_for_other(slot, now) == not share_a_minute(slot.when, party.when)
 }
