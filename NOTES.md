@@ -26,6 +26,8 @@
     three limits that README.md gives under "When a closed room reopens".
 12. If my room has reopened by the time my meeting starts, I'm never reported as without a place.
 13. A file without `reopens` is handled just as it was before that field existed.
+14. However many meetings need moving, a service that answers promptly is never blamed, and my meeting
+    isn't given up for it.
 
 In these rules, a room is closed or open for a meeting according to when that meeting starts.
 
@@ -58,6 +60,8 @@ In these rules, a room is closed or open for a meeting according to when that me
 - A meeting that has lost the race for a room isn't offered it again for that same time.
 - A hold is renewed while organizers think and while the moves are made. It expires only if a call
   is lost, or takes about as long as the hold lasts.
+- Chains and offers start 100 at a time, 5 ms apart, and at most 10,000 run at once. The rest wait their
+  turn, with no room on hold, and nothing more is planned until nearly all have started.
 - A meeting is given up when three of its holds have expired, even if others have moved for it. Holds
   for chains and for offers count together. No room is kept free for a meeting that's been given up.
 - An offer that's open isn't withdrawn when a nearer time comes free.
@@ -65,7 +69,7 @@ In these rules, a room is closed or open for a meeting according to when that me
   "no open room has the seats and equipment", even if the meeting's offers expired or were cut short.
 - If a hold expires partway through a chain, the moves that were made stay made, and are reported.
 - A call to the service is tried five times, for 5 s each. Once a chain has ended for want of an
-  answer, no more are planned, and whatever is in doubt is listed under "To check by hand".
+  answer, no more are planned or queued, and whatever is in doubt is listed under "To check by hand".
 - Times are the campus's wall-clock times, to the minute. Meetings may be back to back. Today's date
   plays no part, so the file should list only meetings that are still to come.
 - Names and equipment are compared exactly, including their case.

@@ -2,9 +2,9 @@
 
 Rehouses the meetings from closed conference rooms. Each gets a free room if one suits it. If none
 does, the mover finds the shortest chain of other meetings that could make way, holds the rooms, and
-asks those organizers. All chains run at once, while other people keep booking. With `--max-shift`,
-a meeting that's still left out is offered another time. The booking service, the organizers and
-those other people are stand-ins that the input file describes.
+asks those organizers. Chains run side by side, up to 10,000 at once, while other people keep booking.
+With `--max-shift`, a meeting that's still left out is offered another time. The booking service, the
+organizers and those other people are stand-ins that the input file describes.
 
     stet build
     tmp/main examples/small.json --wait 2s
@@ -201,6 +201,9 @@ the parts are wired together correctly, and that a run finishes and houses those
     in a closed room that hasn't reopened by its start. Writing those rows is only tested, and so is
     that no meeting which needs a place is overlooked.
 13. **Nothing changes without `reopens`.** Only tested, by the cases and models from before that field.
+14. **A prompt service is never blamed.** Only tested, with up to 100,000 meetings to move and holds of
+    a second or more. Holds of a small fraction of a second can still expire on a very large campus,
+    since the stand-in service answers no other call while it copies out the calendars.
 
 Also proved of each offer that's planned: its meeting is in a closed room and has no fixed time, keeps
 its length and its date, moves by a multiple of 15 minutes within `--max-shift`, and lies within the
@@ -216,7 +219,7 @@ Also only tested:
   apart from chains that would move someone who refused, and meetings whose holds kept expiring.
 - The rest of reading the input, the exit codes, and that the report is printed after a signal.
 
-Whole runs are tested in three ways:
+Whole runs are tested in four ways:
 - src/worker.tests draws small campuses, with slow, lost and late calls, rival bookings, expiring
   holds and cancels. The rules are checked after each change to a booking, and the printed report is
   compared with the service's records and the questions that were really asked.
@@ -228,9 +231,8 @@ Whole runs are tested in three ways:
   200,000 bookings, and that a long search for swaps doesn't delay the moves to free rooms, even after
   a lost race or an expired hold. Nor does making way, with 800 meetings to move. It also checks that
   finding times for 800 takes no more than a few seconds.
-
-Moving thousands of meetings at once isn't tested. With long calendars, such a run can take minutes
-and leave meetings out although rooms are free. REVIEWS.md has an example.
+- test/many_moves.py rehouses thousands of meetings by free rooms, by swaps and by offers, with short
+  holds, and once with the program paused for most of the time. Every meeting has to get its place.
 
 ## The code
 src/sharing.stet shares out the free rooms, src/planner.stet searches for a chain, src/offers.stet

@@ -22,6 +22,10 @@ pub data Outcome {
   is_released: Bool,
 }
 
+pub fn Outcome.is_unanswered(self) -> Bool {
+  not @is_released or @ending is :unanswered | :unconfirmed(_) | :unvacated(_)
+}
+
 pub fn carry_out(id: HoldId, chain: Chain, patience: Duration) -> Outcome {
   // No meeting gives up its room until its new one is confirmed.
   claim before Booking.vacate(_, move) { Booking.confirm(id, move) returned :confirmed }

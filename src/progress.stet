@@ -133,13 +133,12 @@ pub fn Progress.start(edit self, chain: Chain) -> HoldId {
 pub fn Progress.finish(edit self, take attempt: Attempt) {
   _ = @running.swap_remove(attempt.id)
   match attempt.outcome.ending {
-    :completed | :interrupted => {}
+    :completed | :interrupted | :unanswered | :unconfirmed(_) | :unvacated(_) => {}
     :taken(move) => _ = @off_limits.moves.add((move.meeting.id, move.new_slot()))
     :refused(refusals) => @off_limits.meetings.extend(refusals.map(it => it.move.meeting.id))
     :expired => @expiries.increment(attempt.chain.rehoused().id)
-    :unanswered | :unconfirmed(_) | :unvacated(_) => @is_service_down = true
   }
 
-  if not attempt.outcome.is_released { @is_service_down = true }
+  if attempt.outcome.is_unanswered() { @is_service_down = true }
   @attempts.push(attempt)
 }

@@ -14,7 +14,18 @@ import ./offers { Leeway }
 import ./planner { Swaps }
 import ./progress { Attempt, Progress }
 
-pub data Policy { max_swaps: Swaps, patience: Duration, leeway: Leeway = Leeway {} }
+// The chains share one core. If they had more work than it could do, their calls would time out and
+// their holds would expire through no fault of the service. So they start in batches, and only so
+// many run at once, since each has a hold to renew.
+const batch_size = 100
+const batch_pause = 5ms
+
+pub data Policy {
+  max_swaps: Swaps,
+  patience: Duration,
+  leeway: Leeway = Leeway {},
+  max_running: Int = 10_000,
+}
 
 pub type Stop = finished | interrupted | service_down
 
@@ -41,8 +52,7 @@ pub fn rehouse_all(policy: Policy) -> Run {
   claim never uses Booking except [Booking.calendar, carry_out]
 
   before = read_calendar() else fail NeverStarted {}
-  with Jobs = queue.Queue<Job>.new(tasks.unlimited),
-      Ended = queue.Queue<Attempt>.new(tasks.unlimited) {
+  with Jobs = queue.Queue<Job>.new(batch_size), Ended = queue.Queue<Attempt>.new(tasks.unlimited) {
     var progress = Progress()
     (stop, _) = tasks.all(
       () => {
@@ -50,7 +60,10 @@ pub fn rehouse_all(policy: Policy) -> Run {
         queue.close(jobs)
         reason
       },
-      () => tasks.each_index(before.stranded().size, _ => work(policy.patience)),
+      () => tasks.each_index(
+        min(before.stranded().size, policy.max_running),
+        _ => work(policy.patience),
+      ),
     )
 
     // These were still running when planning stopped.
@@ -68,7 +81,7 @@ fn dispatch(edit progress: Progress, first: Calendar, policy: Policy) -> Stop {
   loop {
     // Free rooms are handed out first, so no swap uses them up and no search keeps them waiting.
     free = cores.compute(() => progress.plan(calendar, 0)) else return :interrupted
-    if not start_all(edit progress, free) { return :interrupted }
+    if not start_all(edit progress, free) { return why_stopped() }
 
     // A long search on this core would let holds expire, and make prompt answers look late.
     (swaps, ended_meanwhile) = tasks.race(
@@ -76,7 +89,7 @@ fn dispatch(edit progress: Progress, first: Calendar, policy: Policy) -> Stop {
       () => collect_until_rooms_change(),
     )
     for attempt in ended_meanwhile { progress.finish(attempt) }
-    if swaps is some(chains) and not start_all(edit progress, chains) { return :interrupted }
+    if swaps is some(chains) and not start_all(edit progress, chains) { return why_stopped() }
 
     if ended_meanwhile.is_empty() {
       if swaps is none { return :interrupted }
@@ -91,7 +104,7 @@ fn dispatch(edit progress: Progress, first: Calendar, policy: Policy) -> Stop {
     }
 
     if progress.is_service_down { return :service_down }
-    calendar = read_calendar() else return without_calendar()
+    calendar = read_calendar() else return why_stopped()
   }
 }
 
@@ -106,7 +119,7 @@ fn offer_times(edit progress: Progress, first: Calendar, leeway: Leeway) -> Stop
   loop {
     offers =
       cores.compute(() => progress.plan_offers(calendar, in_order, leeway)) else return :interrupted
-    if not start_all(edit progress, offers) { return :interrupted }
+    if not start_all(edit progress, offers) { return why_stopped() }
     if progress.is_idle() { return :finished }
 
     :ok(attempts) = queue.pop_many(ended, tasks.unlimited) else return :interrupted
@@ -114,17 +127,18 @@ fn offer_times(edit progress: Progress, first: Calendar, leeway: Leeway) -> Stop
     for attempt in take attempts { progress.finish(attempt) }
     if has_freed_room { return none }
     if progress.is_service_down { return :service_down }
-    calendar = read_calendar() else return without_calendar()
+    calendar = read_calendar() else return why_stopped()
   }
 }
 
-fn without_calendar() -> Stop {
+fn why_stopped() -> Stop {
   if tasks.is_canceled() { :interrupted } else { :service_down }
 }
 
-// Returns false if it's interrupted.
+// Returns false if it's interrupted, or the service has stopped answering.
 fn start_all(edit progress: Progress, chains: [Chain]) -> Bool {
-  for chain in chains {
+  for at, chain in chains {
+    if at > 0 and at % batch_size == 0 and tasks.sleep(batch_pause) is not :woke { return false }
     if not queue.put(jobs, Job { id: progress.start(chain), chain }) { return false }
   }
 
@@ -152,6 +166,8 @@ fn work(patience: Duration) {
       outcome: carry_out(job.id, job.chain, patience),
     }
 
+    // There may be thousands more to start, and each would wait for the service in vain.
+    if attempt.outcome.is_unanswered() { queue.close(jobs) }
     if not tasks.uncanceled(forever, () => queue.put(ended, attempt)) {
       panic("this queue is never full or closed")
     }

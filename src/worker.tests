@@ -344,6 +344,40 @@ test "eighty chains wait for their organizers at the same time" {
   expect Clock.monotonic() - start < 35s
 }
 
+fn many_free_rooms() -> Ledger {
+  meetings = List.filled_by(350, hour => meeting("a{hour}", "flooded", 4, hour, hour + 1))
+  Ledger([flooded(), room("oak", 4)], meetings, 20s)
+}
+
+test "chains that can't run yet wait their turn, with no room on hold" {
+  with Books = many_free_rooms(), Organizers = (ScriptedOrganizers { scripts: Map() }) {
+    with Booking = (Service { delay: 20ms }) {
+      run = rehouse_all(Policy { ..policy, max_running: 10 })
+      expect run.stop is :finished and run.progress.attempts.size == 350
+    }
+
+    expect Books.calendar(Clock.monotonic()).stranded().is_empty()
+    for at, hold in Books.hold.calls {
+      expect at - Books.release.calls.count(it => it.start_index < hold.start_index) < 10
+    }
+  }
+}
+
+test "most of those are never started if the service stops answering, or the run is canceled" {
+  with Books = many_free_rooms(), Organizers = (ScriptedOrganizers { scripts: Map() }) {
+    with Booking = (Service { delay: 20ms }) {
+      (stop, deadline) = each((Stop.service_down, forever), (Stop.interrupted, 200ms))
+      if stop is :service_down {
+        for _ in 0..350 * max_calls { Booking.hold.answer_next(:timed_out) }
+      }
+
+      run = tasks.limit_waits(deadline, () => rehouse_all(Policy { ..policy, max_running: 10 }))
+      expect run.stop == stop and run.progress.attempts.size < 150
+      expect Books.calendar(Clock.monotonic()).blocked.is_empty()
+    }
+  }
+}
+
 test "holds that never last long enough don't keep the run going" {
   (run, after) = run_on(staircase(), everyone(staircase()), hold_time: 5ms)
   expect run.stop is :finished and run.progress.attempts.size == 3 and after == staircase()

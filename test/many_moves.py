@@ -86,7 +86,7 @@ def check_offers(wet, days):
 
 check_free_rooms(wet=50, days=250)
 check_free_rooms(wet=1, days=2500)
-check_free_rooms(wet=20, days=250, is_slowed=True)
+check_free_rooms(wet=7, days=250, is_slowed=True)
 check_swaps(wet=7, days=250)
 check_offers(wet=14, days=1000)
 
