@@ -44,8 +44,8 @@ In these rules, a room is closed or open for a meeting according to when that me
   place. While any is on its way to a free room, no other free rooms or swaps are planned.
 - Such a meeting may be moved, unasked, in another's chain. It counts as a swap there, and is reported
   as rehoused. If that chain is refused, both can have the reason that the swaps were refused.
-- If such a meeting leaves for a new time, free rooms and chains are tried again at once. No more
-  offers are made until those, and the offers that are open, have ended.
+- If such a meeting's yes frees time that another could use, no more offers are made until the free
+  rooms and chains that follow, and the offers that are open, have ended.
 - Its offer spares time for any meeting that has no place yet, even one that refused another time, and
   even behind an overrunning meeting that won't leave. Whether it has only such choices is judged afresh
   before each offer.

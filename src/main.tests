@@ -971,3 +971,18 @@ test "it keeps clear of the time that another overrunning meeting may free, too"
     }
   })
 }
+
+test "the time that a yes frees is used as a free room or in a chain, as --max-swaps allows"
+    with scenarios {
+  scenarios.run(main, autostart: false, () => {
+    var file = early_and_board(wet("Wet"))
+    expect run_on(file, "--max-shift 2h --max-swaps 0").stdout
+      .ends_with("Rehoused 2 of 2 meetings, 1 at a new time.\n")
+
+    // Now board fits only in Oak, whose talk can make way for it.
+    file.meetings[1].people = 12
+    file.meetings[2] = booked("talk", "bo", "Oak", 4, "10:00", "11:00")
+    expect run_on(file, "--max-shift 2h --max-swaps 1").stdout
+      .ends_with("Rehoused 2 of 2 meetings, 1 at a new time.\n")
+  })
+}

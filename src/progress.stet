@@ -16,6 +16,13 @@ pub fn Attempt.freed_reopened_room(self) -> Bool {
   @outcome.moved.any(move => move.frees_reopened_room())
 }
 
+// An offer opens up a free room or a chain only if some meeting could move into the time it left.
+pub fn Attempt.freed_useful_time(self, calendar: Calendar, max_swaps: Swaps) -> Bool {
+  move = @outcome.moved.first_where(it => it.frees_reopened_room()) else return false
+  movable = if max_swaps == 0 { calendar.stranded() } else { calendar.meetings }
+  movable.any(it => it.when.overlaps(move.meeting.when) and move.from.suits(it))
+}
+
 pub type Progress {
   running: Map<HoldId, Chain> = Map(),
   pub readonly attempts: List<Attempt> = [],  // in the order that they ended
@@ -99,23 +106,23 @@ pub fn Progress.plan_offers(
   }
 
   open = @running.values().flat_map(chain => chain)
-  unserved = Set.of(@unserved(calendar))
+  unhoused = @unhoused(calendar)
+  unserved = Set.of(@unserved(unhoused))
   waiting = in_order.filter(it => unserved.has(it) and not @off_limits.meetings.has(it.id))
-  choose_offers(calendar, @off_limits, open, waiting, @unhoused(calendar), leeway)
-    .map(offer => [offer])
+  choose_offers(calendar, @off_limits, open, waiting, unhoused, leeway).map(offer => [offer])
 }
 
 // Those with the fewest rooms to choose from at their own time go first.
 pub fn Progress.waiting(self, calendar: Calendar) -> List<Meeting> {
-  var waiting = @unserved(calendar)
+  var waiting = @unserved(@unhoused(calendar))
   waiting.sort_by_int(meeting => calendar.rooms.count(room => room.suits(meeting)))
   waiting
 }
 
-fn Progress.unserved(self, calendar: Calendar) -> List<Meeting> {
+fn Progress.unserved(self, unhoused: [Meeting]) -> List<Meeting> {
   var under_way = Set<MeetingId>()
   for _, chain in @running { under_way.extend(chain.meeting_ids()) }
-  @unhoused(calendar).filter(meeting => not under_way.has(meeting.id))
+  unhoused.filter(meeting => not under_way.has(meeting.id))
 }
 
 // These would get a room that came free at their own time, even after refusing another time.

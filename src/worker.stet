@@ -96,7 +96,7 @@ fn dispatch(edit progress: Progress, first: Calendar, policy: Policy) -> Stop {
 
       // Every chain ended before this calendar was read, so none of our holds hides a free room.
       if progress.is_idle() {
-        if offer_times(edit progress, calendar, policy.leeway) is some(stop) { return stop }
+        if offer_times(edit progress, calendar, policy) is some(stop) { return stop }
       } else {
         :ok(attempts) = queue.pop_many(ended, tasks.unlimited) else return :interrupted
         for attempt in take attempts { progress.finish(attempt) }
@@ -108,9 +108,10 @@ fn dispatch(edit progress: Progress, first: Calendar, policy: Policy) -> Stop {
   }
 }
 
-// Returns none as soon as a meeting has left time in a reopened room, since that may house others
-// at their own time. No other offer can, so the search for chains isn't repeated after each one.
-fn offer_times(edit progress: Progress, first: Calendar, leeway: Leeway) -> Stop? {
+// Returns none as soon as a meeting has left time in a reopened room that may house others at their
+// own time. No other offer can, so the search for chains isn't repeated after each one.
+fn offer_times(edit progress: Progress, first: Calendar, policy: Policy) -> Stop? {
+  leeway = policy.leeway
   if leeway.max_shift == 0s { return :finished }
 
   // The order never changes, and there can be a round for every meeting.
@@ -123,7 +124,7 @@ fn offer_times(edit progress: Progress, first: Calendar, leeway: Leeway) -> Stop
     if progress.is_idle() { return :finished }
 
     :ok(attempts) = queue.pop_many(ended, tasks.unlimited) else return :interrupted
-    has_freed_room = attempts.any(it => it.freed_reopened_room())
+    has_freed_room = attempts.any(it => it.freed_useful_time(calendar, policy.max_swaps))
     for attempt in take attempts { progress.finish(attempt) }
     if has_freed_room { return none }
     if progress.is_service_down { return :service_down }
