@@ -44,6 +44,8 @@ pub type Planner {
   claim every method { identical(@calendar, old @calendar) }
 
 pub fn Planner.new(calendar: Calendar, off_limits: OffLimits) -> Planner {
+  claim identical(result.calendar, calendar)
+
   var planner = Planner {
     calendar,
     off_limits,
