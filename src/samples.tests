@@ -263,6 +263,23 @@ pub fn overrun_campus(seed: Int) -> Calendar {
   Calendar { rooms, meetings }
 }
 
+// The meeting m makes way in ash for the overrunning s, and is given oak. If rooms were then shared
+// out afresh, b would take damp and c oak, and m would have none.
+pub fn costly_making_way() -> Calendar {
+  Calendar {
+    rooms: ["w1", "w2", "w3"].map(name => flooded(name))
+      + [room("ash", 4), room("elm", 5), room("fir", 6), reopening("damp", 6, 10), room("oak", 7)],
+    meetings: [
+      meeting("a", "w1", 6, 9, 11),
+      meeting("b", "w2", 6, 10, 12),
+      meeting("c", "w3", 5, 9, 12),
+      meeting("m", "w2", 4, 9, 10),
+      meeting("s", "damp", 4, 9, 13),
+      meeting("x", "elm", 5, 9, 10),
+    ],
+  }
+}
+
 pub type Closure = lasting | lifting
 
 // Closures that are lifting end as one of the room's meetings starts, or soon after. They affect

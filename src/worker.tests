@@ -7,9 +7,9 @@ import ./consent { Organizers }
 import ./report
 import ./report_audit { Printed }
 import ./samples {
-  Closure, all_booked, contested_campus, crowded_campus, drying_campus, flooded, gappy_campus,
-  hours, meeting, is_overrunning, minutes, needs_a_place, overrun_campus, patchy_campus, reopening,
-  room, staircase, with_closures,
+  Closure, all_booked, contested_campus, costly_making_way, crowded_campus, drying_campus, flooded,
+  gappy_campus, hours, meeting, is_overrunning, minutes, needs_a_place, overrun_campus,
+  patchy_campus, reopening, room, staircase, with_closures,
 }
 import ./slow_offers
 import ./slow_search { model_can_rehouse }
@@ -811,4 +811,9 @@ test "by the end of a run, nobody has been passed over for meetings that each ha
 test "the rules hold where overrunning meetings' nearest times are in others' way" {
   set_time_limit(120s)
   for seed in 0..200 { expect run_drawn(:overrun, seed).stop is :finished }
+}
+
+test "making way for an overrunning meeting doesn't cost a meeting its place" {
+  expect rooms_of(run_on(costly_making_way(), Map()).1)
+    == ["fir", "damp", "w3", "oak", "ash", "elm"]
 }
