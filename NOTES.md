@@ -6,6 +6,8 @@
   10:30, its 10:00-11:00 meeting is offered 11:00 there, and not 10:30.
 - Should an overrunning meeting's offer also avoid the rooms that another meeting could have by swaps?
   For now, "could have at its own time" means that nothing else is in the way in that room.
+- Which wins if sharing out afresh would leave out a meeting that made way for an overrunning one? For
+  now rule 8 does, and those who made way keep the rooms that they made way to.
 
 ## Rules that must always hold
 1. My meeting never gives up its room until its new one is confirmed.

@@ -102,7 +102,8 @@ An *overrunning* meeting starts before its room reopens, and ends after. When it
 it leaves is given out too, and meetings that can keep their own time come first.
 
 - When free rooms are shared out and overrunning meetings get some, those move first. Everyone else's
-  rooms are then shared out afresh.
+  rooms are then shared out afresh. In the rare case that this would leave out a meeting that had just
+  made way for them, those who made way move first too.
 - Overrunning meetings get their offers first, one at a time, in the usual order. After each yes, free
   rooms and chains are tried again. Other offers are made only when no overrunning meeting has an offer
   open or can be made one. So each silent organizer among them adds a whole `--wait` to the run.
@@ -184,7 +185,8 @@ the parts are wired together correctly, and that a run finishes and houses those
    free rooms is only tested, and so is turning the choices into moves.
 8. **Making way costs no place.** Proved: a meeting that makes way is given another of the free rooms
    that were found for it, and nobody else is given that room for that time. It's checked as in 2.
-   Someone else can still book it before it's held.
+   Someone else can still book it before it's held. It's only tested that one which makes way for an
+   overrunning meeting still gets a room when they're shared out afresh.
 9. **No new time without a yes.** Proved: the mover confirms no move to another time until the
    organizer has said yes to that very time and room. 1, 2 and 5 hold for offers as they do for
    chains. The service books a meeting at a new time only by confirming a move that's on hold, and

@@ -30,7 +30,7 @@ data Candidate { room: Int, in_the_way: List<Int> }
 data Step { meeting: Int, room: Int }
 
 pub type Planner {
-  calendar: read Calendar,
+  pub readonly calendar: read Calendar,
   off_limits: read OffLimits,
   room_by_name: Map<RoomName, Int>,
   meeting_by_id: Map<MeetingId, Int>,
@@ -93,21 +93,30 @@ pub fn Planner.pencil_in(edit self, chain: Chain) {
   @known_hopes.clear()
 }
 
-// Returns a chain of one move for each meeting that gets a free room. Earlier ones are served
-// first.
-pub fn Planner.hand_out_free_rooms(self, waiting: [Meeting]) -> List<Chain> {
-  claim every chain in result {
+pub data HandOut {
+  chains: List<Chain>,                // one move for each meeting that gets a free room
+  made_way: List<(MeetingId, Slot)>,  // each meeting that made way, and what it left
+}
+
+// Earlier meetings are served first.
+pub fn Planner.hand_out_free_rooms(self, waiting: [Meeting]) -> HandOut {
+  claim every chain in result.chains {
     every move in chain { move.is_true_to(@calendar) }
   }
 
   requests = waiting.map(meeting => Request { when: meeting.when, rooms: @free_rooms(meeting) })
+  shares = share_out(requests, @calendar.rooms.size)
   var chains = List<Chain>()
-  for at, chosen in share_out(requests, @calendar.rooms.size) {
+  for at, chosen in shares.chosen {
     room = chosen else continue
     chains.push([@move_for(Step { meeting: @meeting_with(waiting[at].id), room })])
   }
 
-  chains
+  made_way = shares.made_way.map(((at, room)) => {
+    (copy waiting[at].id, Slot { room: @calendar.rooms[room].name, when: waiting[at].when })
+  })
+
+  HandOut { chains, made_way }
 }
 
 fn Planner.free_rooms(self, meeting: Meeting) -> List<Int> {

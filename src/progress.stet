@@ -4,7 +4,7 @@ import ./booking { HoldId }
 import ./campus { Calendar, Meeting, MeetingId }
 import ./moves { Chain }
 import ./offers { Leeway, choose_offers, is_clear_of, is_clear_of_both }
-import ./planner { OffLimits, Planner, Swaps }
+import ./planner { HandOut, OffLimits, Planner, Swaps }
 
 // A meeting is given up after this many of its holds have expired, or a slow service would have
 // its organizers asked forever.
@@ -54,20 +54,11 @@ pub fn Progress.plan(self, calendar: Calendar, max_swaps: Swaps) -> List<Chain> 
 
   // Nobody should get a second-best room, or be asked to move, while more time is about to be free.
   if @expects_free_room() { return [] }
+  if max_swaps == 0 { return @plan_free_rooms(calendar) }
 
-  var planner = Planner(calendar, @off_limits)
-  for _, chain in @running { planner.pencil_in(chain) }
-  waiting = @waiting(calendar)
-  if max_swaps == 0 {
-    // Overrunning meetings move first, and the rest are shared out afresh with the time they leave.
-    chosen = planner.hand_out_free_rooms(waiting)
-    overrunning = chosen.filter(chain => chain[0].frees_reopened_room())
-    return if overrunning.is_empty() { chosen } else { overrunning }
-  }
-
-  // A meeting that runs past its room's reopening may be rehoused by another's chain.
-  var chains = List<Chain>(), moving = Set<MeetingId>()
-  for meeting in waiting {
+  // An overrunning meeting may be rehoused by another's chain.
+  var planner = @planner(calendar), chains = List<Chain>(), moving = Set<MeetingId>()
+  for meeting in @waiting(calendar) {
     if moving.has(meeting.id) { continue }
     chain = planner.find_chain(meeting.id, max_swaps) else continue
     planner.pencil_in(chain)
@@ -76,6 +67,61 @@ pub fn Progress.plan(self, calendar: Calendar, max_swaps: Swaps) -> List<Chain> 
   }
 
   chains
+}
+
+fn Progress.planner(self, calendar: Calendar) -> Planner {
+  claim identical(result.calendar, calendar)
+
+  var planner = Planner(calendar, @off_limits)
+  for _, chain in @running { planner.pencil_in(chain) }
+  planner
+}
+
+fn Progress.hand_out(self, calendar: Calendar) -> HandOut {
+  @planner(calendar).hand_out_free_rooms(@waiting(calendar))
+}
+
+fn overrunning_in(chains: [Chain]) -> List<Chain> {
+  chains.filter(chain => chain[0].frees_reopened_room())
+}
+
+// Overrunning meetings move first, and the rest are shared out afresh with the time that they
+// leave.
+fn Progress.plan_free_rooms(self, calendar: Calendar) -> List<Chain> {
+  claim every chain in result {
+    every move in chain { move.is_true_to(calendar) }
+  }
+
+  HandOut { chains, made_way } = @hand_out(calendar)
+  first = overrunning_in(chains)
+  if first.is_empty() { return chains }
+
+  // If that would cost a meeting that made way for them its place, all who did go along with them.
+  displaced = Set.of(
+    made_way
+      .filter(it => first.any(chain => chain[0].new_slot().clashes_with(it.1)))
+      .map(it => it.0)
+  )
+  if displaced.is_empty() or @housed_afresh(calendar, first).has_all(displaced) { return first }
+  chains.filter(chain => chain[0].frees_reopened_room() or displaced.has(chain.rehoused().id))
+}
+
+// Who would get a free room in the end, if these overrunning meetings moved first.
+fn Progress.housed_afresh(self, take calendar: Calendar, first: [Chain]) -> Set<MeetingId> {
+  arrived = Map.of(first, chain => (chain.rehoused().id, chain[0].arrived()))
+  for edit meeting in calendar.meetings {
+    if arrived.get(meeting.id) is some(moved) { meeting = moved }
+  }
+
+  chains = @hand_out(calendar).chains
+  next = overrunning_in(chains)
+  later = if next.is_empty() {
+    Set.of(chains.map(it => it.rehoused().id))
+  } else {
+    @housed_afresh(calendar, next)
+  }
+
+  later.union(Set.of(arrived.keys()))
 }
 
 // Returns offers of other times that don't compete with each other, or with those that are open.

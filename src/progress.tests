@@ -1,9 +1,10 @@
+import random
 import ./attempt { Ending }
 import ./campus { Slot }
 import ./consent { Refusal }
 import ./samples {
-  Closure, flooded, gappy_campus, hours, is_overrunning, meeting, overrun_campus, patchy_campus,
-  reopening, room, staircase, staircase_chain, with_closures,
+  Closure, costly_making_way, flooded, gappy_campus, hours, is_overrunning, meeting, minutes,
+  overrun_campus, patchy_campus, reopening, room, staircase, staircase_chain, with_closures,
 }
 import ./slow_offers
 import ./slow_sharing { Model }
@@ -111,9 +112,7 @@ type Round = first | later
 fn drawn_round(round: Round, closure: Closure, seed: Int) -> (Progress, Calendar, Model) {
   var progress = Progress(), calendar = with_closures(patchy_campus(seed), closure, seed)
   var model = Model { calendar }
-  off_limits = OffLimits {}
-  chosen = Planner(calendar, off_limits).hand_out_free_rooms(progress.waiting(calendar))
-  if round is :later and chosen is [held, confirmed, lost, ..] {
+  if round is :later and progress.hand_out(calendar).chains is [held, confirmed, lost, ..] {
     for (chain, ending) in [(confirmed, Ending.completed), (lost, Ending.taken(lost[0]))] {
       id = progress.start(chain)
       progress.finish(Attempt {
@@ -173,6 +172,29 @@ fn check_against_model(round: Round, closure: Closure, seed: Int) -> List<Int> {
 
 test "each meeting gets the free room that the model gives it" (seed: Int) {
   _ = check_against_model(each(Round.all), each(Closure.all), seed)
+}
+
+// Each meeting of the sample may be an hour longer, and have one more or one fewer person.
+test "only where it would cost one of them its place do those who made way move with the overrunning" {
+  var moved_along = 0, left_to_wait = 0
+  for seed in 0..2000 {
+    var rng = random.new(seed), calendar = costly_making_way()
+    for edit guest in calendar.meetings {
+      guest.when = minutes(guest.when.start.minute, guest.when.end.minute + 60 * rng.below(2))
+      guest.people += rng.below(2) - rng.below(2)
+    }
+
+    var planned = Model { calendar }, model = Model { calendar }
+    chains = Progress().plan(calendar, 0)
+    for chain in chains { planned.choose(chain.rehoused().id, chain[0].to.name) }
+    counts = model.hand_out()
+    expect planned.calendar.meetings == model.calendar.meetings
+    if has_overrunning(calendar, chains) and not counts.is_empty() {
+      if chains.size > 1 { moved_along += 1 } else { left_to_wait += 1 }
+    }
+  }
+
+  expect moved_along >= 20 and left_to_wait >= 20
 }
 
 test "the comparison with the model meets rooms that none, one and several meetings must leave" {

@@ -34,22 +34,29 @@ spec fn passes_nobody_over(requests: [Request], chosen: [Int?]) -> Bool {
   }
 }
 
-// Returns the room for each request, if it gets one. Earlier requests are served first.
-pub fn share_out(requests: [Request], room_count: Size) -> List<Int?> {
-  claim result.size == requests.size
+pub data Shares {
+  chosen: List<Int?>,          // the room for each request, if it gets one
+  made_way: List<(Int, Int)>,  // each meeting that made way, and the room that it left
+}
+
+// Earlier requests are served first.
+pub fn share_out(requests: [Request], room_count: Size) -> Shares {
+  claim result.chosen.size == requests.size
 
   // A meeting gets a room that it asked for, and has it to itself.
-  claim every meeting, chosen in result {
+  claim every meeting, chosen in result.chosen {
     if chosen is some(room) { requests[meeting].rooms.has(room) }
   }
 
   claim every a in 0..requests.size {
     every b in 0..a {
-      result[a] is none or result[a] != result[b] or not requests[a].when.overlaps(requests[b].when)
+      result.chosen[a] is none
+        or result.chosen[a] != result.chosen[b]
+        or not requests[a].when.overlaps(requests[b].when)
     }
   }
 
-  claim passes_nobody_over(requests, result)
+  claim passes_nobody_over(requests, result.chosen)
 
   var draft = Draft {
     requests,
@@ -62,8 +69,16 @@ pub fn share_out(requests: [Request], room_count: Size) -> List<Int?> {
   }
 
   // Each change can help a meeting that couldn't be helped before, so the search starts again.
-  while draft.first_opening() is some((meeting, room)) { draft.make_way(meeting, room) }
-  draft.chosen
+  var made_way = List<(Int, Int)>()
+  while draft.first_opening() is some((meeting, room)) {
+    for guest in draft.guests_by_room[room] {
+      if draft.coincide(meeting, guest) { made_way.push((guest, room)) }
+    }
+
+    draft.make_way(meeting, room)
+  }
+
+  Shares { chosen: draft.chosen, made_way }
 }
 
 // The choices so far. Nobody has these rooms yet, so they can change without anyone being asked.

@@ -7,6 +7,7 @@ pub data Model {
   calendar: Calendar,
   lost_races: List<(MeetingId, RoomName)> = [],
   just_chosen: Set<MeetingId> = Set(),
+  made_way: List<Meeting> = [],  // Each is as it was in the room that it left.
 }
 
 // The meeting keeps its old booking for now, which matters if that room reopens.
@@ -53,23 +54,51 @@ pub fn Model.room_to_clear(self, guest: Meeting) -> RoomName? {
 
 // Returns how many made way for each meeting that was left out at first and then got a room.
 pub fn Model.hand_out(edit self) -> List<Int> {
-  var before = copy self
+  before = copy self
+  counts = @share_out()
+  first = @overrunning_since(before)
+  if first.is_empty() { return counts }
+
+  // Only the overrunning meetings move for now, unless that leaves out one that made way for them.
+  var moving = copy first
+  displaced = @calendar.meetings.filter(
+    guest => @made_way.any(
+      it => it.id == guest.id and first.any(other => other.slot().clashes_with(it.slot()))
+    )
+  )
+  if before.left_out_after(first).any(guest => displaced.any(it => it.id == guest.id)) {
+    moving += displaced
+  }
+
+  self = before
+  for guest in moving { @choose(guest.id, guest.room) }
+  counts
+}
+
+// The overrunning meetings that have been given a room, as they'll be there.
+fn Model.overrunning_since(self, before: Model) -> List<Meeting> {
+  overrunning = before.calendar.meetings.filter(it => is_overrunning(@calendar.rooms, it))
+  @calendar.meetings.filter(guest => overrunning.any(it => it.id == guest.id and it != guest))
+}
+
+fn Model.left_out_after(take self, moved: [Meeting]) -> List<Meeting> {
+  for edit guest in @calendar.meetings {
+    guest.room = moved.first_where(it => it.id == guest.id)?.room else guest.room
+  }
+
+  before = copy self
+  _ = @share_out()
+  next = @overrunning_since(before)
+  if next.is_empty() { @left_out() } else { before.left_out_after(next) }
+}
+
+fn Model.share_out(edit self) -> List<Int> {
   for guest in @left_out() {
     if @free_rooms(guest).first() is some(place) { @choose(guest.id, place) }
   }
 
   var counts = List<Int>()
   while @serve_next() is some(count) { counts.push(count) }
-
-  // If overrunning meetings get some, only those move for now.
-  for at, guest in copy before.calendar.meetings {
-    place = @calendar.meetings[at].room
-    if is_overrunning(@calendar.rooms, guest) and place != guest.room {
-      before.choose(guest.id, place)
-    }
-  }
-
-  if not before.just_chosen.is_empty() { self = before }
   counts
 }
 
@@ -77,6 +106,7 @@ fn Model.serve_next(edit self) -> Int? {
   for guest in @left_out() {
     place = @room_to_clear(guest) else continue
     others = @in_the_way(guest, place)
+    @made_way.extend(others)
     for other in others { @choose(other.id, @free_rooms(other)[0]) }
     @choose(guest.id, place)
     return others.size
