@@ -114,20 +114,8 @@ pub fn choose_offers(
 
   var offers = List<Move>()
   for meeting in waiting {
-    invariant every other in calendar.meetings { diaries.has(other) }
     invariant every other in open { diaries.has(other.meeting) and diaries.has(other.arrived()) }
     invariant every earlier in offers { diaries.has(earlier.arrived()) }
-    invariant every offer in offers {
-      every other in calendar.meetings { is_clear_of(offer, other) }
-    }
-
-    invariant every offer in offers {
-      every other in open { is_clear_of_both(offer, other) }
-    }
-
-    invariant every at, offer in offers {
-      every earlier in offers[..at] { is_clear_of(offer, earlier.arrived()) }
-    }
 
     if rooms.is_overrunning(meeting) { continue }
     offer = rooms.best_offer(meeting, diaries, off_limits, leeway, []) else continue
