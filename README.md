@@ -120,6 +120,9 @@ the meeting could have had that room only once an overrunning meeting had left.
 - An overrunning meeting can't be made an offer until another of its organizer's meetings has moved to
   a new time. The offers that were made in the meantime stand.
 
+An overrunning meeting may also agree to a new time, and then see a later one's leaving free a room at
+its old time. It isn't moved back.
+
 ## The input
 ```json
 {

@@ -47,6 +47,10 @@ pub fn Room.is_closed_for(self, when: Span) -> Bool {
 
 // A meeting here at this time is overrunning: it starts before the room reopens, and ends after.
 pub fn Room.reopens_during(self, when: Span) -> Bool {
+  claim if @closed {
+    result == (not @is_open_in(when.start.minute) and @is_open_in(when.end.minute - 1))
+  }
+
   @reopens is some(moment) and when.start.minute < moment.minute < when.end.minute
 }
 
