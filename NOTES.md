@@ -1,14 +1,5 @@
 # Notes
 
-## Open questions about the spec
-- May a later time in a meeting's own room overlap its old time? For now it may not, since the meeting
-  would either book the room twice (rule 4) or give it up first (rules 1 and 9). So if Wet reopens at
-  10:30, its 10:00-11:00 meeting is offered 11:00 there, and not 10:30.
-- Should an overrunning meeting's offer also avoid the rooms that another meeting could have by swaps?
-  For now, "could have at its own time" means that nothing else is in the way in that room.
-- Which wins if sharing out afresh would leave out a meeting that made way for an overrunning one? For
-  now rule 8 does, and those who made way keep the rooms that they made way to.
-
 ## Rules that must always hold
 1. My meeting never gives up its room until its new one is confirmed.
 2. My new room is open, seats everyone, and has the equipment I need from start to finish.
@@ -51,6 +42,10 @@ In these rules, a room is closed or open for a meeting according to when that me
 - Its offer spares time for any meeting that has no place yet, even one that refused another time, and
   even behind an overrunning meeting that won't leave. Whether it has only such choices is judged afresh
   before each offer.
+- A new time in a meeting's own room may not overlap its old one.
+- An overrunning meeting's offer doesn't spare rooms that only swaps would free.
+- If sharing out afresh would leave out a meeting that made way for an overrunning one, those who made
+  way move first too.
 - The organizer of a meeting in a closed room is asked only about a new time. Once it's rehoused, it's
   like any other.
 - After a no, or silence, nobody asks about that meeting again, and it stays where it is. But one that
