@@ -66,11 +66,22 @@ pub spec fn Move.is_true_to(self, calendar: Calendar) -> Bool {
 pub fn Move.new_slot(self) -> Slot { Slot { room: @to.name, when: @when } }
 
 // Moves in the order to make them in. The first goes to a free room, each may need a room that
-// earlier ones leave, and the last takes a meeting out of a closed room. An offer of another
-// time is a chain of one move.
+// earlier ones leave, and the last takes a meeting out of a closed room.
 pub type Chain = List<Move> where it.size > 0
 
-// The meeting that the chain is for.
-pub fn Chain.rehoused(self) -> read Meeting { self[@size - 1].meeting }
+pub type ChainKind =
+  | free_room  // one move, which keeps its time and needs nobody's answer
+  | swaps      // other meetings move first, to clear a room
+  | offer      // one move, to another time
+
+pub fn Chain.kind(self) -> ChainKind {
+  if @size > 1 { return :swaps }
+  if @last_move().changes_time() { :offer } else { :free_room }
+}
+
+// The move that the chain is for.
+pub fn Chain.last_move(self) -> read Move { self[@size - 1] }
+
+pub fn Chain.rehoused(self) -> read Meeting { @last_move().meeting }
 
 pub fn Chain.meeting_ids(self) -> List<MeetingId> { @map(move => move.meeting.id) }

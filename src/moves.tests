@@ -1,5 +1,5 @@
 import ./campus { Outage }
-import ./samples { flooded, hours, meeting, reopening, room }
+import ./samples { flooded, hours, meeting, reopening, room, staircase_chain, staircase_offer }
 
 test "only a meeting in a closed room gets a new time, of the same length, unless its time is fixed" {
   talk = meeting("a", "flooded", 2)
@@ -29,4 +29,10 @@ test "a meeting moves within its own room only if it starts before the room reop
 
   late = meeting("b", "damp", 2, 10, 11)
   expect Move.at(late, damp, damp, each(hours(11, 12), late.when)) is none
+}
+
+test "a chain is a move to a free room, swaps, or an offer of another time" {
+  chains: List<Chain> = [copy staircase_chain()[2..], staircase_chain(), [staircase_offer()]]
+  expect chains.map(chain => chain.kind()) == [:free_room, :swaps, :offer]
+  expect chains.all(chain => chain.rehoused().id == "a")
 }

@@ -37,9 +37,7 @@ pub fn Progress.is_idle(self) -> Bool { @running.is_empty() }
 
 // A move that needs nobody's answer is about to free some time in a room that has reopened.
 fn Progress.expects_free_room(self) -> Bool {
-  @running.any((_, chain) => {
-    chain.size == 1 and chain[0].frees_reopened_room() and not chain[0].changes_time()
-  })
+  @running.any((_, chain) => chain.kind() is :free_room and chain.last_move().frees_reopened_room())
 }
 
 pub fn Progress.has_given_up(self, id: MeetingId) -> Bool {
@@ -82,7 +80,7 @@ fn Progress.hand_out(self, calendar: Calendar) -> HandOut {
 }
 
 fn overrunning_in(chains: [Chain]) -> List<Chain> {
-  chains.filter(chain => chain[0].frees_reopened_room())
+  chains.filter(chain => chain.last_move().frees_reopened_room())
 }
 
 // Overrunning meetings move first, and the rest are shared out afresh with the time that they
@@ -99,16 +97,18 @@ fn Progress.plan_free_rooms(self, calendar: Calendar) -> List<Chain> {
   // If that would cost a meeting that made way for them its place, all who did go along with them.
   displaced = Set.of(
     made_way
-      .filter(it => first.any(chain => chain[0].new_slot().clashes_with(it.1)))
+      .filter(it => first.any(chain => chain.last_move().new_slot().clashes_with(it.1)))
       .map(it => it.0)
   )
   if displaced.is_empty() or @housed_afresh(calendar, first).has_all(displaced) { return first }
-  chains.filter(chain => chain[0].frees_reopened_room() or displaced.has(chain.rehoused().id))
+  chains.filter(
+    chain => chain.last_move().frees_reopened_room() or displaced.has(chain.rehoused().id)
+  )
 }
 
 // Who would get a free room in the end, if these overrunning meetings moved first.
 fn Progress.housed_afresh(self, take calendar: Calendar, first: [Chain]) -> Set<MeetingId> {
-  arrived = Map.of(first, chain => (chain.rehoused().id, chain[0].arrived()))
+  arrived = Map.of(first, chain => (chain.rehoused().id, chain.last_move().arrived()))
   for edit meeting in calendar.meetings {
     if arrived.get(meeting.id) is some(moved) { meeting = moved }
   }
@@ -133,22 +133,27 @@ pub fn Progress.plan_offers(
   leeway: Leeway,
 ) -> List<Chain> {
   claim every chain in result {
-    chain[0].is_true_to(calendar) and leeway.allows(chain[0].meeting.when, chain[0].when)
+    offer = chain.last_move()
+    chain.kind() is :offer
+      and offer.is_true_to(calendar)
+      and leeway.allows(offer.meeting.when, offer.when)
   }
 
   // The organizer has no other meeting at the new time, however the open offers end.
   claim every chain in result {
-    chain.size == 1 and every other in calendar.meetings { is_clear_of(chain[0], other) }
+    every other in calendar.meetings { is_clear_of(chain.last_move(), other) }
   }
 
   claim every chain in result {
     every _, under_way in @running {
-      every other in under_way { is_clear_of_both(chain[0], other) }
+      every other in under_way { is_clear_of_both(chain.last_move(), other) }
     }
   }
 
   claim every at, chain in result {
-    every earlier in result[..at] { is_clear_of(chain[0], earlier[0].arrived()) }
+    every earlier in result[..at] {
+      is_clear_of(chain.last_move(), earlier.last_move().arrived())
+    }
   }
 
   open = @running.values().flat_map(chain => chain)

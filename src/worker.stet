@@ -147,12 +147,12 @@ fn start_all(edit progress: Progress, chains: [Chain]) -> Bool {
 }
 
 // Collects the attempts that end, until it's canceled or there may be free rooms to hand out again.
-// That's after anything but a move to a free room that went as planned, and left nothing of use.
+// That's after swaps, after a chain that fell through, and after an overrunning meeting has moved.
 fn collect_until_rooms_change() -> List<Attempt> {
   var attempts = List<Attempt>()
   while queue.pop_many(ended, tasks.unlimited) is :ok(batch) {
     attempts.extend(batch)
-    if batch.any(it => it.chain.size > 1 or it.outcome.ending is not :completed) { break }
+    if batch.any(it => it.chain.kind() is :swaps or it.outcome.ending is not :completed) { break }
     if batch.any(it => it.freed_reopened_room()) { break }
   }
 
