@@ -45,8 +45,9 @@ pub fn Room.is_closed_for(self, when: Span) -> Bool {
   @closed and when.start.minute < (@reopens else return true).minute
 }
 
-// A meeting here at this time is overrunning: it starts before the room reopens, and ends after.
-pub fn Room.reopens_during(self, when: Span) -> Bool {
+// A meeting is overrunning if it starts before its room reopens, and ends after. It's stranded,
+// but others can use the last part of its booking once it has moved.
+pub fn Room.is_overrun_by(self, when: Span) -> Bool {
   claim if @closed {
     result == (not @is_open_in(when.start.minute) and @is_open_in(when.end.minute - 1))
   }
@@ -86,10 +87,10 @@ pub fn Room.suits_at(self, meeting: Meeting, when: Span) -> Bool {
 
   not @is_closed_for(when)
     and @seats >= meeting.people
-    and meeting.needs.all(item => @offers(item, when))
+    and meeting.needs.all(item => @has_throughout(item, when))
 }
 
-fn Room.offers(self, item: Text, when: Span) -> Bool {
+fn Room.has_throughout(self, item: Text, when: Span) -> Bool {
   claim result == every minute: Int {
     if when.includes(minute) { @has_working(item, minute) }
   }

@@ -50,8 +50,7 @@ pub fn Move.changes_time(self) -> Bool { @when != @meeting.when }
 
 pub fn Move.leaves_closed_room(self) -> Bool { @from.is_closed_for(@meeting.when) }
 
-// The meeting is overrunning, so others can use the last part of what it gives up.
-pub fn Move.frees_reopened_room(self) -> Bool { @from.reopens_during(@meeting.when) }
+pub fn Move.is_for_overrunning(self) -> Bool { @from.is_overrun_by(@meeting.when) }
 
 // The meeting as it is after the move.
 pub fn Move.arrived(self) -> Meeting { Meeting { ..@meeting, room: @to.name, when: @when } }

@@ -84,10 +84,10 @@ pub fn choose_offers(
   }
 
   // While an overrunning meeting's offer is open, no other is made.
-  claim result.is_empty() or every other in open { not other.frees_reopened_room() }
-  claim result.size == 1 or every offer in result { not offer.frees_reopened_room() }
+  claim result.is_empty() or every other in open { not other.is_for_overrunning() }
+  claim result.size == 1 or every offer in result { not offer.is_for_overrunning() }
 
-  if open.any(offer => offer.frees_reopened_room()) { return [] }
+  if open.any(offer => offer.is_for_overrunning()) { return [] }
   var rooms = Rooms(calendar), diaries = Diaries(calendar.meetings)
   for at, offer in open {
     invariant every other in calendar.meetings { diaries.has(other) }
@@ -145,7 +145,7 @@ fn Rooms.new(calendar: Calendar) -> Rooms {
   for meeting in calendar.meetings {
     at = by_name[meeting.room]
     taken[at].push(meeting.when)
-    if calendar.rooms[at].reopens_during(meeting.when) { overruns[at] = meeting.when }
+    if calendar.rooms[at].is_overrun_by(meeting.when) { overruns[at] = meeting.when }
   }
 
   for slot in calendar.blocked { taken[by_name[slot.room]].push(slot.when) }
@@ -165,7 +165,7 @@ fn Rooms.new(calendar: Calendar) -> Rooms {
 fn Rooms.pencil_in(edit self, offer: Move) { @timelines[@by_name[offer.to.name]].add(offer.when) }
 
 fn Rooms.is_overrunning(self, meeting: Meeting) -> Bool {
-  @calendar.rooms[@by_name[meeting.room]].reopens_during(meeting.when)
+  @calendar.rooms[@by_name[meeting.room]].is_overrun_by(meeting.when)
 }
 
 // It takes no time that one of the `spared` could have as its own, but for an overrunning meeting.
@@ -180,7 +180,7 @@ fn Rooms.best_offer(
   claim if result is some(offer) {
     offer.meeting == meeting
       and offer.is_between(@calendar.rooms)
-      and offer.frees_reopened_room() == @is_overrunning(meeting)
+      and offer.is_for_overrunning() == @is_overrunning(meeting)
       and leeway.allows(meeting.when, offer.when)
       and every other: Meeting {
         if diaries.has(other) { is_clear_of(offer, other) }
@@ -219,7 +219,7 @@ fn Rooms.first_free(
   claim if result is some(offer) {
     offer.meeting == meeting
       and offer.is_between(@calendar.rooms)
-      and offer.frees_reopened_room() == @is_overrunning(meeting)
+      and offer.is_for_overrunning() == @is_overrunning(meeting)
       and times.has(offer.when)
   }
 

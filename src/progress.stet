@@ -2,7 +2,7 @@
 import ./attempt { Outcome }
 import ./booking { HoldId }
 import ./campus { Calendar, Meeting, MeetingId }
-import ./moves { Chain }
+import ./moves { Chain, Move }
 import ./offers { Leeway, choose_offers, is_clear_of, is_clear_of_both }
 import ./planner { HandOut, OffLimits, Planner, Swaps }
 
@@ -12,13 +12,15 @@ pub const max_expiries = 3
 
 pub data Attempt { id: HoldId, chain: Chain, outcome: Outcome }
 
-pub fn Attempt.freed_reopened_room(self) -> Bool {
-  @outcome.moved.any(move => move.frees_reopened_room())
+// Its move of an overrunning meeting, if it made one.
+pub fn Attempt.overrunning_move(self) -> read Move? {
+  @outcome.moved.first_where(move => move.is_for_overrunning())
 }
 
-// An offer opens up a free room or a chain only if some meeting could move into the time it left.
-pub fn Attempt.freed_useful_time(self, calendar: Calendar, max_swaps: Swaps) -> Bool {
-  move = @outcome.moved.first_where(it => it.frees_reopened_room()) else return false
+// An offer opens up a free room or a chain only if it moved an overrunning meeting, and some
+// meeting could go into the time that it left.
+pub fn Attempt.may_help_others(self, calendar: Calendar, max_swaps: Swaps) -> Bool {
+  move = @overrunning_move() else return false
   movable = if max_swaps == 0 { calendar.stranded() } else { calendar.meetings }
   movable.any(it => it.when.overlaps(move.meeting.when) and move.from.suits(it))
 }
@@ -37,7 +39,7 @@ pub fn Progress.is_idle(self) -> Bool { @running.is_empty() }
 
 // A move that needs nobody's answer is about to free some time in a room that has reopened.
 fn Progress.expects_free_room(self) -> Bool {
-  @running.any((_, chain) => chain.kind() is :free_room and chain.last_move().frees_reopened_room())
+  @running.any((_, chain) => chain.kind() is :free_room and chain.last_move().is_for_overrunning())
 }
 
 pub fn Progress.has_given_up(self, id: MeetingId) -> Bool {
@@ -80,7 +82,7 @@ fn Progress.hand_out(self, calendar: Calendar) -> HandOut {
 }
 
 fn overrunning_in(chains: [Chain]) -> List<Chain> {
-  chains.filter(chain => chain.last_move().frees_reopened_room())
+  chains.filter(chain => chain.last_move().is_for_overrunning())
 }
 
 // Overrunning meetings move first, and the rest are shared out afresh with the time that they
@@ -102,7 +104,7 @@ fn Progress.plan_free_rooms(self, calendar: Calendar) -> List<Chain> {
   )
   if displaced.is_empty() or @housed_afresh(calendar, first).has_all(displaced) { return first }
   chains.filter(
-    chain => chain.last_move().frees_reopened_room() or displaced.has(chain.rehoused().id)
+    chain => chain.last_move().is_for_overrunning() or displaced.has(chain.rehoused().id)
   )
 }
 

@@ -124,9 +124,9 @@ fn offer_times(edit progress: Progress, first: Calendar, policy: Policy) -> Stop
     if progress.is_idle() { return :finished }
 
     :ok(attempts) = queue.pop_many(ended, tasks.unlimited) else return :interrupted
-    has_freed_room = attempts.any(it => it.freed_useful_time(calendar, policy.max_swaps))
+    may_help_others = attempts.any(it => it.may_help_others(calendar, policy.max_swaps))
     for attempt in take attempts { progress.finish(attempt) }
-    if has_freed_room { return none }
+    if may_help_others { return none }
     if progress.is_service_down { return :service_down }
     calendar = read_calendar() else return why_stopped()
   }
@@ -153,7 +153,7 @@ fn collect_until_rooms_change() -> List<Attempt> {
   while queue.pop_many(ended, tasks.unlimited) is :ok(batch) {
     attempts.extend(batch)
     if batch.any(it => it.chain.kind() is :swaps or it.outcome.ending is not :completed) { break }
-    if batch.any(it => it.freed_reopened_room()) { break }
+    if batch.any(it => it.overrunning_move() is not none) { break }
   }
 
   attempts

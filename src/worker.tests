@@ -778,7 +778,7 @@ test "the drawn runs free time in reopened rooms in every way, and use it after 
       for move in attempt.outcome.moved {
         if is_offer(move) { has_offered = true } else if has_offered { after_offer += 1 }
         if move.to == move.from { in_own_room += 1 }
-        if not move.frees_reopened_room() { continue }
+        if not move.is_for_overrunning() { continue }
         if is_offer(move) { by_offer += 1 } else if attempt.chain.size == 1 { by_free_room += 1 }
         if move.meeting != attempt.chain.rehoused() { by_others_chain += 1 }
       }
