@@ -5,7 +5,7 @@ import ./campus { Calendar, Meeting, Slot }
 import ./consent { Organizers }
 import ./moves { Chain, Move }
 import ./samples {
-  all_booked, is_good_enough, is_overrunning, minutes, needs_a_place, share_a_minute,
+  all_booked, is_good_enough, is_overrunning, minutes, is_stranded, share_a_minute,
 }
 import ./stand_in/ledger { Ledger }
 import ./stand_in/organizers { Script }
@@ -160,8 +160,8 @@ fn Audited.check_own_times_came_first(self, offer: Move, now: MonotonicTime) {
     @before.meetings.any(it => it.room == offer.to.name and share_a_minute(it.when, offer.when))
   if not was_booked { return }
   for guest in @ledger.calendar(now).meetings {
-    is_waiting = needs_a_place(@before.rooms, guest) and @history.expiries_for(guest.id) < 3
-    if is_waiting and is_good_enough(offer.to, guest) and share_a_minute(guest.when, offer.when) {
+    wants_room = is_stranded(@before.rooms, guest) and @history.expiries_for(guest.id) < 3
+    if wants_room and is_good_enough(offer.to, guest) and share_a_minute(guest.when, offer.when) {
       expect all_booked(@ledger)
         .any(it => it.slot.room == offer.to.name and share_a_minute(it.slot.when, guest.when))
     }
@@ -172,7 +172,7 @@ fn Audited.check_own_times_came_first(self, offer: Move, now: MonotonicTime) {
 // counts for one move of one chain.
 fn Audited.check_consent(self, hold: HoldId, move: Move, leaving: [Slot]) {
   expect leaving == [Slot { room: move.from.name, when: move.meeting.when }]
-  if needs_a_place(@before.rooms, move.meeting) and not is_offer(move) { return }
+  if is_stranded(@before.rooms, move.meeting) and not is_offer(move) { return }
   expect @history.questions().has(Question { hold, move, reply: :yes })
 
   script = @scripts[@as_in_file(move.meeting.id).organizer]

@@ -122,7 +122,7 @@ pub data Calendar {
   blocked: List<Slot> = [],  // holds, and bookings that we can't move
 }
 
-// Its room is closed when it starts.
+// A meeting is stranded if its room is closed when it starts, so it needs a new place.
 spec fn Calendar.is_stranded(self, meeting: Meeting) -> Bool {
   any room in @rooms {
     room.name == meeting.room and not room.is_open_in(meeting.when.start.minute)

@@ -30,7 +30,7 @@ Options is cli.Cli {
 
 table Exit      | code: u8 {
   all_rehoused  | 0
-  some_homeless | 1
+  some_stranded | 1
   bad_input     | 2
   incomplete    | 3
 }
@@ -54,7 +54,7 @@ fn run(options: Options) -> u8 {
   }
 
   if finished.stop is not :finished { return Exit.incomplete.code }
-  if summary.homeless > 0 { Exit.some_homeless.code } else { Exit.all_rehoused.code }
+  if summary.still_stranded > 0 { Exit.some_stranded.code } else { Exit.all_rehoused.code }
 }
 
 fn main() -> u8 {

@@ -53,19 +53,19 @@ fn Leeway.other_times(self, own: Span) -> List<Span> {
   times
 }
 
-// Returns an offer for each meeting that can have one. Earlier ones choose first, and each avoids
-// the offers before it and those that are `open`. But overrunning meetings go first, and one at a
-// time, since the time that each leaves may let one of the `unhoused` keep its own.
+// Returns an offer for each of `to_offer` that can have one. Earlier ones choose first, and each
+// avoids the offers before it and those that are `open`. But overrunning meetings go first, and one
+// at a time, since the time that each leaves may let one of `to_spare` keep its own.
 pub fn choose_offers(
   calendar: Calendar,
   off_limits: OffLimits,
   open: [Move],
-  waiting: [Meeting],
-  unhoused: [Meeting],
+  to_offer: [Meeting],
+  to_spare: [Meeting],
   leeway: Leeway,
 ) -> List<Move> {
   claim every offer in result {
-    waiting.has(offer.meeting)
+    to_offer.has(offer.meeting)
       and offer.is_between(calendar.rooms)
       and leeway.allows(offer.meeting.when, offer.when)
   }
@@ -103,8 +103,8 @@ pub fn choose_offers(
   }
 
   // Only if each of them would be in the way of someone's own time may the first take that time.
-  overrunning = waiting.filter(meeting => rooms.is_overrunning(meeting))
-  for spared in [unhoused, []] {
+  overrunning = to_offer.filter(meeting => rooms.is_overrunning(meeting))
+  for spared in [to_spare, []] {
     for meeting in overrunning {
       if rooms.best_offer(meeting, diaries, off_limits, leeway, spared) is some(offer) {
         return [offer]
@@ -113,7 +113,7 @@ pub fn choose_offers(
   }
 
   var offers = List<Move>()
-  for meeting in waiting {
+  for meeting in to_offer {
     invariant every other in open { diaries.has(other.meeting) and diaries.has(other.arrived()) }
     invariant every earlier in offers { diaries.has(earlier.arrived()) }
 
@@ -197,7 +197,7 @@ fn Rooms.best_offer(
   @first_free(meeting, times, candidates, off_limits, spared)
 }
 
-// The rooms that might do at some time in the day, best first. A meeting that's still waiting is
+// The rooms that might do at some time in the day, best first. A meeting that's still stranded is
 // considered again whenever an offer ends, so this saves trying every room at every time.
 fn Rooms.candidates(self, meeting: Meeting, day: Span) -> List<Int> {
   @modest_first.filter(at => {

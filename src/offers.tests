@@ -17,8 +17,8 @@ test "a new time lies within the hours of the day that the meeting starts on" {
 }
 
 fn hours_offered(calendar: Calendar, open: [Move] = []) -> List<Span> {
-  waiting = calendar.meetings.filter(it => it.id == "a")
-  choose_offers(calendar, OffLimits {}, open, waiting, [], Leeway { max_shift: 8h })
+  to_offer = calendar.meetings.filter(it => it.id == "a")
+  choose_offers(calendar, OffLimits {}, open, to_offer, [], Leeway { max_shift: 8h })
     .map(it => it.when)
 }
 

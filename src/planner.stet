@@ -99,21 +99,21 @@ pub data HandOut {
 }
 
 // Earlier meetings are served first.
-pub fn Planner.hand_out_free_rooms(self, waiting: [Meeting]) -> HandOut {
+pub fn Planner.hand_out_free_rooms(self, stranded: [Meeting]) -> HandOut {
   claim every chain in result.chains {
     every move in chain { move.is_true_to(@calendar) }
   }
 
-  requests = waiting.map(meeting => Request { when: meeting.when, rooms: @free_rooms(meeting) })
+  requests = stranded.map(meeting => Request { when: meeting.when, rooms: @free_rooms(meeting) })
   shares = share_out(requests, @calendar.rooms.size)
   var chains = List<Chain>()
   for at, chosen in shares.chosen {
     room = chosen else continue
-    chains.push([@move_for(Step { meeting: @meeting_with(waiting[at].id), room })])
+    chains.push([@move_for(Step { meeting: @meeting_with(stranded[at].id), room })])
   }
 
   made_way = shares.made_way.map(((at, room)) => {
-    (copy waiting[at].id, Slot { room: @calendar.rooms[room].name, when: waiting[at].when })
+    (copy stranded[at].id, Slot { room: @calendar.rooms[room].name, when: stranded[at].when })
   })
 
   HandOut { chains, made_way }

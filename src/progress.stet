@@ -58,7 +58,7 @@ pub fn Progress.plan(self, calendar: Calendar, max_swaps: Swaps) -> List<Chain> 
 
   // An overrunning meeting may be rehoused by another's chain.
   var planner = @planner(calendar), chains = List<Chain>(), moving = Set<MeetingId>()
-  for meeting in @waiting(calendar) {
+  for meeting in @stranded_in_order(calendar) {
     if moving.has(meeting.id) { continue }
     chain = planner.find_chain(meeting.id, max_swaps) else continue
     planner.pencil_in(chain)
@@ -78,7 +78,7 @@ fn Progress.planner(self, calendar: Calendar) -> Planner {
 }
 
 fn Progress.hand_out(self, calendar: Calendar) -> HandOut {
-  @planner(calendar).hand_out_free_rooms(@waiting(calendar))
+  @planner(calendar).hand_out_free_rooms(@stranded_in_order(calendar))
 }
 
 fn overrunning_in(chains: [Chain]) -> List<Chain> {
@@ -127,7 +127,7 @@ fn Progress.housed_afresh(self, take calendar: Calendar, first: [Chain]) -> Set<
 }
 
 // Returns offers of other times that don't compete with each other, or with those that are open.
-// `in_order` has the meetings that were waiting when offers began.
+// `in_order` is what `stranded_in_order` returned when offers began.
 pub fn Progress.plan_offers(
   self,
   calendar: Calendar,
@@ -159,28 +159,29 @@ pub fn Progress.plan_offers(
   }
 
   open = @running.values().flat_map(chain => chain)
-  unhoused = @unhoused(calendar)
-  unserved = Set.of(@unserved(unhoused))
-  waiting = in_order.filter(it => unserved.has(it) and not @off_limits.meetings.has(it.id))
-  choose_offers(calendar, @off_limits, open, waiting, unhoused, leeway).map(offer => [offer])
+  to_spare = @stranded_not_given_up(calendar)
+  not_under_way = Set.of(@not_under_way(to_spare))
+  to_offer = in_order.filter(it => not_under_way.has(it) and not @off_limits.meetings.has(it.id))
+  choose_offers(calendar, @off_limits, open, to_offer, to_spare, leeway).map(offer => [offer])
 }
 
-// Those with the fewest rooms to choose from at their own time go first.
-pub fn Progress.waiting(self, calendar: Calendar) -> List<Meeting> {
-  var waiting = @unserved(@unhoused(calendar))
-  waiting.sort_by_int(meeting => calendar.rooms.count(room => room.suits(meeting)))
-  waiting
-}
-
-fn Progress.unserved(self, unhoused: [Meeting]) -> List<Meeting> {
-  var under_way = Set<MeetingId>()
-  for _, chain in @running { under_way.extend(chain.meeting_ids()) }
-  unhoused.filter(meeting => not under_way.has(meeting.id))
+// The meetings to plan for, with those that have the fewest rooms at their own time first.
+pub fn Progress.stranded_in_order(self, calendar: Calendar) -> List<Meeting> {
+  var stranded = @not_under_way(@stranded_not_given_up(calendar))
+  stranded.sort_by_int(meeting => calendar.rooms.count(room => room.suits(meeting)))
+  stranded
 }
 
 // These would get a room that came free at their own time, even after refusing another time.
-fn Progress.unhoused(self, calendar: Calendar) -> List<Meeting> {
+fn Progress.stranded_not_given_up(self, calendar: Calendar) -> List<Meeting> {
   calendar.stranded().filter(meeting => not @has_given_up(meeting.id))
+}
+
+// Leaves out the meetings that are in a running chain.
+fn Progress.not_under_way(self, meetings: [Meeting]) -> List<Meeting> {
+  var under_way = Set<MeetingId>()
+  for _, chain in @running { under_way.extend(chain.meeting_ids()) }
+  meetings.filter(meeting => not under_way.has(meeting.id))
 }
 
 pub fn Progress.start(edit self, chain: Chain) -> HoldId {

@@ -216,7 +216,7 @@ fn check_offers_against_model(
   var progress = Progress(), shifts = List<Int>()
   var model = slow_offers.Model { calendar, max_minutes, opens, closes }
   day = Hours { start: ClockTime { minute: opens }, end: ClockTime { minute: closes } }
-  in_order = progress.waiting(model.calendar)
+  in_order = progress.stranded_in_order(model.calendar)
   for round in 0..6 {
     chains = progress.plan_offers(model.calendar, in_order, Leeway {
       max_shift: 1m * max_minutes,
@@ -300,6 +300,7 @@ test "time is kept clear for a meeting that refused another, but not for one tha
       11,
     ),
   )
-  offers = progress.plan_offers(calendar, progress.waiting(calendar), Leeway { max_shift: 8h })
+  offers =
+    progress.plan_offers(calendar, progress.stranded_in_order(calendar), Leeway { max_shift: 8h })
   expect offers.map(chain => chain[0].when) == [hours(hour, hour + 2)]
 }

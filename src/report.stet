@@ -6,7 +6,7 @@ import ./moves { Move }
 import ./progress { Attempt }
 import ./worker { Run, Stop }
 
-pub data Report { text: Text, homeless: Int }
+pub data Report { text: Text, still_stranded: Int }
 
 type Row = List<Text>
 
@@ -53,11 +53,11 @@ pub fn of(run: Run) -> Report {
     }
   }
 
-  homeless = without_a_place(run.before, last_moves).map(meeting => {
+  still_stranded = stranded_after(run.before, last_moves).map(meeting => {
     reason: Reason = if refused_times.has(meeting.id) {
       :time_refused
     } else {
-      why_homeless(run, meeting)
+      why_still_stranded(run, meeting)
     }
 
     row(meeting, [meeting.room, reason.text])
@@ -69,14 +69,17 @@ pub fn of(run: Run) -> Report {
     section("Moved by agreement", swapped),
     section("Declined swaps", attempts.flat_map(declined_swap_rows)),
     section("Declined times", declined_times),
-    section("Still without a place", homeless),
+    section("Still without a place", still_stranded),
     section("To check by hand", attempts.flat_map(doubt_rows)),
   ]
   summary = summarize(rehoused.size + retimed.size, stranded.size, retimed.size)
-  Report { text: "{sections.join("")}{preface(run.stop)}{summary}\n", homeless: homeless.size }
+  Report {
+    text: "{sections.join("")}{preface(run.stop)}{summary}\n",
+    still_stranded: still_stranded.size,
+  }
 }
 
-fn without_a_place(before: Calendar, last_moves: Map<MeetingId, Move>) -> List<Meeting> {
+fn stranded_after(before: Calendar, last_moves: Map<MeetingId, Move>) -> List<Meeting> {
   // Nobody is listed whose room has reopened by the time that their meeting starts.
   claim every meeting in result {
     before.meetings.has(meeting) and any room in before.rooms {
@@ -107,7 +110,7 @@ fn refusals_in(attempt: Attempt) -> List<Refusal> {
   if attempt.outcome.ending is :refused(refusals) { refusals } else { [] }
 }
 
-fn why_homeless(run: Run, meeting: Meeting) -> Reason {
+fn why_still_stranded(run: Run, meeting: Meeting) -> Reason {
   if not run.before.rooms.any(room => room.suits(meeting)) { return :no_such_room }
   if run.progress.has_given_up(meeting.id) { return :expired }
   if run.stop is not :finished { return :ended_early }

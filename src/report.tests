@@ -19,7 +19,7 @@ test "a meeting that moved twice is listed once, with its last room" {
   again = Move.of(meeting("a", "large", 12), room("large", 12), room("hall", 50))
   progress.add([again else panic("it fits")], :completed, 1)
   expect report_on(progress) == Report {
-    homeless: 0,
+    still_stranded: 0,
     text: """
       New rooms (1)
         a  1970-01-01 09:00-10:00  a  flooded -> hall
@@ -42,7 +42,7 @@ test "each refusal is listed" {
     Refusal { move: chain[1], kind: :declined },
   ]))
   expect report_on(progress) == Report {
-    homeless: 1,
+    still_stranded: 1,
     text: """
       Declined swaps (2)
         c  1970-01-01 09:00-10:00  c  medium -> small  for a  didn't answer
@@ -109,7 +109,7 @@ test "new and declined times are listed as in the file, whatever order they ende
   }
 
   expect of(Run { before, progress, stop: :interrupted }) == Report {
-    homeless: 2,
+    still_stranded: 2,
     text: """
       New times (2)
         m0  1970-01-01 09:00-10:00  m0  flooded -> small  at 13:00-14:00

@@ -2,7 +2,7 @@
 // saw. It never looks at the worker's own record of its attempts.
 import ./audit { History, Question, is_offer }
 import ./campus { Calendar, Meeting, Slot }
-import ./samples { all_booked, is_good_enough, needs_a_place }
+import ./samples { all_booked, is_good_enough, is_stranded }
 import ./stand_in/ledger { Ledger }
 import ./times { Span }
 
@@ -50,19 +50,19 @@ fn place_text(guest: Meeting, slot: Slot) -> Text {
 
 // Each meeting is listed under the right title, with the room and time that the ledger has for it.
 pub fn Printed.check_rooms(self, before: Calendar, ledger: Ledger) {
-  var rehoused = List<Row>(), swapped = List<Row>(), homeless = List<Row>()
+  var rehoused = List<Row>(), swapped = List<Row>(), still_stranded = List<Row>()
   var retimed = List<Row>()
   for guest in before.meetings {
     slot =
       @sure_slot(guest, all_booked(ledger).filter(it => it.meeting == guest.id).map(it => it.slot))
     place = slot.room
-    was_stranded = needs_a_place(before.rooms, guest)
+    was_stranded = is_stranded(before.rooms, guest)
     moved = row_for(guest, ["{guest.room} -> {place}"])
     match (was_stranded, slot != guest.slot()) {
       (true, true) if slot.when != guest.when => retimed.push(moved + [at_time(slot.when)])
       (true, true) => rehoused.push(moved)
       (false, true) => swapped.push(moved)
-      (true, false) => homeless.push(row_for(guest, [place]))
+      (true, false) => still_stranded.push(row_for(guest, [place]))
       (false, false) => {}
     }
   }
@@ -70,9 +70,9 @@ pub fn Printed.check_rooms(self, before: Calendar, ledger: Ledger) {
   expect @rows("New rooms") == rehoused
   expect @rows("New times") == retimed
   expect @rows("Moved by agreement") == swapped
-  expect @rows("Still without a place").map(row => copy row[..4]) == homeless
+  expect @rows("Still without a place").map(row => copy row[..4]) == still_stranded
   housed = rehoused.size + retimed.size
-  expect @summary.contains("Rehoused {housed} of {housed + homeless.size} meeting")
+  expect @summary.contains("Rehoused {housed} of {housed + still_stranded.size} meeting")
   expect if retimed.is_empty() {
     not @summary.contains("new time")
   } else {

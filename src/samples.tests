@@ -304,7 +304,7 @@ pub fn starts_while_closed(place: Room, guest: Meeting) -> Bool {
   place.closed and not has_reopened
 }
 
-pub fn needs_a_place(rooms: [Room], guest: Meeting) -> Bool {
+pub fn is_stranded(rooms: [Room], guest: Meeting) -> Bool {
   rooms.any(place => place.name == guest.room and starts_while_closed(place, guest))
 }
 

@@ -1,9 +1,9 @@
-// Shares out the free rooms among the meetings that are waiting, before any room is held.
+// Shares out the free rooms among the stranded meetings, before any room is held.
 //
 // Rooms are known by their positions in the calendar, and meetings by their requests' positions.
 import ./times { Span }
 
-// A meeting's time, and the rooms that it could have if it were the only one waiting, best first.
+// A meeting's time, and the rooms that it could have if it were the only one stranded, best first.
 pub data Request { when: Span, rooms: List<Int> }
 
 // The room isn't chosen for anyone at this time.

@@ -1,6 +1,6 @@
 // A slow, plain model of which time a meeting is offered, with none of the finder's code.
 import ./campus { Calendar, Meeting, MeetingId, Slot }
-import ./samples { is_good_enough, is_overrunning, needs_a_place, share_a_minute }
+import ./samples { is_good_enough, is_overrunning, is_stranded, share_a_minute }
 import ./times { LocalTime, Span }
 
 pub data Model {
@@ -43,14 +43,14 @@ fn stands_in_the_way(other: Meeting, guest: Meeting, slot: Slot) -> Bool {
     and share_a_minute(other.when, slot.when)
 }
 
-// Another waiting meeting could have some of the slot at its own time, were it not for an
+// Another stranded meeting could have some of the slot at its own time, were it not for an
 // overrunning meeting's booking.
 pub fn Model.is_wanted(self, guest: Meeting, slot: Slot) -> Bool {
   @calendar.meetings.any(other => {
     if other.id == guest.id or not share_a_minute(other.when, slot.when) { return false }
     own = Slot { room: slot.room, when: other.when }
     in_the_way = @calendar.meetings.filter(it => it.slot().clashes_with(own))
-    needs_a_place(@calendar.rooms, other)
+    is_stranded(@calendar.rooms, other)
       and @calendar.rooms.any(place => place.name == slot.room and is_good_enough(place, other))
       and in_the_way.size > 0
       and in_the_way.all(it => is_overrunning(@calendar.rooms, it))
@@ -88,10 +88,10 @@ pub fn Model.make_offers(edit self) -> List<(Meeting, Slot)> {
   already_open = @open_offers.size
   in_order =
     @calendar.stranded().sorted_by(guest => @calendar.rooms.count(it => is_good_enough(it, guest)))
-  waiting = in_order.filter(
+  to_offer = in_order.filter(
     guest => not (@refused.has(guest.id) or @open_offers.any(it => it.0.id == guest.id))
   )
-  choices = waiting
+  choices = to_offer
     .filter(it => is_overrunning(@calendar.rooms, it))
     .flat_map(guest => @choices_for(guest).map(slot => (copy guest, copy slot)))
   if (choices.first_where(it => not @is_wanted(it.0, it.1)) else choices.first()) is some(choice) {
@@ -99,7 +99,7 @@ pub fn Model.make_offers(edit self) -> List<(Meeting, Slot)> {
     return [choice]
   }
 
-  for guest in waiting {
+  for guest in to_offer {
     if @best_for(guest) is some(slot) { @open_offers.push((guest, slot)) }
   }
 

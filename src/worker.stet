@@ -115,7 +115,7 @@ fn offer_times(edit progress: Progress, first: Calendar, policy: Policy) -> Stop
   if leeway.max_shift == 0s { return :finished }
 
   // The order never changes, and there can be a round for every meeting.
-  in_order = cores.compute(() => progress.waiting(first)) else return :interrupted
+  in_order = cores.compute(() => progress.stranded_in_order(first)) else return :interrupted
   var calendar = copy first
   loop {
     offers =

@@ -8,8 +8,8 @@ import ./report
 import ./report_audit { Printed }
 import ./samples {
   Closure, all_booked, contested_campus, costly_making_way, crowded_campus, drying_campus, flooded,
-  gappy_campus, hours, meeting, is_overrunning, minutes, needs_a_place, overrun_campus,
-  patchy_campus, reopening, room, staircase, with_closures,
+  gappy_campus, hours, meeting, is_overrunning, minutes, is_stranded, overrun_campus, patchy_campus,
+  reopening, room, staircase, with_closures,
 }
 import ./slow_offers
 import ./slow_search { model_can_rehouse }
@@ -114,7 +114,7 @@ fn check_report(run: Run, before: Calendar, ledger: Ledger, history: History) ->
   printed.check_reasons(before, history)
   printed.check_holds(history)
   expect printed.is_finished() == (run.stop is :finished)
-  expect written.homeless == printed.rows("Still without a place").size
+  expect written.still_stranded == printed.rows("Still without a place").size
   printed
 }
 
@@ -213,7 +213,7 @@ fn check_freed_time_is_not_blocked(
   var has_offered = false
   for _, hold in history.holds {
     if is_offer(hold.chain[0]) { has_offered = true }
-    swapped = hold.chain.filter(it => has_offered and not needs_a_place(after.rooms, it.meeting))
+    swapped = hold.chain.filter(it => has_offered and not is_stranded(after.rooms, it.meeting))
     calendar.blocked += swapped.map(it => it.meeting.slot())
   }
 

@@ -61,8 +61,8 @@ class Run:
         run = subprocess.run(command, capture_output=True, text=True, timeout=120)
         self.report = run.stdout
         self.sections = read_sections(run.stdout)
-        self.homeless = [row[0] for row in self.sections["Still without a place"]]
-        assert (run.returncode, run.stderr) == (1 if self.homeless else 0, ""), run
+        self.still_stranded = [row[0] for row in self.sections["Still without a place"]]
+        assert (run.returncode, run.stderr) == (1 if self.still_stranded else 0, ""), run
         assert not self.sections["To check by hand"]
 
         self.rooms = {room["name"]: room for room in campus["rooms"]}
@@ -142,8 +142,8 @@ class Run:
             assert not any(overlap(meeting["when"], other) for other in by_room[meeting["room"]]), meeting
             by_room[meeting["room"]].append(meeting["when"])
 
-        assert self.homeless == self.in_closed_rooms()
-        rehoused = len(self.stranded) - len(self.homeless)
+        assert self.still_stranded == self.in_closed_rooms()
+        rehoused = len(self.stranded) - len(self.still_stranded)
         retimed = len(self.sections["New times"])
         ending = f", {retimed} at a new time." if retimed else "."
         assert self.report.endswith(f"\nRehoused {rehoused} of {len(self.stranded)} meetings{ending}\n")
@@ -185,7 +185,7 @@ class Search:
         self.max_swaps = max_swaps
         self.meetings = run.meetings
         self.fixed = {row[0] for row in run.sections["Declined swaps"]}
-        self.fixed |= {row[0] for row in run.sections["Declined times"]} - set(run.homeless)
+        self.fixed |= {row[0] for row in run.sections["Declined times"]} - set(run.still_stranded)
         by_room = defaultdict(list)
         for meeting in run.meetings.values():
             by_room[meeting["room"]].append(meeting)
@@ -202,14 +202,14 @@ class Search:
     def coincide(self, a, b):
         return overlap(self.meetings[a]["when"], self.meetings[b]["when"])
 
-    def can_place(self, waiting, moves):
-        if waiting & self.fixed or len(moves) + len(waiting) > 1 + self.max_swaps:
+    def can_place(self, to_place, moves):
+        if to_place & self.fixed or len(moves) + len(to_place) > 1 + self.max_swaps:
             return False
-        if not waiting:
+        if not to_place:
             return any(map(self.works, itertools.permutations(moves.items())))
-        name = min(waiting)
+        name = min(to_place)
         return any(
-            self.can_place((waiting | others) - {name, *moves}, {**moves, name: place})
+            self.can_place((to_place | others) - {name, *moves}, {**moves, name: place})
             for place, others in self.in_the_way(name).items()
         )
 
@@ -236,13 +236,13 @@ def check_nothing_is_left(campus, at_least):
     """Nobody else books in this run, since the report wouldn't show which rooms they took."""
     del campus["stand_in"]["others"]
     run = check(campus, at_least)
-    assert run.homeless
+    assert run.still_stranded
     check_no_chain_is_left(run)
 
 
 def check_no_chain_is_left(run, max_swaps=MAX_SWAPS):
     search = Search(run, max_swaps)
-    for name in run.homeless:
+    for name in run.still_stranded:
         assert not search.can_place({name}, {}), f"{name} could have been rehoused"
 
 
@@ -260,7 +260,7 @@ def check_no_time_is_left(run):
     taken = defaultdict(list)
     for meeting in run.meetings.values():
         taken[meeting["room"]].append(meeting["when"])
-    for name in set(run.homeless) - {row[0] for row in run.sections["Declined times"]}:
+    for name in set(run.still_stranded) - {row[0] for row in run.sections["Declined times"]}:
         for when in other_times(run.meetings[name]):
             for place, room in run.rooms.items():
                 moved = run.meetings[name] | {"room": place, "when": when}
@@ -274,7 +274,7 @@ def check_reopening(campus, max_swaps=MAX_SWAPS):
     for n, room in enumerate(it for it in campus["rooms"] if it["closed"]):
         room["reopens"] = span(1, 3 * n % 16, 1)["start"]
     run = Run(campus, "--max-shift", "8h", "--max-swaps", str(max_swaps))
-    assert run.homeless and run.sections["New times"], run.report
+    assert run.still_stranded and run.sections["New times"], run.report
     assert any("-> wet" in row[3] for row in run.sections["New rooms"]), run.report
     check_no_chain_is_left(run, max_swaps)
     check_no_time_is_left(run)
