@@ -37,24 +37,24 @@ pub fn Progress.new() -> Progress { Progress {} }
 
 pub fn Progress.is_idle(self) -> Bool { @running.is_empty() }
 
-// A move that needs nobody's answer is about to free some time in a room that has reopened.
-fn Progress.expects_free_room(self) -> Bool {
-  @running.any((_, chain) => chain.kind() is :free_room and chain.last_move().is_for_overrunning())
-}
-
 pub fn Progress.has_given_up(self, id: MeetingId) -> Bool {
   (@expiries.get(id) else 0) >= max_expiries
 }
 
-// Returns chains that don't compete with each other, or with those that are running.
-pub fn Progress.plan(self, calendar: Calendar, max_swaps: Swaps) -> List<Chain> {
+// An overrunning meeting is on its way to a free room, and needs nobody's answer. Until it has
+// gone, nobody should get a second-best room or be asked to move.
+fn Progress.is_overrunning_leaving(self) -> Bool {
+  @running.any((_, chain) => chain.kind() is :free_room and chain.last_move().is_for_overrunning())
+}
+
+// Returns chains that don't compete with each other, or with those that are running. Free rooms
+// have been handed out by now.
+pub fn Progress.plan_swaps(self, calendar: Calendar, max_swaps: Swaps) -> List<Chain> {
   claim every chain in result {
     every move in chain { move.is_true_to(calendar) }
   }
 
-  // Nobody should get a second-best room, or be asked to move, while more time is about to be free.
-  if @expects_free_room() { return [] }
-  if max_swaps == 0 { return @plan_free_rooms(calendar) }
+  if max_swaps == 0 or @is_overrunning_leaving() { return [] }
 
   // An overrunning meeting may be rehoused by another's chain.
   var planner = @planner(calendar), chains = List<Chain>(), moving = Set<MeetingId>()
@@ -87,11 +87,12 @@ fn overrunning_in(chains: [Chain]) -> List<Chain> {
 
 // Overrunning meetings move first, and the rest are shared out afresh with the time that they
 // leave.
-fn Progress.plan_free_rooms(self, calendar: Calendar) -> List<Chain> {
+pub fn Progress.plan_free_rooms(self, calendar: Calendar) -> List<Chain> {
   claim every chain in result {
     every move in chain { move.is_true_to(calendar) }
   }
 
+  if @is_overrunning_leaving() { return [] }
   HandOut { chains, made_way } = @hand_out(calendar)
   first = overrunning_in(chains)
   if first.is_empty() { return chains }

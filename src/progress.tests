@@ -10,10 +10,11 @@ import ./slow_offers
 import ./slow_sharing { Model }
 import ./times { ClockTime, Hours }
 
-fn Progress.next(self, calendar: Calendar, max_swaps: Swaps = 3) -> List<Text> {
-  @plan(calendar, max_swaps)
-    .map(chain => chain.map(move => "{move.meeting.id}>{move.to.name}").join(" "))
+fn describe(chains: [Chain]) -> List<Text> {
+  chains.map(chain => chain.map(move => "{move.meeting.id}>{move.to.name}").join(" "))
 }
+
+fn Progress.next(self, calendar: Calendar) -> List<Text> { describe(@plan_swaps(calendar, 3)) }
 
 fn Progress.fall_through(edit self, ending: Ending, is_released: Bool = true) {
   chain = staircase_chain()
@@ -30,6 +31,7 @@ test "the meeting with the least choice goes first" {
   calendar.rooms[2].equipment.push("video")
   calendar.meetings[1].needs.push("video")
   expect Progress().next(calendar) == ["call>studio", "chat>hall"]
+  expect describe(Progress().plan_free_rooms(calendar)) == ["call>studio", "chat>hall"]
 }
 
 test "a running chain's rooms and meetings are left alone" {
@@ -87,7 +89,7 @@ test "after each change, those who are still left out are tried again from the f
   }
 
   // b can't leave ash for x until a has left elm for y.
-  expect Progress().next(calendar, 0) == ["a>oak", "b>elm", "x>ash", "y>elm"]
+  expect describe(Progress().plan_free_rooms(calendar)) == ["a>oak", "b>elm", "x>ash", "y>elm"]
 }
 
 test "the rest of the time that a meeting leaves when it makes way is handed out too" {
@@ -102,7 +104,7 @@ test "the rest of the time that a meeting leaves when it makes way is handed out
     ],
   }
 
-  expect Progress().next(calendar, 0) == ["a>oak", "x>elm", "y>elm"]
+  expect describe(Progress().plan_free_rooms(calendar)) == ["a>oak", "x>elm", "y>elm"]
 }
 
 type Round = first | later
@@ -142,7 +144,7 @@ fn has_overrunning(calendar: Calendar, chains: [Chain]) -> Bool {
 test "nobody is passed over for meetings that each had another free room" (seed: Int) {
   (progress, calendar, before) = drawn_round(each(Round.all), each(Closure.all), seed)
   var after = copy before
-  chains = progress.plan(calendar, 0)
+  chains = progress.plan_free_rooms(calendar)
   for chain in chains {
     move = chain[0]
     expect chain.size == 1 and after.left_out().has(move.meeting)
@@ -159,7 +161,10 @@ test "nobody is passed over for meetings that each had another free room" (seed:
 fn check_against_model(round: Round, closure: Closure, seed: Int) -> List<Int> {
   (progress, calendar, before) = drawn_round(round, closure, seed)
   var planned = copy before, model = copy before
-  for chain in progress.plan(calendar, 0) { planned.choose(chain[0].meeting.id, chain[0].to.name) }
+  for chain in progress.plan_free_rooms(calendar) {
+    planned.choose(chain[0].meeting.id, chain[0].to.name)
+  }
+
   counts = if has_overrunning(calendar, progress.running.values()) {
     List<Int>()
   } else {
@@ -185,7 +190,7 @@ test "only where it would cost one of them its place do those who made way move 
     }
 
     var planned = Model { calendar }, model = Model { calendar }
-    chains = Progress().plan(calendar, 0)
+    chains = Progress().plan_free_rooms(calendar)
     for chain in chains { planned.choose(chain.rehoused().id, chain[0].to.name) }
     counts = model.hand_out()
     expect planned.calendar.meetings == model.calendar.meetings

@@ -80,12 +80,12 @@ fn dispatch(edit progress: Progress, first: Calendar, policy: Policy) -> Stop {
   var calendar = copy first
   loop {
     // Free rooms are handed out first, so no swap uses them up and no search keeps them waiting.
-    free = cores.compute(() => progress.plan(calendar, 0)) else return :interrupted
+    free = cores.compute(() => progress.plan_free_rooms(calendar)) else return :interrupted
     if not start_all(edit progress, free) { return why_stopped() }
 
     // A long search on this core would let holds expire, and make prompt answers look late.
     (swaps, ended_meanwhile) = tasks.race(
-      () => cores.compute(() => progress.plan(calendar, policy.max_swaps)),
+      () => cores.compute(() => progress.plan_swaps(calendar, policy.max_swaps)),
       () => collect_until_rooms_change(),
     )
     for attempt in ended_meanwhile { progress.finish(attempt) }
