@@ -3,6 +3,7 @@
 // The search for a chain works backward from that meeting. It picks a room, evicts the meetings
 // that are in the way, and places each of those in the same manner until nobody is left over.
 import ./campus { Calendar, Meeting, MeetingId, RoomName, Slot, positions }
+import ./hand_out { HandOut, MadeWay }
 import ./moves { Chain, Move }
 import ./sharing { Request, share_out }
 import ./timeline { Timeline }
@@ -93,30 +94,25 @@ pub fn Planner.pencil_in(edit self, chain: Chain) {
   @known_hopes.clear()
 }
 
-pub data HandOut {
-  chains: List<Chain>,                // one move for each meeting that gets a free room
-  made_way: List<(MeetingId, Slot)>,  // each meeting that made way, and what it left
-}
-
 // Earlier meetings are served first.
 pub fn Planner.hand_out_free_rooms(self, stranded: [Meeting]) -> HandOut {
-  claim every chain in result.chains {
-    every move in chain { move.is_true_to(@calendar) }
-  }
+  claim every move in result.moves { move.is_true_to(@calendar) }
 
   requests = stranded.map(meeting => Request { when: meeting.when, rooms: @free_rooms(meeting) })
   shares = share_out(requests, @calendar.rooms.size)
-  var chains = List<Chain>()
+  var moves = List<Move>()
   for at, chosen in shares.chosen {
     room = chosen else continue
-    chains.push([@move_for(Step { meeting: @meeting_with(stranded[at].id), room })])
+    moves.push(@move_for(Step { meeting: @meeting_with(stranded[at].id), room }))
   }
 
-  made_way = shares.made_way.map(((at, room)) => {
-    (copy stranded[at].id, Slot { room: @calendar.rooms[room].name, when: stranded[at].when })
+  made_way = shares.made_way.map(choice => {
+    meeting = stranded[choice.meeting]
+    left = Slot { room: @calendar.rooms[choice.room].name, when: meeting.when }
+    MadeWay { meeting: meeting.id, left }
   })
 
-  HandOut { chains, made_way }
+  HandOut { moves, made_way }
 }
 
 fn Planner.free_rooms(self, meeting: Meeting) -> List<Int> {

@@ -2,9 +2,10 @@
 import ./attempt { Outcome }
 import ./booking { HoldId }
 import ./campus { Calendar, Meeting, MeetingId }
+import ./hand_out { HandOut }
 import ./moves { Chain, Move }
 import ./offers { Leeway, choose_offers, is_clear_of, is_clear_of_both }
-import ./planner { HandOut, OffLimits, Planner, Swaps }
+import ./planner { OffLimits, Planner, Swaps }
 
 // A meeting is given up after this many of its holds have expired, or a slow service would have
 // its organizers asked forever.
@@ -47,6 +48,31 @@ fn Progress.is_overrunning_leaving(self) -> Bool {
   @running.any((_, chain) => chain.kind() is :free_room and chain.last_move().is_for_overrunning())
 }
 
+// Returns moves to free rooms that don't compete with each other, or with the running chains.
+pub fn Progress.plan_free_rooms(self, calendar: Calendar) -> List<Chain> {
+  claim every chain in result {
+    every move in chain { move.is_true_to(calendar) }
+  }
+
+  if @is_overrunning_leaving() { return [] }
+  moves = @hand_out(calendar).first_moves(calendar, later => @hand_out(later))
+  var chains = List<Chain>()
+  for move in take moves { chains.push([move]) }
+  chains
+}
+
+fn Progress.hand_out(self, calendar: Calendar) -> HandOut {
+  @planner(calendar).hand_out_free_rooms(@stranded_in_order(calendar))
+}
+
+fn Progress.planner(self, calendar: Calendar) -> Planner {
+  claim identical(result.calendar, calendar)
+
+  var planner = Planner(calendar, @off_limits)
+  for _, chain in @running { planner.pencil_in(chain) }
+  planner
+}
+
 // Returns chains that don't compete with each other, or with those that are running. Free rooms
 // have been handed out by now.
 pub fn Progress.plan_swaps(self, calendar: Calendar, max_swaps: Swaps) -> List<Chain> {
@@ -67,64 +93,6 @@ pub fn Progress.plan_swaps(self, calendar: Calendar, max_swaps: Swaps) -> List<C
   }
 
   chains
-}
-
-fn Progress.planner(self, calendar: Calendar) -> Planner {
-  claim identical(result.calendar, calendar)
-
-  var planner = Planner(calendar, @off_limits)
-  for _, chain in @running { planner.pencil_in(chain) }
-  planner
-}
-
-fn Progress.hand_out(self, calendar: Calendar) -> HandOut {
-  @planner(calendar).hand_out_free_rooms(@stranded_in_order(calendar))
-}
-
-fn overrunning_in(chains: [Chain]) -> List<Chain> {
-  chains.filter(chain => chain.last_move().is_for_overrunning())
-}
-
-// Overrunning meetings move first, and the rest are shared out afresh with the time that they
-// leave.
-pub fn Progress.plan_free_rooms(self, calendar: Calendar) -> List<Chain> {
-  claim every chain in result {
-    every move in chain { move.is_true_to(calendar) }
-  }
-
-  if @is_overrunning_leaving() { return [] }
-  HandOut { chains, made_way } = @hand_out(calendar)
-  first = overrunning_in(chains)
-  if first.is_empty() { return chains }
-
-  // If that would cost a meeting that made way for them its place, all who did go along with them.
-  displaced = Set.of(
-    made_way
-      .filter(it => first.any(chain => chain.last_move().new_slot().clashes_with(it.1)))
-      .map(it => it.0)
-  )
-  if displaced.is_empty() or @housed_afresh(calendar, first).has_all(displaced) { return first }
-  chains.filter(
-    chain => chain.last_move().is_for_overrunning() or displaced.has(chain.rehoused().id)
-  )
-}
-
-// Who would get a free room in the end, if these overrunning meetings moved first.
-fn Progress.housed_afresh(self, take calendar: Calendar, first: [Chain]) -> Set<MeetingId> {
-  arrived = Map.of(first, chain => (chain.rehoused().id, chain.last_move().arrived()))
-  for edit meeting in calendar.meetings {
-    if arrived.get(meeting.id) is some(moved) { meeting = moved }
-  }
-
-  chains = @hand_out(calendar).chains
-  next = overrunning_in(chains)
-  later = if next.is_empty() {
-    Set.of(chains.map(it => it.rehoused().id))
-  } else {
-    @housed_afresh(calendar, next)
-  }
-
-  later.union(Set.of(arrived.keys()))
 }
 
 // Returns offers of other times that don't compete with each other, or with those that are open.

@@ -114,23 +114,23 @@ type Round = first | later
 fn drawn_round(round: Round, closure: Closure, seed: Int) -> (Progress, Calendar, Model) {
   var progress = Progress(), calendar = with_closures(patchy_campus(seed), closure, seed)
   var model = Model { calendar }
-  if round is :later and progress.hand_out(calendar).chains is [held, confirmed, lost, ..] {
-    for (chain, ending) in [(confirmed, Ending.completed), (lost, Ending.taken(lost[0]))] {
-      id = progress.start(chain)
+  if round is :later and progress.hand_out(calendar).moves is [held, confirmed, lost, ..] {
+    for (move, ending) in [(confirmed, Ending.completed), (lost, Ending.taken(lost))] {
+      id = progress.start([move])
       progress.finish(Attempt {
         id,
-        chain,
+        chain: [move],
         outcome: Outcome { moved: [], ending, is_released: true },
       })
     }
 
-    model.lost_races.push((lost[0].meeting.id, lost[0].to.name))
-    model.choose(confirmed[0].meeting.id, confirmed[0].to.name)
+    model.lost_races.push((lost.meeting.id, lost.to.name))
+    model.choose(confirmed.meeting.id, confirmed.to.name)
     model.calendar.blocked.push(Slot { room: "room1", when: hours(5, 6) })
     calendar = model.calendar
 
-    _ = progress.start(held)
-    model.choose(held[0].meeting.id, held[0].to.name)
+    _ = progress.start([held])
+    model.choose(held.meeting.id, held.to.name)
     model.just_chosen.clear()
   }
 

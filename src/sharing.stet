@@ -34,9 +34,12 @@ spec fn passes_nobody_over(requests: [Request], chosen: [Int?]) -> Bool {
   }
 }
 
+// A room that was chosen for a meeting.
+pub data Choice { meeting: Int, room: Int }
+
 pub data Shares {
-  chosen: List<Int?>,          // the room for each request, if it gets one
-  made_way: List<(Int, Int)>,  // each meeting that made way, and the room that it left
+  chosen: List<Int?>,      // the room for each request, if it gets one
+  made_way: List<Choice>,  // the choices that were given up to make way for another meeting
 }
 
 // Earlier requests are served first.
@@ -69,10 +72,10 @@ pub fn share_out(requests: [Request], room_count: Size) -> Shares {
   }
 
   // Each change can help a meeting that couldn't be helped before, so the search starts again.
-  var made_way = List<(Int, Int)>()
+  var made_way = List<Choice>()
   while draft.first_opening() is some((meeting, room)) {
     for guest in draft.guests_by_room[room] {
-      if draft.coincide(meeting, guest) { made_way.push((guest, room)) }
+      if draft.coincide(meeting, guest) { made_way.push(Choice { meeting: guest, room }) }
     }
 
     draft.make_way(meeting, room)
