@@ -88,7 +88,22 @@ pub fn choose_offers(
   claim result.size == 1 or every offer in result { not offer.is_for_overrunning() }
 
   if open.any(offer => offer.is_for_overrunning()) { return [] }
-  var rooms = Rooms(calendar), diaries = Diaries(calendar.meetings)
+  var finder = Finder(calendar, off_limits, open, leeway)
+  if finder.overrunning_offer(to_offer, to_spare) is some(offer) { return [offer] }
+  finder.ordinary_offers(to_offer)
+}
+
+// Finds times that are free for both a room and the organizer, given the offers so far.
+type Finder { rooms: Rooms, diaries: Diaries, leeway: Leeway }
+
+fn Finder.new(calendar: Calendar, off_limits: OffLimits, open: [Move], leeway: Leeway) -> Finder {
+  claim identical(result.rooms.calendar, calendar) and result.leeway == leeway
+  claim every other in calendar.meetings { result.diaries.has(other) }
+  claim every other in open {
+    result.diaries.has(other.meeting) and result.diaries.has(other.arrived())
+  }
+
+  var rooms = Rooms(calendar, off_limits), diaries = Diaries(calendar.meetings)
   for at, offer in open {
     invariant every other in calendar.meetings { diaries.has(other) }
     invariant every other in open[..at] {
@@ -102,35 +117,98 @@ pub fn choose_offers(
     diaries.add(offer.arrived())
   }
 
-  // Only if each of them would be in the way of someone's own time may the first take that time.
-  overrunning = to_offer.filter(meeting => rooms.is_overrunning(meeting))
-  for spared in [to_spare, []] {
-    for meeting in overrunning {
-      if rooms.best_offer(meeting, diaries, off_limits, leeway, spared) is some(offer) {
-        return [offer]
-      }
+  Finder { rooms, diaries, leeway }
+}
+
+spec fn Finder.may_offer(self, offer: Move) -> Bool {
+  offer.is_between(@rooms.calendar.rooms)
+    and @leeway.allows(offer.meeting.when, offer.when)
+    and every other: Meeting {
+      if @diaries.has(other) { is_clear_of(offer, other) }
     }
+}
+
+// An offer for the first overrunning meeting that can keep out of the way of `to_spare`. If none
+// can, it's for the first that has any choice at all.
+fn Finder.overrunning_offer(self, to_offer: [Meeting], to_spare: [Meeting]) -> Move? {
+  claim if result is some(offer) { to_offer.has(offer.meeting) and @may_offer(offer) }
+
+  overrunning = to_offer.filter(meeting => @rooms.is_overrunning(meeting))
+  for meeting in overrunning {
+    if @best_offer_sparing(meeting, to_spare) is some(offer) { return offer }
+  }
+
+  for meeting in overrunning {
+    if @best_offer(meeting) is some(offer) { return offer }
+  }
+
+  none
+}
+
+// Offers for the meetings that aren't overrunning. Each avoids those before it.
+fn Finder.ordinary_offers(take self, to_offer: [Meeting]) -> List<Move> {
+  claim every offer in result {
+    to_offer.has(offer.meeting) and (old self).may_offer(offer) and not offer.is_for_overrunning()
+  }
+
+  claim every at, offer in result {
+    every earlier in result[..at] { is_clear_of(offer, earlier.arrived()) }
   }
 
   var offers = List<Move>()
   for meeting in to_offer {
-    invariant every other in open { diaries.has(other.meeting) and diaries.has(other.arrived()) }
-    invariant every earlier in offers { diaries.has(earlier.arrived()) }
+    invariant every other: Meeting {
+      if (old @diaries).has(other) { @diaries.has(other) }
+    }
 
-    if rooms.is_overrunning(meeting) { continue }
-    offer = rooms.best_offer(meeting, diaries, off_limits, leeway, []) else continue
-    rooms.pencil_in(offer)
-    diaries.add(offer.arrived())
+    invariant every earlier in offers { @diaries.has(earlier.arrived()) }
+
+    if @rooms.is_overrunning(meeting) { continue }
+    offer = @best_offer(meeting) else continue
+    @rooms.pencil_in(offer)
+    @diaries.add(offer.arrived())
     offers.push(offer)
   }
 
   offers
 }
 
+fn Finder.best_offer(self, meeting: Meeting) -> Move? { @best_offer_where(meeting, (_, _) => true) }
+
+// It takes no time that one of `to_spare` could have as its own, but for an overrunning meeting.
+fn Finder.best_offer_sparing(self, meeting: Meeting, to_spare: [Meeting]) -> Move? {
+  @best_offer_where(meeting, (room, when) => {
+    not to_spare.any(other => {
+      other.when.overlaps(when)
+        and other.id != meeting.id
+        and @rooms.only_overrun_blocks(other, room)
+    })
+  })
+}
+
+// `is_acceptable` is asked about each room and time that's free, best first.
+fn Finder.best_offer_where(self, meeting: Meeting, is_acceptable: fn(Int, Span) -> Bool) -> Move? {
+  claim if result is some(offer) {
+    offer.meeting == meeting
+      and offer.is_for_overrunning() == @rooms.is_overrunning(meeting)
+      and @may_offer(offer)
+  }
+
+  if meeting.fixed_time { return none }
+  day = @leeway.hours.on_day_of(meeting.when.start)
+  candidates = @rooms.candidates(meeting, day)
+  if candidates.is_empty() { return none }
+
+  busy = @diaries.other_meetings(meeting, day)
+  times = @leeway.other_times(meeting.when).filter(when => not busy.any(it => it.overlaps(when)))
+  @rooms.first_free(meeting, times, candidates, is_acceptable)
+}
+
 // When each room is taken, or has yet to reopen. Rooms are known by their positions in the
 // calendar.
 type Rooms {
   calendar: read Calendar,
+  off_limits: read OffLimits,
   by_name: Map<RoomName, Int>,
   modest_first: List<Int>,  // only those that are open at some time
   timelines: List<Timeline>,
@@ -138,7 +216,7 @@ type Rooms {
 }
   claim every method { identical(@calendar, old @calendar) }
 
-fn Rooms.new(calendar: Calendar) -> Rooms {
+fn Rooms.new(calendar: Calendar, off_limits: OffLimits) -> Rooms {
   by_name = calendar.room_positions()
   var taken = List.filled(calendar.rooms.size, List<Span>())
   var overruns = Map<Int, Span>()
@@ -155,6 +233,7 @@ fn Rooms.new(calendar: Calendar) -> Rooms {
 
   Rooms {
     calendar,
+    off_limits,
     by_name,
     modest_first: calendar.modest_rooms_first().filter(at => calendar.rooms[at].is_ever_open()),
     timelines: taken.map(spans => Timeline(spans)),
@@ -166,35 +245,6 @@ fn Rooms.pencil_in(edit self, offer: Move) { @timelines[@by_name[offer.to.name]]
 
 fn Rooms.is_overrunning(self, meeting: Meeting) -> Bool {
   @calendar.rooms[@by_name[meeting.room]].is_overrun_by(meeting.when)
-}
-
-// It takes no time that one of the `spared` could have as its own, but for an overrunning meeting.
-fn Rooms.best_offer(
-  self,
-  meeting: Meeting,
-  diaries: Diaries,
-  off_limits: OffLimits,
-  leeway: Leeway,
-  spared: [Meeting],
-) -> Move? {
-  claim if result is some(offer) {
-    offer.meeting == meeting
-      and offer.is_between(@calendar.rooms)
-      and offer.is_for_overrunning() == @is_overrunning(meeting)
-      and leeway.allows(meeting.when, offer.when)
-      and every other: Meeting {
-        if diaries.has(other) { is_clear_of(offer, other) }
-      }
-  }
-
-  if meeting.fixed_time { return none }
-  day = leeway.hours.on_day_of(meeting.when.start)
-  candidates = @candidates(meeting, day)
-  if candidates.is_empty() { return none }
-
-  busy = diaries.other_meetings(meeting, day)
-  times = leeway.other_times(meeting.when).filter(when => not busy.any(it => it.overlaps(when)))
-  @first_free(meeting, times, candidates, off_limits, spared)
 }
 
 // The rooms that might do at some time in the day, best first. A meeting that's still stranded is
@@ -213,8 +263,7 @@ fn Rooms.first_free(
   meeting: Meeting,
   times: [Span],
   candidates: [Int],
-  off_limits: OffLimits,
-  spared: [Meeting],
+  is_acceptable: fn(Int, Span) -> Bool,
 ) -> Move? {
   claim if result is some(offer) {
     offer.meeting == meeting
@@ -228,14 +277,8 @@ fn Rooms.first_free(
     for at in candidates {
       to = @calendar.rooms[at]
       if not (@timelines[at].is_free(when) and to.suits_at(meeting, when)) { continue }
-      if off_limits.moves.has((meeting.id, Slot { room: to.name, when })) { continue }
-      is_wanted = spared.any(other => {
-        other.when.overlaps(when)
-          and other.id != meeting.id
-          and @only_overrun_blocks(other, at, off_limits)
-      })
-
-      if is_wanted { continue }
+      if @off_limits.moves.has((meeting.id, Slot { room: to.name, when })) { continue }
+      if not is_acceptable(at, when) { continue }
       return Move.at(meeting, from, to, when) else panic("a stranded meeting may go where it suits")
     }
   }
@@ -245,12 +288,12 @@ fn Rooms.first_free(
 
 // The meeting could have this room at its own time, were it not for an overrunning meeting's
 // booking.
-fn Rooms.only_overrun_blocks(self, meeting: Meeting, at: Int, off_limits: OffLimits) -> Bool {
+fn Rooms.only_overrun_blocks(self, meeting: Meeting, at: Int) -> Bool {
   overrun = @overruns.get(at) else return false
   room = @calendar.rooms[at]
   (start, end) = (overrun.end, meeting.when.end)
   overrun.overlaps(meeting.when)
     and room.suits(meeting)
     and (end.minute <= start.minute or @timelines[at].is_free(Span { start, end }))
-    and not off_limits.moves.has((meeting.id, Slot { room: room.name, when: meeting.when }))
+    and not @off_limits.moves.has((meeting.id, Slot { room: room.name, when: meeting.when }))
 }
