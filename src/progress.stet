@@ -172,3 +172,7 @@ pub fn Progress.finish(edit self, take attempt: Attempt) {
   if attempt.outcome.is_unanswered() { @is_service_down = true }
   @attempts.push(attempt)
 }
+
+pub fn Progress.finish_all(edit self, take attempts: List<Attempt>) {
+  for attempt in take attempts { @finish(attempt) }
+}

@@ -8,7 +8,7 @@ import queue
 import tasks
 import ./attempt { carry_out }
 import ./booking { Booking, HoldId, until_answered }
-import ./campus { Calendar }
+import ./campus { Calendar, Meeting }
 import ./moves { Chain }
 import ./offers { Leeway }
 import ./planner { Swaps }
@@ -67,7 +67,7 @@ pub fn rehouse_all(policy: Policy) -> Run {
     )
 
     // These were still running when planning stopped.
-    for attempt in queue.drain(ended) { progress.finish(attempt) }
+    progress.finish_all(queue.drain(ended))
     Run { before, progress, stop }
   }
 }
@@ -76,74 +76,101 @@ fn read_calendar() -> Calendar? {
   until_answered(() => if Booking.calendar() is :ok(calendar) { calendar } else { none })
 }
 
+// Each round plans from one calendar, starts what it planned, and waits for some chain to end.
+type Round =
+  | own_times              // free rooms and swaps
+  | offers(List<Meeting>)  // other times, for these meetings in this order
+
 fn dispatch(edit progress: Progress, first: Calendar, policy: Policy) -> Stop {
-  var calendar = copy first
+  var calendar = copy first, round = Round.own_times
   loop {
-    // Free rooms are handed out first, so no swap uses them up and no search keeps them waiting.
-    free = cores.compute(() => progress.plan_free_rooms(calendar)) else return :interrupted
-    if not start_all(edit progress, free) { return why_stopped() }
-
-    // A long search on this core would let holds expire, and make prompt answers look late.
-    (swaps, ended_meanwhile) = tasks.race(
-      () => cores.compute(() => progress.plan_swaps(calendar, policy.max_swaps)),
-      () => collect_until_rooms_change(),
-    )
-    for attempt in ended_meanwhile { progress.finish(attempt) }
-    if swaps is some(chains) and not start_all(edit progress, chains) { return why_stopped() }
-
-    if ended_meanwhile.is_empty() {
-      if swaps is none { return :interrupted }
-
-      // Every chain ended before this calendar was read, so none of our holds hides a free room.
-      if progress.is_idle() {
-        if offer_times(edit progress, calendar, policy) is some(stop) { return stop }
-      } else {
-        :ok(attempts) = queue.pop_many(ended, tasks.unlimited) else return :interrupted
-        for attempt in take attempts { progress.finish(attempt) }
-      }
-    }
-
+    next = run_round(edit progress, round, calendar, policy) catch stop { return stop }
+    round = next else return :finished
     if progress.is_service_down { return :service_down }
     calendar = read_calendar() else return why_stopped()
   }
 }
 
-// Returns none as soon as a meeting has left time in a reopened room that may house others at their
-// own time. No other offer can, so the search for chains isn't repeated after each one.
-fn offer_times(edit progress: Progress, first: Calendar, policy: Policy) -> Stop? {
-  leeway = policy.leeway
-  if leeway.max_shift == 0s { return :finished }
+// Returns the next round, if anything is left to try. If the run has to end early, this fails with
+// the Stop that says why.
+fn run_round(
+  edit progress: Progress,
+  take round: Round,
+  calendar: Calendar,
+  policy: Policy,
+) -> Round? {
+  match take round {
+    :own_times => try_own_times(edit progress, calendar, policy)
+    :offers(in_order) => try_offers(edit progress, calendar, in_order, policy)
+  }
+}
+
+fn try_own_times(edit progress: Progress, calendar: Calendar, policy: Policy) -> Round? {
+  // Free rooms are handed out first, so no swap uses them up and no search keeps them waiting.
+  free = cores.compute(() => progress.plan_free_rooms(calendar)) else fail Stop.interrupted
+  start_all(edit progress, free)
+
+  // A long search on this core would let holds expire, and make prompt answers look late.
+  (swaps, ended_meanwhile) = tasks.race(
+    () => cores.compute(() => progress.plan_swaps(calendar, policy.max_swaps)),
+    () => collect_until_rooms_change(),
+  )
+  is_out_of_date = not ended_meanwhile.is_empty()
+  progress.finish_all(ended_meanwhile)
+  if swaps is some(chains) { start_all(edit progress, chains) }
+  if is_out_of_date { return :own_times }
+  if swaps is none { fail Stop.interrupted }
+
+  // Every chain ended before this calendar was read, so none of our holds hides a free room.
+  if progress.is_idle() { return begin_offers(edit progress, calendar, policy) }
+  progress.finish_all(next_to_end())
+  :own_times
+}
+
+fn begin_offers(edit progress: Progress, calendar: Calendar, policy: Policy) -> Round? {
+  if policy.leeway.max_shift == 0s { return none }
 
   // The order never changes, and there can be a round for every meeting.
-  in_order = cores.compute(() => progress.stranded_in_order(first)) else return :interrupted
-  var calendar = copy first
-  loop {
-    offers =
-      cores.compute(() => progress.plan_offers(calendar, in_order, leeway)) else return :interrupted
-    if not start_all(edit progress, offers) { return why_stopped() }
-    if progress.is_idle() { return :finished }
+  in_order = cores.compute(() => progress.stranded_in_order(calendar)) else fail Stop.interrupted
+  try_offers(edit progress, calendar, in_order, policy)
+}
 
-    :ok(attempts) = queue.pop_many(ended, tasks.unlimited) else return :interrupted
-    may_help_others = attempts.any(it => it.may_help_others(calendar, policy.max_swaps))
-    for attempt in take attempts { progress.finish(attempt) }
-    if may_help_others { return none }
-    if progress.is_service_down { return :service_down }
-    calendar = read_calendar() else return why_stopped()
-  }
+fn try_offers(
+  edit progress: Progress,
+  calendar: Calendar,
+  take in_order: List<Meeting>,
+  policy: Policy,
+) -> Round? {
+  offers = cores.compute(() => progress.plan_offers(calendar, in_order, policy.leeway))
+    else fail Stop.interrupted
+  start_all(edit progress, offers)
+  if progress.is_idle() { return none }
+
+  // The search for chains is slow, so it's repeated only after an offer that could change it.
+  attempts = next_to_end()
+  may_help_others = attempts.any(it => it.may_help_others(calendar, policy.max_swaps))
+  progress.finish_all(attempts)
+  if may_help_others { :own_times } else { :offers(in_order) }
 }
 
 fn why_stopped() -> Stop {
   if tasks.is_canceled() { :interrupted } else { :service_down }
 }
 
-// Returns false if it's interrupted, or the service has stopped answering.
-fn start_all(edit progress: Progress, chains: [Chain]) -> Bool {
+fn start_all(edit progress: Progress, chains: [Chain]) {
   for at, chain in chains {
-    if at > 0 and at % batch_size == 0 and tasks.sleep(batch_pause) is not :woke { return false }
-    if not queue.put(jobs, Job { id: progress.start(chain), chain }) { return false }
-  }
+    if at > 0 and at % batch_size == 0 and tasks.sleep(batch_pause) is not :woke {
+      fail why_stopped()
+    }
 
-  true
+    if not queue.put(jobs, Job { id: progress.start(chain), chain }) { fail why_stopped() }
+  }
+}
+
+// Waits until at least one attempt has ended.
+fn next_to_end() -> List<Attempt> {
+  :ok(attempts) = queue.pop_many(ended, tasks.unlimited) else fail Stop.interrupted
+  attempts
 }
 
 // Collects the attempts that end, until it's canceled or there may be free rooms to hand out again.
