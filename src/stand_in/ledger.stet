@@ -333,10 +333,6 @@ fn compete(a: Move, b: Move) -> Bool {
   a.meeting.id == b.meeting.id or a.new_slot().clashes_with(b.new_slot())
 }
 
-fn new_reservation(move: Move) -> Reservation {
-  Reservation { slot: move.new_slot(), meeting: move.meeting.id }
-}
-
 pub fn Ledger.renew(edit self, id: HoldId, now: MonotonicTime) -> Booking.renew {
   claim if (old self).are_holds_current(now) { @are_holds_current(now) }
   claim if (old self).are_holds_exclusive(now) { @are_holds_exclusive(now) }
@@ -355,11 +351,7 @@ pub fn Ledger.renew(edit self, id: HoldId, now: MonotonicTime) -> Booking.renew 
 }
 
 pub fn Ledger.confirm(edit self, id: HoldId, move: Move, now: MonotonicTime) -> Booking.confirm {
-  claim if result is :confirmed { @reservations.has(new_reservation(move)) }
   claim if result is :confirmed { @has_booked(move.arrived(), move.to.name) }
-  claim every it: Reservation {
-    if (old @reservations).has(it) { @reservations.has(it) }
-  }
 
   // A room that's held and empty is never refused.
   claim if (old @holds).get(id) is some(hold) and now < hold.expires and hold.chain.has(move) {
@@ -375,30 +367,20 @@ pub fn Ledger.confirm(edit self, id: HoldId, move: Move, now: MonotonicTime) -> 
   }
 
   // A new booking is of a move that's on hold, and by the ledger's own records the room suits the
-  // meeting.
+  // meeting. From then on, that's the room whose closure decides whether its organizer is asked.
   claim if @reservations != old @reservations {
-    @holds.get(id) is some(hold) and now < hold.expires and hold.chain.has(move)
-  }
-
-  claim if @reservations != old @reservations {
-    any room in @rooms {
+    is_on_hold = @holds.get(id) is some(hold) and now < hold.expires and hold.chain.has(move)
+    does_suit = any room in @rooms {
       room.name == move.to.name and is_fit_for(room, move.arrived())
     }
-  }
 
-  claim if @reservations != old @reservations {
-    @meetings.get(move.meeting.id)
-      == Meeting { ..move.meeting, room: move.to.name, when: move.when }
+    arrived = Meeting { ..move.meeting, room: move.to.name, when: move.when }
+    is_on_hold and does_suit and @meetings.get(move.meeting.id) == arrived
   }
 
   // The move was right about the meeting's time, so one that keeps that time doesn't change it.
   claim if (old self).are_holds_current(now) {
     @are_holds_current(now) and (@reservations == old @reservations or (old self).has_time_of(move))
-  }
-
-  // From then on, that's the room whose closure decides whether its organizer is asked.
-  claim if @reservations != old @reservations {
-    @meetings.get(move.meeting.id) is some(meeting) and meeting.room == move.to.name
   }
 
   claim every other, meeting in old @meetings {
@@ -408,7 +390,7 @@ pub fn Ledger.confirm(edit self, id: HoldId, move: Move, now: MonotonicTime) -> 
   claim identical(self, Ledger { ..old self, reservations: @reservations, meetings: @meetings })
   claim if (old self).are_holds_exclusive(now) { @are_holds_exclusive(now) }
 
-  wanted = new_reservation(move)
+  wanted = reservation_of(move.arrived())
   if @reservations.clashing(wanted.slot).has(wanted) { return :confirmed }
   if not (@is_live(id, now) and @holds[id].chain.has(move)) { return :not_held }
   if not @reservations.add(wanted) { return :not_held }
