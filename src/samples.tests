@@ -4,7 +4,7 @@ import ./campus { Calendar, Meeting, Outage, Room }
 import ./moves { Chain, Move }
 import ./planner { OffLimits, Planner }
 import ./stand_in/ledger { Ledger }
-import ./stand_in/reservations { Reservation }
+import ./stand_in/reservations { Reservation, as_list }
 import ./times { LocalTime, Span }
 
 pub fn minutes(start: Int, end: Int) -> Span {
@@ -334,6 +334,4 @@ pub fn share_a_minute(a: Span, b: Span) -> Bool {
   max(a.start.minute, b.start.minute) < min(a.end.minute, b.end.minute)
 }
 
-pub fn all_booked(ledger: Ledger) -> List<Reservation> {
-  ledger.reservations.by_room.values().flat_map(booked => booked)
-}
+pub fn all_booked(ledger: Ledger) -> List<Reservation> { as_list(ledger.reservations) }

@@ -227,18 +227,7 @@ pub fn Ledger.calendar(self, now: MonotonicTime) -> Calendar {
     }
   }
 
-  var blocked = List<Slot>()
-  for _, booked in @reservations.by_room {
-    for reservation in booked {
-      is_listed = reservation.meeting is some(id) and @meetings[id].is_in(reservation.slot)
-      if not is_listed { blocked.push(reservation.slot) }
-    }
-  }
-
-  prove every _, booked in @reservations.by_room {
-    every it in booked { it.meeting is not none or blocked.has(it.slot) }
-  }
-
+  var blocked = @reservations.slots_apart_from(@meetings)
   for id, hold in @holds {
     if @is_live(id, now) { blocked.append(hold.chain.map(move => move.new_slot())) }
   }

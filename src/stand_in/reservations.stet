@@ -12,7 +12,7 @@ pub fn reservation_of(meeting: Meeting) -> Reservation {
   Reservation { slot: meeting.slot(), meeting: meeting.id }
 }
 
-pub type Reservations { pub readonly by_room: Map<RoomName, List<Reservation>> = Map() }
+pub type Reservations { by_room: Map<RoomName, List<Reservation>> = Map() }
   claim every room, booked in @by_room {
     every reservation in booked { reservation.slot.room == room }
   }
@@ -47,6 +47,32 @@ pub fn Reservations.clashing(self, slot: Slot) -> [Reservation] {
       it => it.slot.when.start.minute < slot.when.end.minute
     )
   ]
+}
+
+// What's booked besides each meeting's own slot: other people's bookings, and the old room of a
+// meeting that has yet to give it up.
+pub fn Reservations.slots_apart_from(self, meetings: Map<MeetingId, Meeting>) -> List<Slot> {
+  claim every it: Reservation {
+    if @has(it) and it.meeting is none { result.has(it.slot) }
+  }
+
+  claim every slot in result {
+    any it: Reservation { @has(it) and it.slot == slot }
+  }
+
+  var slots = List<Slot>()
+  for _, booked in @by_room {
+    for reservation in booked {
+      is_listed = reservation.meeting is some(id) and meetings[id].is_in(reservation.slot)
+      if not is_listed { slots.push(reservation.slot) }
+    }
+  }
+
+  prove every _, booked in @by_room {
+    every it in booked { it.meeting is not none or slots.has(it.slot) }
+  }
+
+  slots
 }
 
 // Returns false, and changes nothing, if some of the slot is booked already.

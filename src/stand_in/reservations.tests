@@ -1,4 +1,8 @@
-import ../samples { hours, share_a_minute }
+import ../samples { hours, meeting, share_a_minute }
+
+pub fn as_list(reservations: Reservations) -> List<Reservation> {
+  reservations.by_room.values().flat_map(booked => booked)
+}
 
 type Hour = Int where 0 <= it < 8
 type Length = Int where 1 <= it <= 3
@@ -22,6 +26,14 @@ test "reservations come and go as they would in a plain list" (
       model.retain(it => it != reservation)
     }
 
-    expect booked.by_room.values().sum(it => it.size) == model.size
+    expect as_list(booked).size == model.size
   }
+}
+
+test "apart from the meetings' own slots, there are others' bookings and rooms not yet given up" {
+  (before, after) = (meeting("a", "oak", 2), meeting("a", "elm", 2))
+  theirs = Reservation { slot: Slot { room: "oak", when: hours(10, 11) }, meeting: none }
+  var booked = Reservations()
+  for it in [reservation_of(before), reservation_of(after), theirs] { expect booked.add(it) }
+  expect booked.slots_apart_from(Map.of_pairs([("a", after)])) == [before.slot(), theirs.slot]
 }
