@@ -1,14 +1,10 @@
 import sim
 import ./booking { max_calls }
 import ./consent { Organizers }
-import ./samples { staircase, staircase_chain, staircase_offer }
+import ./samples { staircase, staircase_chain, staircase_ledger, staircase_offer }
 import ./stand_in/ledger { Ledger }
 import ./stand_in/organizers { Answer, Script, ScriptedOrganizers }
 import ./stand_in/service { Books, Service }
-
-fn staircase_ledger() -> Ledger {
-  Ledger(staircase().rooms, staircase().meetings, 10s) catch _ { panic("nothing overlaps") }
-}
 
 with Books = staircase_ledger(), Booking = Service { delay: 20ms }
 

@@ -4,10 +4,9 @@ import ./booking { Booking, HoldId }
 import ./campus { Calendar, Meeting, Slot }
 import ./consent { Organizers }
 import ./moves { Chain, Move }
-import ./samples {
-  all_booked, is_good_enough, is_overrunning, minutes, is_stranded, share_a_minute,
-}
-import ./stand_in/ledger { Ledger }
+import ./rules { is_good_enough, is_overrunning, is_stranded, share_a_minute }
+import ./samples { minutes }
+import ./stand_in/ledger { Ledger, all_booked }
 import ./stand_in/organizers { Script }
 import ./stand_in/service { Books }
 

@@ -1,8 +1,6 @@
 import sim
-import ./samples { staircase_chain }
-import ./stand_in/organizers { Answer, Script, ScriptedOrganizers }
-
-fn says(answer: Answer, after_ms: Duration) -> Script { Script { answer, after_ms } }
+import ./samples { says, staircase_chain }
+import ./stand_in/organizers { Script, ScriptedOrganizers }
 
 // Asks b and c, who have a minute, and returns how that ended and how long it took.
 fn ask_with(b: Script, c: Script) -> (Consent, Duration) {

@@ -1,7 +1,6 @@
 import ./campus { Room }
-import ./samples {
-  Closure, crowded_campus, flooded, hours, meeting, room, staircase, staircase_offer, with_closures,
-}
+import ./drawn { Closure, crowded_campus, with_closures }
+import ./samples { flooded, hours, meeting, room, staircase, staircase_offer }
 import ./slow_search { can_go_now, model_can_rehouse }
 
 fn describe(chain: Chain?) -> Text {

@@ -2,9 +2,10 @@ import random
 import ./attempt { Ending }
 import ./campus { Slot }
 import ./consent { Refusal }
+import ./drawn { Closure, gappy_campus, overrun_campus, patchy_campus, with_closures }
+import ./rules { is_overrunning }
 import ./samples {
-  Closure, costly_making_way, flooded, gappy_campus, hours, is_overrunning, meeting, minutes,
-  overrun_campus, patchy_campus, reopening, room, staircase, staircase_chain, with_closures,
+  costly_making_way, flooded, hours, meeting, minutes, reopening, room, staircase, staircase_chain,
 }
 import ./slow_offers
 import ./slow_sharing { Model }

@@ -2,8 +2,8 @@
 // saw. It never looks at the worker's own record of its attempts.
 import ./audit { History, Question, is_offer }
 import ./campus { Calendar, Meeting, Slot }
-import ./samples { all_booked, is_good_enough, is_stranded }
-import ./stand_in/ledger { Ledger }
+import ./rules { is_good_enough, is_stranded }
+import ./stand_in/ledger { Ledger, all_booked }
 import ./times { Span }
 
 type Row = List<Text>

@@ -1,6 +1,6 @@
 // A slow, plain model of which time a meeting is offered, with none of the finder's code.
 import ./campus { Calendar, Meeting, MeetingId, Slot }
-import ./samples { is_good_enough, is_overrunning, is_stranded, share_a_minute }
+import ./rules { is_good_enough, is_overrunning, is_stranded, share_a_minute }
 import ./times { LocalTime, Span }
 
 pub data Model {
@@ -13,7 +13,7 @@ pub data Model {
   refused: List<MeetingId> = [],
 }
 
-// The ticket's rules, apart from which choice is best.
+// Whether the meeting may be offered this room and time, best or not.
 pub fn Model.allows(self, guest: Meeting, slot: Slot) -> Bool {
   shift = slot.when.start.minute - guest.when.start.minute
   midnight = guest.when.start.minute - guest.when.start.minute.floor_mod(1440)

@@ -1,6 +1,6 @@
 // A slow, plain model of the search, with none of the planner's code.
 import ./campus { Meeting, Room }
-import ./samples { is_good_enough, share_a_minute }
+import ./rules { is_good_enough, share_a_minute }
 
 pub fn can_go_now(meetings: [Meeting], guest: Meeting, place: Room) -> Bool {
   is_good_enough(place, guest)

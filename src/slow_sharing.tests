@@ -1,6 +1,6 @@
 // A slow, plain model of how free rooms are handed out, with none of the planner's code.
 import ./campus { Calendar, Meeting, MeetingId, RoomName }
-import ./samples { is_good_enough, is_overrunning, share_a_minute }
+import ./rules { is_good_enough, is_overrunning, share_a_minute }
 
 // A room is chosen for a meeting by writing it in `calendar`.
 pub data Model {

@@ -1,4 +1,5 @@
-import ./samples { hours, share_a_minute }
+import ./rules { share_a_minute }
+import ./samples { hours }
 
 type Hour = Int where 0 <= it < 16
 type Length = Int where 1 <= it <= 3

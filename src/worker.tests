@@ -6,15 +6,18 @@ import ./campus { Meeting, Outage, Slot }
 import ./consent { Organizers }
 import ./report
 import ./report_audit { Printed }
+import ./drawn {
+  Closure, contested_campus, crowded_campus, drying_campus, gappy_campus, overrun_campus,
+  patchy_campus, with_closures,
+}
+import ./rules { is_overrunning, is_stranded }
 import ./samples {
-  Closure, all_booked, contested_campus, costly_making_way, crowded_campus, drying_campus, flooded,
-  gappy_campus, hours, meeting, is_overrunning, minutes, is_stranded, overrun_campus, patchy_campus,
-  reopening, room, staircase, with_closures,
+  costly_making_way, flooded, hours, meeting, minutes, reopening, room, says, staircase,
 }
 import ./slow_offers
 import ./slow_search { model_can_rehouse }
 import ./slow_sharing
-import ./stand_in/ledger { Ledger }
+import ./stand_in/ledger { Ledger, all_booked }
 import ./stand_in/organizers { Answer, Script, ScriptedOrganizers }
 import ./stand_in/reservations { Reservation }
 import ./stand_in/service { Books, Service }
@@ -692,8 +695,6 @@ fn overhang_with_offer() -> Calendar {
   calendar.meetings.push(meeting("b", "oak", 4, 9, 11))
   calendar
 }
-
-fn says(answer: Answer, after_ms: Duration = 0s) -> Script { Script { answer, after_ms } }
 
 test "the time that an offer frees in a reopened room goes to a meeting that can keep its own" {
   var before = overhang_with_offer()

@@ -1,14 +1,14 @@
+import ../rules { share_a_minute }
 import ../samples {
-  all_booked, flooded, hours, meeting, reopening, room, share_a_minute, staircase, staircase_chain,
+  flooded, hours, meeting, reopening, room, staircase, staircase_chain, staircase_ledger,
   staircase_offer,
 }
+import ./reservations { as_list }
 
 const ours = HoldId(1)
 const theirs = HoldId(2)
 
-fn staircase_ledger() -> Ledger {
-  Ledger(staircase().rooms, staircase().meetings, 10s) catch _ { panic("nothing overlaps") }
-}
+pub fn all_booked(ledger: Ledger) -> List<Reservation> { as_list(ledger.reservations) }
 
 fn small_at(start: Int, end: Int) -> Slot { Slot { room: "small", when: hours(start, end) } }
 

@@ -1,4 +1,5 @@
-import ../samples { hours, meeting, share_a_minute }
+import ../rules { share_a_minute }
+import ../samples { hours, meeting }
 
 pub fn as_list(reservations: Reservations) -> List<Reservation> {
   reservations.by_room.values().flat_map(booked => booked)
