@@ -1,28 +1,27 @@
 import random
 import sim
-import ./audit { Audited, Deadline, History, is_offer, patience }
+import ./audit/afterward { check_ended_run, max_swaps }
+import ./audit/during { Audited, patience }
+import ./audit/history { Deadline, History, is_offer }
+import ./audit/printed { Printed }
 import ./booking { max_calls }
-import ./campus { Meeting, Outage, Slot }
+import ./campus { Outage, Slot }
 import ./consent { Organizers }
-import ./report
-import ./report_audit { Printed }
 import ./drawn {
   Closure, contested_campus, crowded_campus, drying_campus, gappy_campus, overrun_campus,
   patchy_campus, with_closures,
 }
-import ./rules { is_overrunning, is_stranded }
+import ./report
+import ./rules { is_overrunning }
 import ./samples {
   costly_making_way, flooded, hours, meeting, minutes, reopening, room, says, staircase,
 }
-import ./slow_offers
-import ./slow_search { model_can_rehouse }
 import ./slow_sharing
-import ./stand_in/ledger { Ledger, all_booked }
+import ./stand_in/ledger { Ledger }
 import ./stand_in/organizers { Answer, Script, ScriptedOrganizers }
-import ./stand_in/reservations { Reservation }
 import ./stand_in/service { Books, Service }
 
-const policy = Policy { max_swaps: 3, patience }
+const policy = Policy { max_swaps, patience }
 
 // A hold that outlasts a call by this much must never expire. It allows for tasks that resume late.
 const slack = 20ms
@@ -50,19 +49,9 @@ fn run_on(
       }
 
       after = Books.calendar(Clock.monotonic())
-      check_ending(run, after, all_booked(Books.ledger))
-      printed = check_report(run, before, Books.ledger, Books.history)
+      printed = check_ended_run(run, before, after, Books.ledger, Books.history, max_shift)
       expect has_faults or printed.rows("To check by hand").is_empty()
       expect has_faults or hold_time < delay + slack or Books.history.expired.is_empty()
-      check_refusals_are_final(Books.history)
-      check_offers_are_allowed(Books.history, before, max_shift)
-      if printed.is_finished() {
-        check_overrunning_went_first(Books.history, max_shift)
-        check_new_times_cost_nothing(printed, after, Books.history)
-        check_freed_time_is_not_blocked(printed, after, Books.history, max_shift)
-        check_no_time_is_left(printed, after, Books.history, max_shift)
-      }
-
       (run, after)
     }
   }
@@ -84,175 +73,6 @@ fn run_beside(rivals: [Slot], deadline: Duration, max_shift: Duration) -> Run {
       Deadline.is_near()
     },
   ).0
-}
-
-fn check_ending(run: Run, after: Calendar, reservations: [Reservation]) {
-  attempts = run.progress.attempts
-  for guest in run.before.meetings {
-    last_move =
-      attempts.flat_map(it => it.outcome.moved).filter(it => it.meeting.id == guest.id).last()
-    reported = last_move?.to.name else guest.room
-    rooms = reservations.filter(it => it.meeting == guest.id).map(it => it.slot.room)
-    is_in_doubt = attempts.any(it => {
-      it.outcome.ending is :unconfirmed(move) | :unvacated(move) and move.meeting.id == guest.id
-    })
-
-    expect rooms.has(reported) and (rooms.size == 1 or is_in_doubt)
-  }
-
-  // Nothing is left on hold, unless the service stopped answering.
-  if run.progress.is_service_down {
-    expect run.stop is not :finished
-  } else {
-    expect after.blocked == reservations.filter(it => it.meeting is none).map(it => it.slot)
-  }
-}
-
-fn check_report(run: Run, before: Calendar, ledger: Ledger, history: History) -> Printed {
-  written = report.of(run)
-  printed = Printed.read(written.text)
-  printed.check_rooms(before, ledger)
-  printed.check_declined_swaps(history)
-  printed.check_declined_times(before, history)
-  printed.check_reasons(before, history)
-  printed.check_holds(history)
-  expect printed.is_finished() == (run.stop is :finished)
-  expect written.still_stranded == printed.rows("Still without a place").size
-  printed
-}
-
-fn check_refusals_are_final(history: History) {
-  var refused = Set<Text>()
-  for question in history.questions() {
-    expect not refused.has(question.move.meeting.id)
-    if question.reply is :no | :silence { _ = refused.add(question.move.meeting.id) }
-  }
-}
-
-fn has_reason(printed: Printed, guest: Meeting, reason: Str) -> Bool {
-  printed.rows("Still without a place").any(row => row[0] == guest.id and row[4] == reason)
-}
-
-fn offer_model(calendar: Calendar, max_shift: Duration) -> slow_offers.Model {
-  slow_offers.Model { calendar, max_minutes: max_shift.seconds() / 60, opens: 540, closes: 1020 }
-}
-
-// Who else is in the way is checked as each booking is made.
-fn check_offers_are_allowed(history: History, before: Calendar, max_shift: Duration) {
-  model = offer_model(Calendar { rooms: before.rooms, meetings: [] }, max_shift)
-  for _, hold in history.holds {
-    for move in hold.chain.filter(is_offer) {
-      expect hold.chain.size == 1 and before.stranded().has(move.meeting)
-      expect model.allows(move.meeting, move.new_slot())
-    }
-  }
-}
-
-fn check_no_time_is_left(printed: Printed, after: Calendar, history: History, max_shift: Duration) {
-  model = offer_model(after, max_shift)
-  for guest in after.stranded() {
-    if has_reason(printed, guest, "another time was refused") { continue }
-    expect history.expiries_for(guest.id) >= 3 or model.best_for(guest) is none
-  }
-}
-
-// When others begin to get offers, no overrunning meeting could be made one.
-fn check_overrunning_went_first(history: History, max_shift: Duration) {
-  offers = history.offers()
-  first = offers.find_where(it => not it.is_for_overrunning()) else return
-  calendar = offers[first].calendar
-  for guest in calendar.stranded().filter(it => is_overrunning(calendar.rooms, it)) {
-    was_offered = offers[..first].any(it => it.chain.rehoused() == guest)
-    has_refused = history.questions().any(it => it.move.meeting == guest and it.reply is not :yes)
-    expect (was_offered and has_refused)
-      or history.expiries_for(guest.id) >= 3
-      or offer_model(calendar, max_shift).best_for(guest) is none
-  }
-}
-
-// Rule 11, within the limits that README.md gives. Taking back a new time houses nobody at their
-// own, and that includes the meeting that got it.
-fn check_new_times_cost_nothing(printed: Printed, after: Calendar, history: History) {
-  offers = history.offers()
-
-  // Others may have used the time that an overrunning meeting left, so it can't be put back. Its
-  // offer is judged by the calendar that it was made in, which has all of the earlier new times.
-  for offer in offers.filter(it => it.is_for_overrunning()) {
-    check_nothing_is_left(printed, offer.calendar, history)
-  }
-
-  var calendar = copy after
-  for _, offer in reverse offers {
-    guest = offer.chain.rehoused()
-    at = after.meetings.find_where(it => it.id == guest.id and it.when != guest.when) else continue
-    if offer.is_for_overrunning() { break }
-    calendar.meetings[at] = guest
-  }
-
-  check_nothing_is_left(printed, calendar, history)
-}
-
-// With neither its old booking nor its new one, an overrunning meeting leaves no free room for
-// anyone who has no place. README.md lets off a meeting that had only such choices, one whose turn
-// came late, and a room that it took a swap to clear.
-fn check_freed_time_is_not_blocked(
-  printed: Printed,
-  after: Calendar,
-  history: History,
-  max_shift: Duration,
-) {
-  var calendar = copy after
-  for offer in history.offers() {
-    if not offer.is_for_overrunning() { break }
-    move = offer.chain[0]
-
-    // The worker may not have seen the latest of other people's bookings.
-    as_seen = offer_model(Calendar { ..offer.calendar, blocked: [] }, max_shift)
-    choices = offer_model(offer.calendar, max_shift).choices_for(move.meeting)
-    if choices.all(slot => as_seen.is_wanted(move.meeting, slot)) { continue }
-    calendar.meetings.retain(it => it != move.arrived())
-  }
-
-  var has_offered = false
-  for _, hold in history.holds {
-    if is_offer(hold.chain[0]) { has_offered = true }
-    swapped = hold.chain.filter(it => has_offered and not is_stranded(after.rooms, it.meeting))
-    calendar.blocked += swapped.map(it => it.meeting.slot())
-  }
-
-  check_nothing_is_left(printed, calendar, history, swaps: 0)
-}
-
-// The report shows that it was given up, unless it has a reason that comes first, or has a place.
-fn was_given_up(printed: Printed, guest: Meeting, history: History) -> Bool {
-  history.expiries_for(guest.id) >= 3
-    and not has_reason(printed, guest, "every room that suits it is taken")
-    and not has_reason(printed, guest, "the swaps that would free a room were refused")
-}
-
-// No meeting without a place could have a free room, or a short chain that leaves alone those who
-// refused and what others booked. The report's refusals and reasons have been checked by now.
-fn check_nothing_is_left(
-  printed: Printed,
-  after: Calendar,
-  history: History,
-  swaps: Swaps = policy.max_swaps,
-) {
-  var meetings = copy after.meetings, fixed = List<Int>()
-  refusals = printed.rows("Declined swaps") + printed.rows("Declined times")
-  for at, guest in meetings {
-    if refusals.any(row => row[0] == guest.id) { fixed.push(at) }
-  }
-
-  for slot in after.blocked {
-    fixed.push(meetings.size)
-    meetings.push(Meeting { ..meeting("other", slot.room, 1), when: slot.when })
-  }
-
-  for guest in after.stranded() {
-    if was_given_up(printed, guest, history) { continue }
-    expect not model_can_rehouse(after.rooms, edit meetings, guest, fixed, swaps)
-  }
 }
 
 fn everyone(calendar: Calendar, answer: Answer = :agree) -> Map<Text, Script> {
@@ -685,7 +505,7 @@ test "a refused chain is the reason for both of the meetings that it would have 
   before.meetings.push(meeting("b", "oak", 2, 10, 11))
   printed = Printed.read(report.of(run_on(before, everyone(before, :decline)).0).text)
   for guest in before.meetings[..2] {
-    expect has_reason(printed, guest, "the swaps that would free a room were refused")
+    expect printed.has_reason(guest, "the swaps that would free a room were refused")
   }
 }
 

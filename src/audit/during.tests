@@ -1,92 +1,17 @@
 // Watches a whole run from the side of the service and the organizers, and checks the rules
 // whenever a meeting's reservations change. It takes nothing that the worker says on trust.
-import ./booking { Booking, HoldId }
-import ./campus { Calendar, Meeting, Slot }
-import ./consent { Organizers }
-import ./moves { Chain, Move }
-import ./rules { is_good_enough, is_overrunning, is_stranded, share_a_minute }
-import ./samples { minutes }
-import ./stand_in/ledger { Ledger, all_booked }
-import ./stand_in/organizers { Script }
-import ./stand_in/service { Books }
+import ../booking { Booking, HoldId }
+import ../campus { Calendar, Meeting, Slot }
+import ../consent { Organizers }
+import ../moves { Chain, Move }
+import ../rules { is_good_enough, is_overrunning, is_stranded, share_a_minute }
+import ../samples { minutes }
+import ../stand_in/ledger { Ledger, all_booked }
+import ../stand_in/organizers { Script }
+import ../stand_in/service { Books }
+import ./history { GrantedHold, History, Question, is_offer }
 
 pub const patience = 1m
-
-// A test calls this shortly before it cancels a run. A question that times out later was cut off,
-// and isn't silence.
-pub port Deadline {
-  is_near()
-}
-
-pub type Reply = yes | no | silence | cut_off
-
-// A question to an organizer, and the hold that it was asked under.
-pub data Question { hold: HoldId, move: Move, reply: Reply }
-
-pub fn is_offer(move: Move) -> Bool { move.new_slot().when != move.meeting.when }
-
-// The calendar is as it was just before the hold.
-pub data GrantedHold { chain: Chain, questions_before: Int, calendar: Calendar }
-
-pub data History {
-  questions_before: Int,                    // A test's earlier runs asked these.
-  deadlines_before: Int,                    // And they came near these.
-  holds: Map<HoldId, GrantedHold> = Map(),  // oldest first
-  expired: Set<HoldId> = Set(),             // A call came too late for these.
-  released: Set<HoldId> = Set(),
-}
-
-pub fn History.new() -> History {
-  History {
-    questions_before: Organizers.ask.calls.size,
-    deadlines_before: Deadline.is_near.calls.size,
-  }
-}
-
-// The meeting that a hold's chain was to rehouse.
-pub fn History.beneficiary(self, hold: HoldId) -> Text {
-  @holds[hold].chain.last()?.meeting.id else panic("a chain has a move")
-}
-
-// The offers that were held, oldest first.
-pub fn History.offers(self) -> List<GrantedHold> {
-  @holds.values().filter(it => is_offer(it.chain[0]))
-}
-
-pub fn GrantedHold.is_for_overrunning(self) -> Bool {
-  is_overrunning(@calendar.rooms, @chain.rehoused())
-}
-
-pub fn History.expiries_for(self, id: Text) -> Int {
-  @expired.count(hold => @beneficiary(hold) == id)
-}
-
-fn History.note_expiry(edit self, id: HoldId) {
-  if not @released.has(id) { _ = @expired.add(id) }
-}
-
-pub fn History.questions(self) -> List<Question> {
-  var questions = List<Question>()
-  for at, call in Organizers.ask.calls {
-    if at < @questions_before { continue }
-    move = call.args.move
-    hold = @holds.keys()
-        .last_where(id => @holds[id].questions_before <= at and @holds[id].chain.has(move))
-      else panic("an organizer was asked about a move that was never held")
-    was_running = call.end_index is some(end)
-      and Deadline.is_near.calls[@deadlines_before..].all(it => end < it.start_index)
-    reply: Reply = match call.result {
-      some(:agreed) => :yes
-      some(:declined) => :no
-      some(:timed_out | :malformed) if was_running => :silence
-      else => :cut_off
-    }
-
-    questions.push(Question { hold, move, reply })
-  }
-
-  questions
-}
 
 pub shared type Audited {
   pub ledger: Ledger,
@@ -178,7 +103,7 @@ fn Audited.check_consent(self, hold: HoldId, move: Move, leaving: [Slot]) {
   expect script.answer is :agree and script.after_ms < patience
 }
 
-pub fn slots_booked_for(ledger: Ledger, id: Text) -> List<Slot> {
+fn slots_booked_for(ledger: Ledger, id: Text) -> List<Slot> {
   all_booked(ledger).filter(it => it.meeting == id).map(it => it.slot)
 }
 

@@ -1,10 +1,10 @@
 // Reads a printed report as a user would, and compares it with what the service and the organizers
 // saw. It never looks at the worker's own record of its attempts.
-import ./audit { History, Question, is_offer }
-import ./campus { Calendar, Meeting, Slot }
-import ./rules { is_good_enough, is_stranded }
-import ./stand_in/ledger { Ledger, all_booked }
-import ./times { Span }
+import ../campus { Calendar, Meeting, Slot }
+import ../rules { is_good_enough, is_stranded }
+import ../stand_in/ledger { Ledger, all_booked }
+import ../times { Span }
+import ./history { History, Question, is_offer }
 
 type Row = List<Text>
 
@@ -35,6 +35,10 @@ fn cells(line: Str) -> Row {
 pub fn Printed.rows(self, title: Str) -> List<Row> { copy @sections.get(title) else [] }
 
 pub fn Printed.is_finished(self) -> Bool { @summary.starts_with("Rehoused") }
+
+pub fn Printed.has_reason(self, guest: Meeting, reason: Str) -> Bool {
+  @rows("Still without a place").any(row => row[0] == guest.id and row[4] == reason)
+}
 
 fn row_for(guest: Meeting, details: Row) -> Row {
   start: Row = [guest.id, "{guest.when}", guest.organizer]
