@@ -28,7 +28,7 @@ const slack = 20ms
 
 // Runs the worker, while someone else tries to book each of `rivals`, 15 ms apart. It's canceled at
 // `deadline`. Returns the run and the calendar that it leaves, after checking that they agree.
-fn run_on(
+fn run_audited(
   before: Calendar,
   scripts: Map<Text, Script>,
   rivals: [Slot] = [],
@@ -75,6 +75,20 @@ fn run_beside(rivals: [Slot], deadline: Duration, max_shift: Duration) -> Run {
   ).0
 }
 
+// Runs the worker by itself and checks nothing. This is for campuses that are too large or too many
+// to audit, and for tests that put an answer in the service's mouth.
+fn run_unaudited(
+  before: Calendar,
+  scripts: Map<Text, Script>,
+  options: Policy = policy,
+) -> (Run, Calendar) {
+  with Books = Ledger(before.rooms, before.meetings, 20s) {
+    with Booking = (Service { delay: 20ms }), Organizers = (ScriptedOrganizers { scripts }) {
+      (rehouse_all(options), Books.calendar(Clock.monotonic()))
+    }
+  }
+}
+
 fn everyone(calendar: Calendar, answer: Answer = :agree) -> Map<Text, Script> {
   Map.of(calendar.meetings, guest => (guest.organizer, Script { answer, after_ms: 30s }))
 }
@@ -87,7 +101,7 @@ test "after a refusal, another chain is tried" {
   before.meetings.push(meeting("d", "hall", 2))
   var scripts = everyone(before)
   scripts["d"].answer = each(:decline, :silence)
-  (run, after) = run_on(before, scripts)
+  (run, after) = run_audited(before, scripts)
   expect run.stop is :finished and run.progress.attempts.size == 2
   expect rooms_of(after) == ["large", "medium", "small", "hall"]
 }
@@ -96,7 +110,7 @@ test "a free room goes to a stranded meeting before it's used for a swap" {
   var before = staircase()
   before.rooms.push(flooded("damp"))
   before.meetings.push(meeting("z", "damp", 1))
-  (run, after) = run_on(before, everyone(before))
+  (run, after) = run_audited(before, everyone(before))
   expect run.progress.attempts.size == 1
   expect rooms_of(after) == ["flooded", "large", "medium", "small"]
 }
@@ -108,7 +122,7 @@ test "a room that someone else takes first is replaced by another" {
   }
 
   sim.set_max_delay(0ms)
-  (run, after) = run_on(before, Map(), [Slot { room: "oak", when: hours(9, 10) }])
+  (run, after) = run_audited(before, Map(), [Slot { room: "oak", when: hours(9, 10) }])
   expect run.progress.attempts[0].outcome.ending is :taken(_) and rooms_of(after) == ["elm"]
 }
 
@@ -125,7 +139,7 @@ test "a room that a failed chain held goes to another meeting" {
 
   var scripts = everyone(before)
   scripts["b"].answer = :silence
-  expect rooms_of(run_on(before, scripts).1) == ["flooded", "large", "small", "medium"]
+  expect rooms_of(run_audited(before, scripts).1) == ["flooded", "large", "small", "medium"]
 }
 
 test "a meeting that has been rehoused moves again only with its organizer's yes" {
@@ -140,14 +154,14 @@ test "a meeting that has been rehoused moves again only with its organizer's yes
   }
 
   var scripts = everyone(before)
-  expect rooms_of(run_on(before, scripts).1) == ["elm", "oak", "nook", "elm"]
+  expect rooms_of(run_audited(before, scripts).1) == ["elm", "oak", "nook", "elm"]
 
   scripts["a"] = each(
     Script { answer: :decline },
     Script { answer: :silence },
     Script { answer: :agree, after_ms: 2m },
   )
-  expect rooms_of(run_on(before, scripts).1) == ["oak", "damp", "oak", "elm"]
+  expect rooms_of(run_audited(before, scripts).1) == ["oak", "damp", "oak", "elm"]
 }
 
 test "eighty chains wait for their organizers at the same time" {
@@ -158,51 +172,39 @@ test "eighty chains wait for their organizers at the same time" {
   }
 
   start = Clock.monotonic()
-  ledger = Ledger(before.rooms, before.meetings, 20s)
-  with Books = take ledger, Organizers = (ScriptedOrganizers { scripts: everyone(before) }) {
-    with Booking = (Service { delay: 20ms }) { expect rehouse_all(policy).stop is :finished }
-    expect Books.calendar(Clock.monotonic()).stranded().is_empty()
-  }
-
+  (run, after) = run_unaudited(before, everyone(before))
+  expect run.stop is :finished and after.stranded().is_empty()
   expect Clock.monotonic() - start < 35s
 }
 
-fn many_free_rooms() -> Ledger {
+fn many_free_rooms() -> Calendar {
   meetings = List.filled_by(350, hour => meeting("a{hour}", "flooded", 4, hour, hour + 1))
-  Ledger([flooded(), room("oak", 4)], meetings, 20s)
+  Calendar { rooms: [flooded(), room("oak", 4)], meetings }
 }
 
 test "chains that can't run yet wait their turn, with no room on hold" {
-  with Books = many_free_rooms(), Organizers = (ScriptedOrganizers { scripts: Map() }) {
-    with Booking = (Service { delay: 20ms }) {
-      run = rehouse_all(Policy { ..policy, max_running: 10 })
-      expect run.stop is :finished and run.progress.attempts.size == 350
-    }
-
-    expect Books.calendar(Clock.monotonic()).stranded().is_empty()
-    for at, hold in Books.hold.calls {
-      expect at - Books.release.calls.count(it => it.start_index < hold.start_index) < 10
-    }
+  (run, after) = run_unaudited(many_free_rooms(), Map(), Policy { ..policy, max_running: 10 })
+  expect run.stop is :finished and run.progress.attempts.size == 350
+  expect after.stranded().is_empty() and Books.hold.calls.size == 350
+  for at, hold in Books.hold.calls {
+    expect at - Books.release.calls.count(it => it.start_index < hold.start_index) < 10
   }
 }
 
-test "most of those are never started if the service stops answering, or the run is canceled" {
-  with Books = many_free_rooms(), Organizers = (ScriptedOrganizers { scripts: Map() }) {
-    with Booking = (Service { delay: 20ms }) {
-      (stop, deadline) = each((Stop.service_down, forever), (Stop.interrupted, 200ms))
-      if stop is :service_down {
-        for _ in 0..350 * max_calls { Booking.hold.answer_next(:timed_out) }
-      }
-
-      run = tasks.limit_waits(deadline, () => rehouse_all(Policy { ..policy, max_running: 10 }))
-      expect run.stop == stop and run.progress.attempts.size < 150
-      expect Books.calendar(Clock.monotonic()).blocked.is_empty()
-    }
+test "most chains that are waiting their turn never start if the service stops or the run is canceled" {
+  (stop, deadline) = each((Stop.service_down, forever), (Stop.interrupted, 200ms))
+  if stop is :service_down {
+    for _ in 0..350 * max_calls { Booking.hold.answer_next(:timed_out) }
   }
+
+  options = Policy { ..policy, max_running: 10 }
+  (run, after) = tasks.limit_waits(deadline, () => run_unaudited(many_free_rooms(), Map(), options))
+  expect run.stop == stop and run.progress.attempts.size < 150
+  expect after.blocked.is_empty()
 }
 
 test "holds that never last long enough don't keep the run going" {
-  (run, after) = run_on(staircase(), everyone(staircase()), hold_time: 5ms)
+  (run, after) = run_audited(staircase(), everyone(staircase()), hold_time: 5ms)
   expect run.stop is :finished and run.progress.attempts.size == 3 and after == staircase()
 }
 
@@ -211,53 +213,38 @@ test "a slow service doesn't move three meetings and then give up on the one the
   before.rooms.push(room("nook", 2))
   before.meetings.push(meeting("d", "small", 2))
   scripts = Map.of(before.meetings, guest => (guest.organizer, Script { answer: :agree }))
-  after = run_on(before, scripts, hold_time: 1s, delay: 400ms).1
+  after = run_audited(before, scripts, hold_time: 1s, delay: 400ms).1
   expect rooms_of(after) == ["large", "medium", "small", "nook"]
 }
 
 test "a hold that outlasts a call is kept while organizers think" {
-  after = run_on(staircase(), everyone(staircase()), hold_time: 1s, delay: 700ms).1
+  after = run_audited(staircase(), everyone(staircase()), hold_time: 1s, delay: 700ms).1
   expect rooms_of(after) == ["large", "medium", "small"]
 }
 
 test "a hold that's over before its reply arrives is asked for again" {
-  ledger = Ledger(staircase().rooms, staircase().meetings, 20s)
-  with Books = take ledger, Organizers = (ScriptedOrganizers { scripts: everyone(staircase()) }) {
-    with Booking = (Service { delay: 20ms }) {
-      if each(true, false) {
-        Booking.hold.answer_next(:expired)
-      } else {
-        Books.hold.answer_next(:expired)
-      }
-
-      expect rehouse_all(policy).progress.attempts.map(it => it.outcome.ending)
-        == [:expired, :completed]
-    }
+  if each(true, false) {
+    Booking.hold.answer_next(:expired)
+  } else {
+    Books.hold.answer_next(:expired)
   }
+
+  (run, _) = run_unaudited(staircase(), everyone(staircase()))
+  expect run.progress.attempts.map(it => it.outcome.ending) == [:expired, :completed]
 }
 
 test "no new chain is started once the service stops answering" {
-  ledger = Ledger(staircase().rooms, staircase().meetings, 20s)
-  with Books = take ledger, Organizers = (ScriptedOrganizers { scripts: everyone(staircase()) }) {
-    with Booking = (Service { delay: 20ms }) {
-      answer: Booking.vacate = each(:timed_out, :expired)
-      for _ in 0..max_calls { Booking.vacate.answer_next(answer) }
-      run = rehouse_all(policy)
-      expect run.stop is :service_down and run.progress.attempts.size == 1
-    }
-  }
+  answer: Booking.vacate = each(:timed_out, :expired)
+  for _ in 0..max_calls { Booking.vacate.answer_next(answer) }
+  (run, _) = run_unaudited(staircase(), everyone(staircase()))
+  expect run.stop is :service_down and run.progress.attempts.size == 1
 }
 
 test "an old room that the ledger won't give up is listed to check by hand" {
-  ledger = Ledger(staircase().rooms, staircase().meetings, 20s)
-  with Books = take ledger, Organizers = (ScriptedOrganizers { scripts: everyone(staircase()) }) {
-    with Booking = (Service { delay: 20ms }) {
-      for _ in 0..max_calls { Books.vacate.answer_next(:expired) }
-      printed = Printed.read(report.of(rehouse_all(policy)).text)
-      expect printed.rows("To check by hand").map(row => row[3])
-        == ["has small, but may still have medium too"]
-    }
-  }
+  for _ in 0..max_calls { Books.vacate.answer_next(:expired) }
+  (run, _) = run_unaudited(staircase(), everyone(staircase()))
+  expect Printed.read(report.of(run).text).rows("To check by hand").map(row => row[3])
+    == ["has small, but may still have medium too"]
 }
 
 // Only the last three are run with offers of other times.
@@ -297,7 +284,17 @@ fn run_drawn(
     Slot { room: "room{1 + rng.below(rooms)}", when: hours(hour, hour + 1) }
   })
 
-  run_on(before, scripts, rivals, hold_time, deadline, has_faults, delay, max_shift, rng.below(3)).0
+  run_audited(
+    before,
+    scripts,
+    rivals,
+    hold_time,
+    deadline,
+    has_faults,
+    delay,
+    max_shift,
+    rng.below(3),
+  ).0
 }
 
 test "the rules hold on a crowded campus where others keep booking" (seed: Int) {
@@ -347,7 +344,9 @@ test "the drawn runs ask rehoused meetings to move again, and get both answers" 
 }
 
 test "a whole chain survives lost and late calls" {
-  _ = run_on(staircase(), everyone(staircase()), has_faults: true) catch NeverStarted(_) { return }
+  _ = run_audited(staircase(), everyone(staircase()), has_faults: true) catch NeverStarted(_) {
+    return
+  }
 }
 
 test "two meetings and someone else race for two rooms" {
@@ -358,7 +357,7 @@ test "two meetings and someone else race for two rooms" {
 
   // The second booking arrives at the same time as the holds.
   rivals = [Slot { room: "oak", when: hours(8, 9) }, Slot { room: "oak", when: hours(9, 10) }]
-  _ = run_on(before, Map(), rivals, has_faults: true) catch NeverStarted(_) { return }
+  _ = run_audited(before, Map(), rivals, has_faults: true) catch NeverStarted(_) { return }
 }
 
 // The room is taken from 09:00 to 10:00, so a and z are offered the hours after it.
@@ -371,7 +370,7 @@ fn one_busy_room() -> Calendar {
 
 test "offers are open at the same time" {
   start = Clock.monotonic()
-  after = run_on(one_busy_room(), everyone(one_busy_room()), max_shift: 2h).1
+  after = run_audited(one_busy_room(), everyone(one_busy_room()), max_shift: 2h).1
   expect after.meetings.map(it => it.when) == [hours(10, 11), hours(11, 12), hours(9, 10)]
   expect Clock.monotonic() - start < 35s
 }
@@ -379,7 +378,7 @@ test "offers are open at the same time" {
 test "a room that someone else takes first is offered at another time" {
   var before = one_busy_room()
   _ = before.meetings.remove(1)
-  (run, after) = run_on(before, everyone(before), max_shift: 2h, races_to_lose: 2)
+  (run, after) = run_audited(before, everyone(before), max_shift: 2h, races_to_lose: 2)
   expect run.progress.attempts.size == 3
   expect after.meetings[0].slot() == Slot { room: "oak", when: minutes(630, 690) }
 }
@@ -388,7 +387,7 @@ test "so is a room that someone else took at the meeting's own time" {
   before = Calendar { rooms: [flooded(), room("oak", 4)], meetings: [meeting("a", "flooded", 2)] }
   sim.set_max_delay(0ms)
   rival = Slot { room: "oak", when: hours(9, 10) }
-  (run, after) = run_on(before, everyone(before), [rival], max_shift: 1h)
+  (run, after) = run_audited(before, everyone(before), [rival], max_shift: 1h)
   expect run.progress.attempts[0].outcome.ending is :taken(_)
   expect after.meetings[0].slot() == Slot { room: "oak", when: hours(10, 11) }
 }
@@ -408,27 +407,22 @@ test "the time that a meeting leaves is offered to its organizer's other meeting
   before.rooms[1].outages.push(Outage { equipment: "video", when: hours(10, 11) })
   before.meetings[1].needs.push("video")
   before.meetings[1].organizer = "a"
-  after = run_on(before, everyone(before), max_shift: 1h).1
+  after = run_audited(before, everyone(before), max_shift: 1h).1
   expect after.meetings[..2].map(it => it.when) == [hours(10, 11), hours(11, 12)]
 }
 
 test "a meeting is given up when three of its holds have expired, for chains or for offers" {
   before = each(staircase(), one_busy_room())
-  (run, after) = run_on(before, everyone(before), hold_time: 5ms, max_shift: 2h)
+  (run, after) = run_audited(before, everyone(before), hold_time: 5ms, max_shift: 2h)
   expect run.stop is :finished and after == before
   expect run.progress.attempts.size == 3 * before.stranded().size
 }
 
 test "no more times are offered once the service stops answering" {
-  before = one_busy_room()
-  ledger = Ledger(before.rooms, before.meetings, 20s)
-  with Books = take ledger, Organizers = (ScriptedOrganizers { scripts: everyone(before) }) {
-    with Booking = (Service { delay: 20ms }) {
-      for _ in 0..max_calls { Booking.confirm.answer_next(:timed_out) }
-      run = rehouse_all(Policy { ..policy, leeway: Leeway { max_shift: 1h } })
-      expect run.stop is :service_down and run.progress.attempts.size == 1
-    }
-  }
+  for _ in 0..max_calls { Booking.confirm.answer_next(:timed_out) }
+  options = Policy { ..policy, leeway: Leeway { max_shift: 1h } }
+  (run, _) = run_unaudited(one_busy_room(), everyone(one_busy_room()), options)
+  expect run.stop is :service_down and run.progress.attempts.size == 1
 }
 
 test "the rules hold when calls are lost while one organizer's offers are open" {
@@ -436,7 +430,7 @@ test "the rules hold when calls are lost while one organizer's offers are open" 
   before.meetings[1].organizer = "a"
   before.rooms.push(room("elm", 4))
   before.meetings.push(meeting("c", "elm", 4))
-  _ = run_on(
+  _ = run_audited(
     before,
     everyone(before),
     has_faults: true,
@@ -452,7 +446,7 @@ test "two offers to one organizer race each other" {
   var before = one_busy_room()
   before.meetings[1].organizer = "a"
   scripts: Map<Text, Script> = Map.of_pairs([("a", Script { answer: :agree })])
-  _ = run_on(before, scripts, has_faults: true, max_shift: 2h) catch NeverStarted(_) { return }
+  _ = run_audited(before, scripts, has_faults: true, max_shift: 2h) catch NeverStarted(_) { return }
 }
 
 test "the drawn runs have offers that are made, refused, beaten and cut short" {
@@ -477,13 +471,13 @@ test "the time that a meeting leaves in a reopened room is handed out before any
   var before = overhang()
   before.rooms += [room("hall", 12), room("nook", 2)]
   before.meetings.push(meeting("b", "hall", 2, 11, 12))
-  expect rooms_of(run_on(before, everyone(before)).1) == ["damp", "oak", "hall"]
+  expect rooms_of(run_audited(before, everyone(before)).1) == ["damp", "oak", "hall"]
 }
 
 test "a meeting without a place keeps its booking after its room has reopened" {
   var before = overhang()
   before.meetings[1].people = 5
-  expect run_on(before, everyone(before)).1 == before
+  expect run_audited(before, everyone(before)).1 == before
 }
 
 test "a stranded meeting that's in another's chain gets no chain of its own meanwhile" {
@@ -494,7 +488,7 @@ test "a stranded meeting that's in another's chain gets no chain of its own mean
   // This one's move ends while the chain is running, so there's another round of planning.
   before.meetings.push(meeting("z", "flooded", 2, 15, 16))
   (run, after) =
-    run_on(before, Map.of(["b", "c"], name => (name, Script { answer: :agree, after_ms: 1s })))
+    run_audited(before, Map.of(["b", "c"], name => (name, Script { answer: :agree, after_ms: 1s })))
   expect rooms_of(after) == ["damp", "oak", "nook", "elm", "nook"]
   expect run.progress.attempts.size == 2
 }
@@ -503,7 +497,7 @@ test "a refused chain is the reason for both of the meetings that it would have 
   var before = overhang()
   before.rooms.push(room("nook", 2))
   before.meetings.push(meeting("b", "oak", 2, 10, 11))
-  printed = Printed.read(report.of(run_on(before, everyone(before, :decline)).0).text)
+  printed = Printed.read(report.of(run_audited(before, everyone(before, :decline)).0).text)
   for guest in before.meetings[..2] {
     expect printed.has_reason(guest, "the swaps that would free a room were refused")
   }
@@ -523,7 +517,12 @@ test "the time that an offer frees in a reopened room goes to a meeting that can
   // The only time that z could be offered is the hour that s leaves.
   before.meetings.push(meeting("z", "flooded", 12, 10, 11))
   scripts: Map<Text, Script> = Map.of(["s", "z"], name => (name, says(:agree)))
-  (run, after) = run_on(before, scripts, has_faults: true, max_shift: 1h) catch NeverStarted(_) {
+  (run, after) = run_audited(
+    before,
+    scripts,
+    has_faults: true,
+    max_shift: 1h,
+  ) catch NeverStarted(_) {
     return
   }
 
@@ -538,7 +537,7 @@ test "a meeting that refuses another time still gets a room that has come free a
   before.rooms[0].reopens = minutes(690, 720).start
   var scripts = everyone(before)
   scripts["a"] = each(says(:decline), says(:decline, 40s), says(:silence))
-  (run, after) = run_on(before, scripts, max_shift: 1h)
+  (run, after) = run_audited(before, scripts, max_shift: 1h)
   expect rooms_of(after) == ["damp", "oak", "oak", "flooded"]
   printed = Printed.read(report.of(run).text)
   for title in ["New rooms", "Declined times"] {
@@ -559,7 +558,7 @@ test "a freed room doesn't wait for the offers that are still open" {
   ]
 
   scripts: Map<Text, Script> = Map.of_pairs([("s", says(:agree))])
-  (run, after) = run_on(before, scripts, deadline: 10s, max_shift: 1h)
+  (run, after) = run_audited(before, scripts, deadline: 10s, max_shift: 1h)
   expect run.progress.attempts.map(it => it.chain.rehoused().id) == ["y", "s", "a", "z"]
   expect run.stop is :interrupted and after.meetings[0].room == "damp"
 }
@@ -572,7 +571,7 @@ test "a meeting that has a new time may then be swapped, and is still listed und
 
   // s moves to 13:00 in its own room, where it's still in a's way.
   before.meetings[0].fixed_time = true
-  printed = Printed.read(report.of(run_on(before, everyone(before), max_shift: 3h).0).text)
+  printed = Printed.read(report.of(run_audited(before, everyone(before), max_shift: 3h).0).text)
   expect printed.rows("New rooms").map(row => row[3]) == ["flooded -> damp"]
   expect printed.rows("New times").map(row => row[3..].join(" ")) == ["damp -> hall at 13:00-16:00"]
 }
@@ -613,20 +612,12 @@ test "the drawn runs free time in reopened rooms in every way, and use it after 
 test "by the end of a run, nobody has been passed over for meetings that each have another room" {
   seed = each(0..1000)  // Few campuses are tight enough to tell.
   before = with_closures(patchy_campus(seed), :lifting, seed)
-  ledger = Ledger(before.rooms, before.meetings, 20s)
-  with Books = take ledger, Organizers = (ScriptedOrganizers { scripts: Map() }) {
-    with Booking = (Service { delay: 20ms }) {
-      expect rehouse_all(Policy { ..policy, max_swaps: 0 }).stop is :finished
-    }
+  (run, calendar) = run_unaudited(before, Map(), Policy { ..policy, max_swaps: 0 })
+  expect run.stop is :finished
 
-    others = before.stranded().filter(it => not is_overrunning(before.rooms, it))
-    after = slow_sharing.Model {
-      calendar: Books.calendar(Clock.monotonic()),
-      just_chosen: Set.of(others.map(it => it.id)),
-    }
-
-    for guest in after.left_out() { expect after.room_to_clear(guest) is none }
-  }
+  others = before.stranded().filter(it => not is_overrunning(before.rooms, it))
+  after = slow_sharing.Model { calendar, just_chosen: Set.of(others.map(it => it.id)) }
+  for guest in after.left_out() { expect after.room_to_clear(guest) is none }
 }
 
 test "the rules hold where overrunning meetings' nearest times are in others' way" {
@@ -635,6 +626,6 @@ test "the rules hold where overrunning meetings' nearest times are in others' wa
 }
 
 test "making way for an overrunning meeting doesn't cost a meeting its place" {
-  expect rooms_of(run_on(costly_making_way(), Map()).1)
+  expect rooms_of(run_audited(costly_making_way(), Map()).1)
     == ["fir", "damp", "w3", "oak", "ash", "elm"]
 }
