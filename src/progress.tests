@@ -276,7 +276,7 @@ test "each meeting is offered the time and room that the model gives it" (
   _ = check_offers_against_model(calendar, seed, 2 * Int(reach), 600 - Int(early), 900 + Int(late))
 }
 
-test "so is each overrunning meeting, whether or not it can keep out of others' way" {
+test "each overrunning meeting gets the model's offer, whether or not it can keep out of others' way" {
   seed = each(0..500)
   _ = check_offers_against_model(overrun_campus(seed), seed, each(45, 120), 540, 1020)
 }

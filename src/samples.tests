@@ -70,3 +70,31 @@ pub fn costly_making_way() -> Calendar {
     ],
   }
 }
+
+// The room is taken from 09:00 to 10:00, so a and z are offered the hours after it.
+pub fn one_busy_room() -> Calendar {
+  Calendar {
+    rooms: [flooded(), flooded("damp"), room("oak", 4)],
+    meetings: [meeting("a", "flooded", 4), meeting("z", "damp", 4), meeting("b", "oak", 4)],
+  }
+}
+
+// The meeting s runs an hour past its room's reopening, and a could have that room once it's gone.
+pub fn overhang() -> Calendar {
+  Calendar {
+    rooms: [flooded(), reopening("damp", 12, 11), room("oak", 4)],
+    meetings: [meeting("a", "flooded", 12, 11, 12), meeting("s", "damp", 4, 10, 12)],
+  }
+}
+
+// As in `overhang`, but s has no room at its own time, and is offered oak from 11:00.
+pub fn overhang_with_offer() -> Calendar {
+  var calendar = overhang()
+  calendar.meetings.push(meeting("b", "oak", 4, 9, 11))
+  calendar
+}
+
+pub fn many_free_rooms() -> Calendar {
+  meetings = List.filled_by(350, hour => meeting("a{hour}", "flooded", 4, hour, hour + 1))
+  Calendar { rooms: [flooded(), room("oak", 4)], meetings }
+}
