@@ -3,7 +3,8 @@
 import json
 import unix
 import server/scenarios { CommandResult, run_command, start_command, wait, write_file }
-import ./cases/helpers { morning, wet }
+import ./cases/helpers { booked, morning, run_on, wet }
+import ./input { Input }
 import ./samples { room }
 
 with scenarios
@@ -126,6 +127,18 @@ test "bad input exits with 2" {
     expect run_command("in --max-shift=-1h").exit_code == 2
     expect run_command("in --max-shift soon").exit_code == 2
   })
+}
+
+test "two meetings that share a minute in one room exit with 2, even if the later is listed first" {
+  file = Input {
+    rooms: [wet("Wet"), room("Elm", 8)],
+    meetings: [
+      booked("retro", "bo", "Elm", 4, "10:59", "12:00"),
+      booked("board", "ann", "Elm", 4, "10:00", "11:00"),
+    ],
+  }
+
+  expect run_on(file, "--wait 1s") == refusal(2, "meeting retro overlaps another in room Elm")
 }
 
 test "hours that don't end after they start exit with 2" {

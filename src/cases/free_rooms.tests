@@ -1,6 +1,7 @@
 // Whole reports that show who gets which free room.
 import server/scenarios { CommandResult }
 import ../campus { Outage }
+import ../input { Input }
 import ../samples { room }
 import ./helpers { answer, between, booked, morning, run_on, wet }
 
@@ -131,6 +132,28 @@ test "once a meeting's new room is confirmed, moving it again is a swap" {
         workshop  2027-01-11 09:00-11:00  bo  Wet2  the swaps that would free a room were refused
 
       Rehoused 1 of 2 meetings.
+
+      """,
+  }
+}
+
+test "a meeting that runs past midnight needs its room until its last minute" {
+  var file = Input {
+    rooms: [wet("Wet"), room("Elm", 6), room("Oak", 8)],
+    meetings: [
+      booked("launch", "ann", "Wet", 4, "22:00", "23:59"),
+      booked("sync", "bo", "Elm", 4, "05:59", "07:00", day: 12),
+      booked("call", "cy", "Oak", 4, "06:00", "07:00", day: 12),
+    ],
+  }
+
+  file.meetings[0].when.end = between("05:00", "06:00", day: 12).end
+  expect run_on(file, "--wait 1s") == CommandResult {
+    stdout: """
+      New rooms (1)
+        launch  2027-01-11 22:00 to 2027-01-12 06:00  ann  Wet -> Oak
+
+      Rehoused 1 of 1 meeting.
 
       """,
   }

@@ -342,3 +342,99 @@ test "the time that a yes frees is used as a free room or in a chain, as --max-s
   expect run_on(file, "--max-shift 2h --max-swaps 1").stdout
     .ends_with("Rehoused 2 of 2 meetings, 1 at a new time.\n")
 }
+
+test "a meeting that made way for an overrunning one moves first too, if it would lose its place" {
+  file = Input {
+    rooms: [
+      wet("Wet1"),
+      wet("Wet2"),
+      wet("Wet3"),
+      room("Ash", 4),
+      room("Elm", 5),
+      room("Fir", 6),
+      wet_until("Damp", 6, "10:00"),
+      room("Oak", 7),
+    ],
+    meetings: [
+      booked("board", "ann", "Wet1", 6, "09:00", "11:00"),
+      booked("retro", "bo", "Wet2", 6, "10:00", "12:00"),
+      booked("audit", "cy", "Wet3", 5, "09:00", "12:00"),
+      booked("sync", "di", "Wet2", 4, "09:00", "10:00"),
+      booked("early", "ed", "Damp", 4, "09:00", "13:00"),
+      booked("sales", "flo", "Elm", 5, "09:00", "10:00"),
+    ],
+  }
+
+  expect run_on(file, "--wait 1s") == CommandResult {
+    exit_code: 1,
+    stdout: """
+      New rooms (4)
+        board  2027-01-11 09:00-11:00  ann  Wet1 -> Fir
+        retro  2027-01-11 10:00-12:00  bo   Wet2 -> Damp
+        sync   2027-01-11 09:00-10:00  di   Wet2 -> Oak
+        early  2027-01-11 09:00-13:00  ed   Damp -> Ash
+
+      Still without a place (1)
+        audit  2027-01-11 09:00-12:00  cy  Wet3  every room that suits it is taken
+
+      Rehoused 4 of 5 meetings.
+
+      """,
+  }
+}
+
+test "a refused chain that had an overrunning meeting in it is that meeting's reason too" {
+  var file = Input {
+    rooms: [wet("Wet", 12), wet_until("Damp", 12, "11:00"), room("Oak", 4), room("Nook", 2)],
+    meetings: [
+      booked("exam", "ann", "Wet", 12, "11:00", "12:00"),
+      booked("early", "bo", "Damp", 4, "10:00", "12:00"),
+      booked("chat", "cy", "Oak", 2, "10:00", "11:00"),
+    ],
+  }
+
+  answer(edit file, :decline, ["cy"])
+  expect run_on(file, "--wait 1s") == CommandResult {
+    exit_code: 1,
+    stdout: """
+      Declined swaps (1)
+        chat  2027-01-11 10:00-11:00  cy  Oak -> Nook  for exam  said no
+
+      Still without a place (2)
+        exam   2027-01-11 11:00-12:00  ann  Wet   the swaps that would free a room were refused
+        early  2027-01-11 10:00-12:00  bo   Damp  the swaps that would free a room were refused
+
+      Rehoused 0 of 2 meetings.
+
+      """,
+  }
+}
+
+test "a meeting that declined another time still gets the room that an overrunning one leaves" {
+  var file = Input {
+    rooms: [wet_until("Wet", 20, "11:30"), wet_until("Damp", 12, "11:00"), room("Oak", 4)],
+    meetings: [
+      booked("board", "ann", "Wet", 12, "11:00", "12:00"),
+      booked("early", "bo", "Damp", 4, "10:00", "12:00"),
+      booked("sales", "cy", "Oak", 4, "09:00", "11:00"),
+    ],
+  }
+
+  answer(edit file, :decline, ["ann"])
+  answer(edit file, :agree, ["bo"])
+  expect run_on(file, "--wait 1s --max-shift 1h") == CommandResult {
+    stdout: """
+      New rooms (1)
+        board  2027-01-11 11:00-12:00  ann  Wet -> Damp
+
+      New times (1)
+        early  2027-01-11 10:00-12:00  bo  Damp -> Oak  at 11:00-13:00
+
+      Declined times (1)
+        board  2027-01-11 11:00-12:00  ann  Wet -> Damp  at 12:00-13:00  said no
+
+      Rehoused 2 of 2 meetings, 1 at a new time.
+
+      """,
+  }
+}
