@@ -3,17 +3,13 @@
 import datetime
 import functools
 import itertools
-import json
-import os
 import re
-import subprocess
 import sys
 from collections import defaultdict
-from pathlib import Path
 
 sys.dont_write_bytecode = True
-sys.path.insert(0, str(Path(__file__).resolve().parent.parent / "examples"))
-from flood import make_campus, span
+import harness
+from harness import make_campus, run_program, save, span
 
 WAIT_MS = 1000
 MAX_SWAPS = 3
@@ -56,9 +52,8 @@ class Run:
     """One run's report, and the campus as that report leaves it."""
 
     def __init__(self, campus, *options):
-        Path("campus.json").write_text(json.dumps(campus))
-        command = [os.environ["PROGRAM"], "campus.json", "--wait", f"{WAIT_MS}ms", *options]
-        run = subprocess.run(command, capture_output=True, text=True, timeout=120)
+        save(**campus)
+        run = run_program("--wait", f"{WAIT_MS}ms", *options, timeout=120)
         self.report = run.stdout
         self.sections = read_sections(run.stdout)
         self.still_stranded = [row[0] for row in self.sections["Still without a place"]]
@@ -284,16 +279,16 @@ def check_second_moves():
     """Each day, a short meeting is rehoused in oak, and then has to go on to elm for a long one."""
     seats = {"wet": 8, "damp": 8, "oak": 8, "elm": 9, "nook": 2}
     rooms = [
-        {"name": name, "seats": count, "equipment": [], "outages": [], "closed": name in ("wet", "damp")}
+        harness.room(name, count, closed=name in ("wet", "damp"), equipment=[], outages=[])
         for name, count in seats.items()
     ]
     scripts = {answer: {"answer": answer, "after_ms": 0} for answer in ["agree", "decline", "silence"]}
     scripts["late"] = {"answer": "agree", "after_ms": 5 * WAIT_MS}
     organizers = list(scripts) * 10
     meetings = [
-        {"id": f"{name}{day}", "organizer": who, "room": room, "people": people, "needs": [], "when": when}
+        harness.meeting(f"{name}{day}", place, people, when, who, needs=[])
         for day, organizer in enumerate(organizers)
-        for name, who, room, people, when in [
+        for name, who, place, people, when in [
             ("short", organizer, "wet", 8, span(day, 0, 1)),
             ("long", "silence", "damp", 8, span(day, 0, 2)),
             ("small", "agree", "oak", 2, span(day, 1, 1)),

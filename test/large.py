@@ -1,31 +1,12 @@
 #!/usr/bin/env python3
 """Checks that a large campus doesn't keep the built program from doing the easy part promptly."""
-import json
-import os
 import resource
 import signal
-import subprocess
 import sys
 import time
-from pathlib import Path
 
 sys.dont_write_bytecode = True
-sys.path.insert(0, str(Path(__file__).resolve().parent.parent / "examples"))
-from flood import make_campus, span
-
-COMMAND = [os.environ["PROGRAM"], "campus.json"]
-
-
-def room(name, seats, closed=False):
-    return {"name": name, "seats": seats, "closed": closed}
-
-
-def meeting(name, place, people, when):
-    return {"id": name, "organizer": "ann", "room": place, "people": people, "when": when}
-
-
-def save(rooms, meetings, **stand_in):
-    Path("campus.json").write_text(json.dumps({"rooms": rooms, "meetings": meetings, "stand_in": stand_in}))
+from harness import make_campus, meeting, room, run_program, save, span, start_program
 
 
 def save_long_calendars(rooms, days):
@@ -42,7 +23,7 @@ def save_long_calendars(rooms, days):
 def run_timed(*options):
     """Returns the run and the processor time that it took, which leaves out waits for answers."""
     before = resource.getrusage(resource.RUSAGE_CHILDREN)
-    run = subprocess.run([*COMMAND, *options], capture_output=True, text=True, timeout=40)
+    run = run_program(*options, timeout=40)
     after = resource.getrusage(resource.RUSAGE_CHILDREN)
     return run, after.ru_utime + after.ru_stime - before.ru_utime - before.ru_stime
 
@@ -73,7 +54,7 @@ def knot():
 
 
 def report_after(seconds):
-    with subprocess.Popen(COMMAND, stdout=subprocess.PIPE, text=True) as process:
+    with start_program() as process:
         time.sleep(seconds)
         process.send_signal(signal.SIGTERM)
         return process.communicate()[0]
@@ -90,7 +71,7 @@ def check_search_delays_no_free_room(campus):
     """Every organizer is silent, so a run soon has the very rooms that one without swaps gets."""
     rooms, meetings = knot()
     save(campus["rooms"] + rooms, campus["meetings"] + meetings)
-    without_swaps = subprocess.run(COMMAND + ["--max-swaps", "0"], capture_output=True, text=True)
+    without_swaps = run_program("--max-swaps", "0", timeout=40)
     new_rooms = without_swaps.stdout.split("\n\n")[0]
     assert new_rooms.startswith("New rooms"), without_swaps
     report = report_after(3)
@@ -101,14 +82,14 @@ def check_making_way_is_prompt(pairs, stuck):
     """Each pair's short meeting makes way for its long one. After every change, the mover goes back
     to the stuck meetings, which have rooms for only half of them."""
     rooms, meetings = knot()
-    rooms += [room(f"hall{n}", 1) | {"equipment": ["stage"]} for n in range(stuck // 2)]
+    rooms += [room(f"hall{n}", 1, equipment=["stage"]) for n in range(stuck // 2)]
     for n in range(pairs):
-        rooms += [it | {"equipment": ["video"]} for it in [room(f"elm{n}", 1), room(f"oak{n}", 2)]]
+        rooms += [room(f"elm{n}", 1, equipment=["video"]), room(f"oak{n}", 2, equipment=["video"])]
         meetings.append(meeting(f"sales{n}", f"oak{n}", 2, span(0, 2, 2)))
     flooded = [("stage", 4)] * stuck + [("video", 1)] * pairs + [("video", 4)] * pairs
     for n, (need, slots) in enumerate(flooded):
         rooms.append(room(f"wet{n}", 1, closed=True))
-        meetings.append(meeting(f"flooded{n}", f"wet{n}", 1, span(0, 0, slots)) | {"needs": [need]})
+        meetings.append(meeting(f"flooded{n}", f"wet{n}", 1, span(0, 0, slots), needs=[need]))
     save(rooms, meetings)
     report = report_after(3)
     summary = f"Rehoused {2 * pairs + stuck // 2} of {2 * pairs + stuck + 80} meetings.\n"
@@ -122,7 +103,7 @@ def check_second_choices_dont_wait():
     for n in range(400):
         rooms.append(room(f"wet{n}", 1, closed=True))
         meetings.append(meeting(f"easy{n}", f"wet{n}", 1, span(0, 0, 2)))
-    save(rooms, meetings, delay_ms=100, others={"every_ms": 2})
+    save(rooms, meetings, {"delay_ms": 100, "others": {"every_ms": 2}})
     report = report_after(3)
     assert report.endswith("Rehoused 400 of 480 meetings.\n"), report[-60:]
 
@@ -131,8 +112,8 @@ def check_search_delays_no_retry(campus):
     """Every hold expires, so a run soon gives up on the very meetings that one without swaps does.
     Their rooms are handed out again and again on the way."""
     rooms, meetings = knot()
-    save(campus["rooms"] + rooms, campus["meetings"] + meetings, hold_ms=1)
-    without_swaps = subprocess.run(COMMAND + ["--max-swaps", "0"], capture_output=True, text=True)
+    save(campus["rooms"] + rooms, campus["meetings"] + meetings, {"hold_ms": 1})
+    without_swaps = run_program("--max-swaps", "0", timeout=40)
     given_up = {line for line in without_swaps.stdout.splitlines() if line.endswith("kept expiring")}
     missing = given_up - set(report_after(3).splitlines())
     assert given_up and not missing, f"{len(missing)} of {len(given_up)} were still waiting"
@@ -141,13 +122,13 @@ def check_search_delays_no_retry(campus):
 def check_finding_times_is_prompt(gaps, answer, expected, **closure):
     """800 meetings want 09:00, and of 300 rooms only `gaps` are ever free, for the day's last hour.
     When an organizer declines, the gap is offered to the next, so few gaps make for many rounds."""
-    rooms = [room(f"wet{n}", 8, closed=True) | closure for n in range(800)]
+    rooms = [room(f"wet{n}", 8, closed=True, **closure) for n in range(800)]
     rooms += [room(f"room{n}", 8) for n in range(300)]
-    meetings = [meeting(f"flooded{n}", f"wet{n}", 8, span(0, 0, 2)) | {"organizer": f"p{n}"} for n in range(800)]
+    meetings = [meeting(f"flooded{n}", f"wet{n}", 8, span(0, 0, 2), organizer=f"p{n}") for n in range(800)]
     for n in range(300):
         slots = range(14 if n < gaps else 16)
         meetings += [meeting(f"room{n}-{slot}", f"room{n}", 8, span(0, slot, 1)) for slot in slots]
-    save(rooms, meetings, delay_ms=0, organizers={f"p{n}": {"answer": answer} for n in range(800)})
+    save(rooms, meetings, {"delay_ms": 0, "organizers": {f"p{n}": {"answer": answer} for n in range(800)}})
     run, seconds = run_timed("--max-swaps", "0", "--max-shift", "8h")
     assert expected in run.stdout and seconds < 5, (seconds, run.stdout[-60:])
 

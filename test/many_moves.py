@@ -1,47 +1,40 @@
 #!/usr/bin/env python3
 """Checks that however many meetings need moving, the built program doesn't blame a prompt service."""
-import json
-import os
 import signal
-import subprocess
 import sys
 import time
 from pathlib import Path
 
 sys.dont_write_bytecode = True
-sys.path.insert(0, str(Path(__file__).resolve().parent.parent / "examples"))
-from flood import span
-
-COMMAND = [os.environ["PROGRAM"], "campus.json"]
+from harness import meeting, room, save, span, start_program
 
 
 def hourly(days):
     return [span(day, slot, 2) for day in range(days) for slot in range(0, 16, 2)]
 
 
-def rooms(kind, count, seats=8, times=(), people=4):
-    """Each room comes with its meetings. Those of kind "wet" are closed."""
-    for name in [f"{kind}{n}" for n in range(count)]:
-        meetings = [
-            {"id": f"{name}-{n}", "organizer": name, "room": name, "people": people, "when": when}
-            for n, when in enumerate(times)
-        ]
-        yield {"name": name, "seats": seats, "closed": kind == "wet"}, meetings
+def floor(kind, count, seats=8, times=(), people=4):
+    """Returns rooms that are all alike, and their meetings. Those of kind "wet" are closed."""
+    names = [f"{kind}{n}" for n in range(count)]
+    meetings = [
+        meeting(f"{name}-{n}", name, people, when, organizer=name) for name in names for n, when in enumerate(times)
+    ]
+    return [room(name, seats, closed=kind == "wet") for name in names], meetings
 
 
-def save(*groups, **stand_in):
+def save_floors(*floors, **stand_in):
     """Returns how many meetings need moving."""
-    pairs = [pair for group in groups for pair in group]
-    meetings = [meeting for _, its in pairs for meeting in its]
-    campus = {"rooms": [room for room, _ in pairs], "meetings": meetings, "stand_in": stand_in}
-    Path("campus.json").write_text(json.dumps(campus))
-    return sum(len(its) for room, its in pairs if room["closed"])
+    rooms = [it for its_rooms, _ in floors for it in its_rooms]
+    meetings = [it for _, its_meetings in floors for it in its_meetings]
+    save(rooms, meetings, stand_in)
+    closed = {it["name"] for it in rooms if it["closed"]}
+    return sum(it["room"] in closed for it in meetings)
 
 
 def check_all_are_rehoused(count, *options, seconds=30, is_slowed=False):
     """A run that's slowed is paused for three quarters of the time, as if the machine were slower."""
     deadline = time.monotonic() + seconds
-    with open("report", "w") as report, subprocess.Popen([*COMMAND, *options], stdout=report) as run:
+    with open("report", "w") as report, start_program(*options, stdout=report) as run:
         while run.poll() is None and time.monotonic() < deadline:
             time.sleep(0.01)
             if is_slowed:
@@ -56,7 +49,7 @@ def check_all_are_rehoused(count, *options, seconds=30, is_slowed=False):
 
 def check_a_year_of_seven_rooms(**stand_in):
     year = hourly(250)
-    count = save(rooms("wet", 7, times=year), rooms("spare", 7), rooms("busy", 93, times=year), **stand_in)
+    count = save_floors(floor("wet", 7, times=year), floor("spare", 7), floor("busy", 93, times=year), **stand_in)
     assert count == 14_000
     check_all_are_rehoused(count)
 
@@ -67,20 +60,20 @@ def agreeing(kind, count):
 
 
 def check_free_rooms(wet, days, is_slowed=False):
-    count = save(rooms("wet", wet, times=hourly(days)), rooms("spare", wet), hold_ms=1000)
+    count = save_floors(floor("wet", wet, times=hourly(days)), floor("spare", wet), hold_ms=1000)
     check_all_are_rehoused(count, seconds=120, is_slowed=is_slowed)
 
 
 def check_swaps(wet, days):
     times = hourly(days)
-    groups = [rooms("wet", wet, times=times, people=8), rooms("busy", wet, times=times), rooms("nook", wet, seats=4)]
-    check_all_are_rehoused(save(*groups, hold_ms=1000, organizers=agreeing("busy", wet)), seconds=120)
+    floors = [floor("wet", wet, times=times, people=8), floor("busy", wet, times=times), floor("nook", wet, seats=4)]
+    check_all_are_rehoused(save_floors(*floors, hold_ms=1000, organizers=agreeing("busy", wet)), seconds=120)
 
 
 def check_offers(wet, days):
     mornings = [span(day, 0, 2) for day in range(days)]
-    groups = [rooms("wet", wet, times=mornings), rooms("busy", wet, times=mornings)]
-    count = save(*groups, hold_ms=1000, organizers=agreeing("wet", wet))
+    floors = [floor("wet", wet, times=mornings), floor("busy", wet, times=mornings)]
+    count = save_floors(*floors, hold_ms=1000, organizers=agreeing("wet", wet))
     check_all_are_rehoused(count, "--max-shift", "1h", seconds=120)
 
 
