@@ -4,7 +4,8 @@ When conference rooms close, this command finds new rooms for their meetings. A 
 if its room is closed when it starts. Each stranded meeting gets a free room if one suits it. If none
 does, the mover looks for the shortest *chain* of other meetings that could change rooms to clear one.
 It holds those rooms, and asks the organizers to agree to these *swaps*. If you allow it, a meeting
-that's still left out is offered another time.
+that's still left out is offered another time. That's all that a stranded meeting's organizer is ever
+asked about.
 
 The booking service, the organizers and the other people who keep booking rooms are stand-ins that the
 input file describes. So the mover changes no real calendar and saves nothing. It only prints a report.
