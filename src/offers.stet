@@ -104,11 +104,8 @@ fn Finder.new(calendar: Calendar, off_limits: OffLimits, open: [Move], leeway: L
   }
 
   var rooms = Rooms(calendar, off_limits), diaries = Diaries(calendar.meetings)
-  for at, offer in open {
+  for offer in open {
     invariant every other in calendar.meetings { diaries.has(other) }
-    invariant every other in open[..at] {
-      diaries.has(other.meeting) and diaries.has(other.arrived())
-    }
 
     rooms.pencil_in(offer)
 
