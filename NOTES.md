@@ -4,8 +4,8 @@
 1. My meeting never gives up its booking until its new room and time are confirmed. So a new time in
    its own room may not overlap its old one.
 2. My new room is open, seats everyone, and has the equipment I need from start to finish.
-3. My meeting's time never changes without my yes to that very time and room. Unless my room is closed,
-   its room doesn't either, and that goes for a new room too, once it's confirmed. Silence is a no.
+3. My meeting's time never changes without my yes to that very time and room. Nor does its room, unless
+   that room is closed. That goes for a new room too, once it's confirmed. Silence is a no.
 4. No room is ever booked twice for the same time.
 5. A chain that falls through leaves no room on hold.
 6. The report tells the truth about where every meeting is. If my room has reopened by the time my
